@@ -1,0 +1,24 @@
+# Notes
+
+## Open questions about the spec
+- **What is a "rating"?** The spec gives no timber strengths, so a rating here is a timber's greatest
+  tension and compression. Nothing compares them with a capacity, or adds impact or safety factors.
+- **Where does the bridge end?** At the first and the last beam that the caller lists. If the deck
+  runs on to an abutment, that has to be listed as a beam too, or an axle there counts as off.
+- **What is an "optional crowd patch"?** Here it's a part of the deck where a crowd may stand, with a
+  weight per length. The crowd fills just the parts of it that make a timber's force worse, which is
+  never milder than loading all of the patch or none. It may stand where the vehicle is.
+- **Is an axle on a beam always the worst place?** Not if an end beam loads the timber, as under an
+  end post or an overhang. The force then jumps as an axle leaves the bridge, so the library also
+  tries that axle just off the end. This is more than the spec asks, and never gives a milder answer.
+- **Where does permanent weight act?** At the floor beams, since the model is only asked about those.
+  The caller shares the weight of the deck, trusses and roof among them.
+
+## Rules that must always hold
+1. No position that puts an axle on a floor beam is overlooked, in either direction.
+2. No position of a vehicle, even between beams, strains a timber more than its rating says.
+3. The arrangement that comes with a force really causes it, and keeps the axle spacings exactly.
+4. An axle that's off the bridge adds nothing.
+5. A timber with a missing model answer is never rated, and a gap for one timber doesn't cost the
+   others their ratings.
+6. Permanent weight is always counted, and a crowd never makes a rating milder.

@@ -1,0 +1,1 @@
+// Finds where a row of axles strains each timber of a bridge most.
