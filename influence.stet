@@ -1,0 +1,28 @@
+// Influence lines, which give one timber's force for a unit load anywhere on the deck.
+
+// The timber's force when a unit load stands on the floor beam at `position`.
+pub data Point { position: i32, force: F64 }
+
+// The deck runs from the first point to the last.
+pub data Line { points: List<Point> } where is_deck(points)
+
+pub fn is_deck(points: [Point]) -> Bool {
+  points.size >= 2 and every i in 1..points.size { points[i - 1].position < points[i].position }
+}
+
+pub fn Line.start(self) -> Int { @points[0].position }
+pub fn Line.end(self) -> Int { @points[@points.size - 1].position }
+
+// Returns the force for a unit load at `position`. The two beams beside a load share it by the
+// lever rule, so the line is straight between them.
+pub fn Line.force_at(self, position: Int) -> F64 {
+  require @start() <= position <= @end()
+
+  next = @points.partition_point(point => point.position < position)
+  right = @points[next]
+  if right.position == position { return right.force }
+
+  left = @points[next - 1]
+  share = F64(position - left.position) / F64(Int(right.position) - left.position)
+  left.force * (1.0 - share) + right.force * share
+}
