@@ -10,8 +10,8 @@ pub fn is_deck(points: [Point]) -> Bool {
   points.size >= 2 and every i in 1..points.size { points[i - 1].position < points[i].position }
 }
 
-pub fn Line.start(self) -> Int { @points[0].position }
-pub fn Line.end(self) -> Int { @points[@points.size - 1].position }
+pub fn Line.start(self) -> i32 { @points[0].position }
+pub fn Line.end(self) -> i32 { @points[@points.size - 1].position }
 
 // Returns the force for a unit load at `position`. The two beams beside a load share it by the
 // lever rule, so the line is straight between them.

@@ -1,0 +1,88 @@
+// Slides a vehicle across the deck. Positions are whole numbers, so an axle that's put on a beam is
+// exactly on it, and rounding can't stretch a vehicle or push an axle off the end.
+
+import ./influence { Line }
+
+pub data Axle {
+  // The distance behind the vehicle's front, and not behind the previous axle.
+  offset: i32,
+  // The load on both wheels together.
+  weight: F64,
+}
+
+pub data Vehicle {
+  // From front to back.
+  axles: List<Axle>,
+}
+
+// A vehicle that's going forward has its front toward the higher positions.
+pub type Heading = forward | backward
+
+// Where one axle stands.
+pub data Spot {
+  position: Int,
+  // If this is false at an end beam's position, the axle is a hair beyond that beam.
+  is_on_bridge: Bool,
+}
+
+// A timber's force jumps when an axle passes an end beam that loads it, so the worst place may be a
+// hair to one side. A nudge stands for that limit.
+pub type Nudge = exact | lower | higher
+
+// A beam's position, plus or minus an axle's offset.
+pub type Front = Int where -(1 << 32) <= it <= 1 << 32
+
+// A place where a vehicle is stopped to measure the forces.
+pub data Stop { heading: Heading, front: Front, nudge: Nudge = :exact }
+
+pub fn Stop.position_of(self, axle: Axle) -> Int {
+  match @heading {
+    :forward => @front - axle.offset
+    :backward => @front + axle.offset
+  }
+}
+
+pub fn Stop.spot_of(self, axle: Axle, line: Line) -> Spot {
+  position = @position_of(axle)
+  is_on_bridge = match @nudge {
+    :exact => line.start() <= position <= line.end()
+    :lower => line.start() < position <= line.end()
+    :higher => line.start() <= position < line.end()
+  }
+
+  Spot { position, is_on_bridge }
+}
+
+// Returns the force that a vehicle at `stop` puts in the timber.
+pub fn force(line: Line, vehicle: Vehicle, stop: Stop) -> F64 {
+  vehicle.axles.sum(axle => axle_force(line, axle, stop.spot_of(axle, line)))
+}
+
+fn axle_force(line: Line, axle: Axle, spot: Spot) -> F64 {
+  if spot.is_on_bridge { axle.weight * line.force_at(spot.position) } else { 0.0 }
+}
+
+// Lists every stop that can be the worst. The force is linear in the vehicle's position until an
+// axle reaches a beam, so nothing in between is worse than both of the stops around it.
+pub fn stops(line: Line, vehicle: Vehicle) -> List<Stop> {
+  var found = List<Stop>()
+  for heading in Heading.all {
+    for axle in vehicle.axles {
+      for point in line.points { found.push(stop_with(axle, point.position, heading, :exact)) }
+      found.push(stop_with(axle, line.start(), heading, :lower))
+      found.push(stop_with(axle, line.end(), heading, :higher))
+    }
+  }
+
+  found
+}
+
+// Returns the stop that puts `axle` at `position`.
+fn stop_with(axle: Axle, position: i32, heading: Heading, nudge: Nudge) -> Stop {
+  front = match heading {
+    :forward => Int(position) + axle.offset
+    :backward => Int(position) - axle.offset
+  }
+
+  Stop { heading, front, nudge }
+}
