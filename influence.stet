@@ -1,5 +1,15 @@
 // Influence lines, which give one timber's force for a unit load anywhere on the deck.
 
+// Tension is positive, and compression is negative.
+pub type Sense = tension | compression
+
+pub fn Sense.is_worse(self, force: F64, than: F64) -> Bool {
+  match self {
+    :tension => force > than
+    :compression => force < than
+  }
+}
+
 // The timber's force when a unit load stands on the floor beam at `position`.
 pub data Point { position: i32, force: F64 }
 

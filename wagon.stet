@@ -1,10 +1,11 @@
 // Finds where a row of axles strains each timber of a bridge most.
-//
-// Lengths are whole numbers of any one unit, such as inches or millimeters. Weights act downward,
-// and forces come back in the same unit as the weights. Tension is positive.
 
+import ./crossing { Vehicle }
+import ./envelope { Envelope }
 import ./influence { Line, Point }
 
+// A floor beam. Here and throughout, lengths are whole numbers of any one unit, such as inches.
+// Weights act downward, and forces come back in the same unit as the weights.
 pub data Beam {
   // The distance along the bridge, from any origin.
   position: i32,
@@ -20,6 +21,21 @@ pub type Problem =
   | beam_out_of_order(Size)
   // This beam's permanent weight is negative or isn't finite.
   | bad_permanent_weight(Size)
+  // This vehicle has no axles.
+  | no_axles(Size)
+  // This axle's offset isn't greater than that of the one before it.
+  | axle_out_of_order(AxleIndex)
+  // This axle's weight is negative or isn't finite.
+  | bad_axle_weight(AxleIndex)
+
+pub data AxleIndex { vehicle: Size, axle: Size }
+
+pub type Rating =
+  | rated(Envelope)
+  // The model gave this timber no answer at this beam, and maybe at later ones.
+  | unanswered(Size)
+  // A force was too large for a double.
+  | overflow
 
 // A bridge's floor beams, and what its model said about them.
 pub type Bridge {
@@ -33,8 +49,9 @@ pub type Bridge {
 // deck runs from the first beam to the last.
 //
 // `model` is given a beam's index and a slot for each timber. It writes the force that a downward
-// unit load on that beam puts in each timber, and returns true. An answer is missing if its slot is
-// left alone, or is given a NaN or an infinity. If the model returns false, all of them are.
+// unit load on that beam puts in each timber, with tension positive, and returns true. An answer is
+// missing if its slot is left alone, or is given a NaN or an infinity. If the model returns false,
+// all of that beam's answers are missing.
 export fn Bridge.new(
   beams: [Beam],
   timber_count: Int,
@@ -47,11 +64,42 @@ export fn Bridge.new(
   Bridge { beams, timber_count, answers }
 }
 
+// Returns a rating for each timber, in the model's order.
+//
+// The vehicles cross one at a time, and each extreme names the one that's worst for it. To compare
+// vehicles side by side, rate each in a call of its own.
+export fn Bridge.rate(self, vehicles: [Vehicle]) -> List<Rating> fails Problem {
+  for index, vehicle in vehicles { check_vehicle(vehicle, index) }
+
+  List.filled_by(@timber_count, timber => @rate_timber(timber, vehicles))
+}
+
+fn Bridge.rate_timber(self, timber: Size, vehicles: [Vehicle]) -> Rating {
+  if @first_gap(timber) is some(beam) { return :unanswered(beam) }
+  found = envelope.find(@line_of(timber), @permanent_force(timber), vehicles) else return :overflow
+  :rated(found)
+}
+
 fn check_beams(beams: [Beam]) fails Problem {
   if beams.size < 2 { fail :too_few_beams }
   for index, beam in beams {
     if index > 0 and beam.position <= beams[index - 1].position { fail :beam_out_of_order(index) }
     if not is_weight(beam.permanent_weight) { fail :bad_permanent_weight(index) }
+  }
+}
+
+fn check_vehicle(vehicle: Vehicle, vehicle_index: Size) fails Problem {
+  if vehicle.axles.is_empty() { fail :no_axles(vehicle_index) }
+  for index, axle in vehicle.axles {
+    which = AxleIndex { vehicle: vehicle_index, axle: index }
+
+    // Offsets that don't rise are most likely the gaps between axles, and would fold the vehicle
+    // up.
+    if index > 0 and axle.offset <= vehicle.axles[index - 1].offset {
+      fail :axle_out_of_order(which)
+    }
+
+    if not is_weight(axle.weight) { fail :bad_axle_weight(which) }
   }
 }
 

@@ -1,3 +1,6 @@
+import ./crossing { Axle, Spot }
+import ./envelope { Placement }
+
 const nan = 0.0 / 0.0
 
 fn beams_at(positions: [i32], permanent_weight: F64 = 0.0) -> List<Beam> {
@@ -68,4 +71,96 @@ test "a bad bridge is refused before the model is asked" {
 
   weight = each(-1.0, nan, F64.infinity())
   expect unasked_bridge(beams_at([0, 10], weight), 1) fails :bad_permanent_weight(0)
+}
+
+// Each pair is an axle's offset and its weight.
+fn vehicle_of(axles: [(i32, F64)]) -> Vehicle {
+  Vehicle { axles: axles.map(((offset, weight)) => Axle { offset, weight }) }
+}
+
+// Rates a bridge that has one timber.
+fn envelope_of(beams: [Beam], line: [F64], vehicles: [Vehicle]) -> Envelope {
+  [:rated(found)] = bridge_of(beams, [line]).rate(vehicles) else panic("it wasn't rated")
+  found
+}
+
+fn on(position: Int) -> Spot { Spot { position, is_on_bridge: true } }
+fn off(position: Int) -> Spot { Spot { position, is_on_bridge: false } }
+
+const cart = vehicle_of([(0, 2.0), (4, 8.0)])
+
+test "the heavy axle goes on the peak, and the light one on the gentler side" {
+  early = envelope_of(beams_at([0, 8, 24]), [0.0, 1.0, 0.0], [cart]).tension
+  expect early.force == 8.0 + 2.0 * 0.75
+  expect early.placement == Placement { vehicle: 0, heading: :forward, axles: [on(12), on(8)] }
+
+  late = envelope_of(beams_at([0, 16, 24]), [0.0, 1.0, 0.0], [cart]).tension
+  expect late.force == early.force
+  expect late.placement == Placement { vehicle: 0, heading: :backward, axles: [on(12), on(16)] }
+}
+
+test "permanent weight is in both extremes, even one that no vehicle adds to" {
+  found = envelope_of(beams_at([0, 8, 24], 100.0), [0.0, -1.0, 0.0], [cart])
+  expect found.compression.force == -109.5
+  expect found.compression.from_permanent == -100.0 and found.compression.from_vehicle == -9.5
+  expect found.tension.force == -100.0 and found.tension.placement is none
+}
+
+test "with no vehicles, there's just the permanent weight" {
+  found = envelope_of(beams_at([0, 8], 3.0), [1.0, 1.0], [])
+  expect found.tension.force == 6.0 and found.compression == found.tension
+}
+
+test "a vehicle that's longer than the bridge keeps its length" {
+  long = vehicle_of([(0, 2.0), (100, 8.0)])
+  found = envelope_of(beams_at([0, 8, 24]), [0.0, 1.0, 0.0], [long]).tension
+  expect found.force == 8.0 and found.placement?.axles == [off(108), on(8)]
+}
+
+test "the worst place can have a relieving axle a hair off the end" {
+  // With both axles on beams the force is 0, and with the front one gone it's 8.
+  even = vehicle_of([(0, 8.0), (4, 8.0)])
+  found = envelope_of(beams_at([0, 4, 8]), [-1.0, 1.0, -1.0], [even]).tension
+  expect found.force == 8.0 and found.placement?.axles == [off(8), on(4)]
+}
+
+test "each extreme names its own worst vehicle, and the first of any that tie" {
+  heavy = vehicle_of([(0, 9.0)])
+  found = envelope_of(beams_at([0, 1, 2, 50]), [0.0, 1.0, -1.0, -1.0], [heavy, cart, cart])
+  expect found.tension.force == 9.0 and found.tension.placement?.vehicle == 0
+  expect found.compression.force == -10.0 and found.compression.placement?.vehicle == 1
+}
+
+test "a timber with a gap isn't rated, even if nothing loads that beam" {
+  bridge = bridge_of(beams_at([0, 8, 24]), [[0.0, 1.0, nan], [0.0, 1.0, 0.0]])
+  expect bridge.rate([]) is [:unanswered(2), :rated(_)]
+  expect bridge.rate([cart]) is [:unanswered(2), :rated(_)]
+}
+
+test "a force that overflows isn't passed over" {
+  huge = F64.max_value()
+  lines: List<List<F64>> = [[huge, -huge], [1.0, 1.0]]
+  expect bridge_of(beams_at([0, 4]), lines).rate([cart]) is [:overflow, :rated(_)]
+  expect bridge_of(beams_at([0, 4], 2.0), lines).rate([]) is [:overflow, :rated(_)]
+}
+
+test "the farthest beams and axles stay exact" {
+  (low, high) = (i32.min_value(), i32.max_value())
+  longest = vehicle_of([(low, 1.0), (high, 2.0)])
+  found = envelope_of(beams_at([low, high]), [1.0, 1.0], [longest]).tension
+  expect found.force == 3.0 and found.placement?.axles == [on(high), on(low)]
+}
+
+test "a bad vehicle is refused" {
+  bridge = bridge_of(beams_at([0, 8]), [[1.0, 1.0]])
+  expect bridge.rate([cart, vehicle_of([])]) fails :no_axles(1)
+
+  gaps_for_offsets = vehicle_of([(0, 1.0), (14, 1.0), (each(4, 14), 1.0)])
+  expect bridge.rate([cart, gaps_for_offsets]) fails :axle_out_of_order(AxleIndex {
+    vehicle: 1,
+    axle: 2,
+  })
+
+  badly_weighed = vehicle_of([(0, 1.0), (4, each(-1.0, nan, F64.infinity()))])
+  expect bridge.rate([badly_weighed]) fails :bad_axle_weight(AxleIndex { vehicle: 0, axle: 1 })
 }
