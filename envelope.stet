@@ -1,6 +1,7 @@
 // Finds one timber's greatest tension and compression from its influence line.
 
 import ./crossing { Heading, Spot, Stop, Vehicle }
+import ./crowd { Patch, Stretch }
 import ./influence { Line, Sense }
 
 // Where a vehicle stands.
@@ -18,8 +19,11 @@ pub data Extreme {
   force: F64,
   from_permanent: F64,
   from_vehicle: F64,
+  from_crowd: F64,
   // None if no vehicle makes the force worse, wherever it stands.
   placement: Placement?,
+  // Where the crowd stands, by patch and then along the bridge.
+  stretches: List<Stretch>,
 }
 
 pub data Envelope {
@@ -29,18 +33,21 @@ pub data Envelope {
   compression: Extreme,
 }
 
+// What one timber may have to carry.
+pub data Loads { permanent: F64, vehicles: [Vehicle], patches: [Patch] }
+
 // The force from one of the vehicles at one of its stops.
 data Trial { vehicle: Size, stop: Stop, force: F64 }
 
 // Returns none if a force is too large for a float.
-pub fn find(line: Line, permanent: F64, vehicles: [Vehicle]) -> Envelope? {
-  trials = try_stops(line, vehicles)
+pub fn find(line: Line, loads: Loads) -> Envelope? {
+  trials = try_stops(line, loads.vehicles)
 
   // A NaN loses every comparison, so its stop would be passed over.
   if trials.any(trial => not trial.force.is_finite()) { return none }
 
-  tension = extreme(line, permanent, vehicles, worst(trials, :tension))
-  compression = extreme(line, permanent, vehicles, worst(trials, :compression))
+  tension = extreme(line, loads, trials, :tension)
+  compression = extreme(line, loads, trials, :compression)
   if not (tension.force.is_finite() and compression.force.is_finite()) { return none }
   Envelope { tension, compression }
 }
@@ -66,13 +73,19 @@ fn worst(trials: [Trial], sense: Sense) -> Trial? {
   found
 }
 
-fn extreme(line: Line, permanent: F64, vehicles: [Vehicle], trial: Trial?) -> Extreme {
+// The model is linear, so the vehicle and the crowd can each find their own worst place.
+fn extreme(line: Line, loads: Loads, trials: [Trial], sense: Sense) -> Extreme {
+  trial = worst(trials, sense)
   from_vehicle = trial?.force else 0.0
+  people = crowd.worst(line, loads.patches, sense)
+
   Extreme {
-    force: permanent + from_vehicle,
-    from_permanent: permanent,
+    force: loads.permanent + from_vehicle + people.force,
+    from_permanent: loads.permanent,
     from_vehicle,
-    placement: trial.map(chosen => placement(line, vehicles, chosen)),
+    from_crowd: people.force,
+    placement: trial.map(chosen => placement(line, loads.vehicles, chosen)),
+    stretches: people.stretches,
   }
 }
 

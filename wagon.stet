@@ -1,7 +1,8 @@
 // Finds where a row of axles strains each timber of a bridge most.
 
 import ./crossing { Vehicle }
-import ./envelope { Envelope }
+import ./crowd { Patch }
+import ./envelope { Envelope, Loads }
 import ./influence { Line, Point }
 
 // A floor beam. Here and throughout, lengths are whole numbers of any one unit, such as inches.
@@ -27,6 +28,10 @@ pub type Problem =
   | axle_out_of_order(AxleIndex)
   // This axle's weight is negative or isn't finite.
   | bad_axle_weight(AxleIndex)
+  // This patch ends before it begins.
+  | reversed_patch(Size)
+  // This patch's weight is negative or isn't finite.
+  | bad_patch_weight(Size)
 
 pub data AxleIndex { vehicle: Size, axle: Size }
 
@@ -67,16 +72,20 @@ export fn Bridge.new(
 // Returns a rating for each timber, in the model's order.
 //
 // The vehicles cross one at a time, and each extreme names the one that's worst for it. To compare
-// vehicles side by side, rate each in a call of its own.
-export fn Bridge.rate(self, vehicles: [Vehicle]) -> List<Rating> fails Problem {
+// vehicles side by side, rate each in a call of its own. A crowd fills whichever parts of the
+// patches make that extreme worse. Either list may be empty.
+export fn Bridge.rate(self, vehicles: [Vehicle], patches: [Patch]) -> List<Rating> fails Problem {
   for index, vehicle in vehicles { check_vehicle(vehicle, index) }
+  for index, patch in patches { check_patch(patch, index) }
 
-  List.filled_by(@timber_count, timber => @rate_timber(timber, vehicles))
+  List.filled_by(@timber_count, timber => @rate_timber(timber, vehicles, patches))
 }
 
-fn Bridge.rate_timber(self, timber: Size, vehicles: [Vehicle]) -> Rating {
+fn Bridge.rate_timber(self, timber: Size, vehicles: [Vehicle], patches: [Patch]) -> Rating {
   if @first_gap(timber) is some(beam) { return :unanswered(beam) }
-  found = envelope.find(@line_of(timber), @permanent_force(timber), vehicles) else return :overflow
+
+  loads = Loads { permanent: @permanent_force(timber), vehicles, patches }
+  found = envelope.find(@line_of(timber), loads) else return :overflow
   :rated(found)
 }
 
@@ -101,6 +110,11 @@ fn check_vehicle(vehicle: Vehicle, vehicle_index: Size) fails Problem {
 
     if not is_weight(axle.weight) { fail :bad_axle_weight(which) }
   }
+}
+
+fn check_patch(patch: Patch, index: Size) fails Problem {
+  if patch.to < patch.from { fail :reversed_patch(index) }
+  if not is_weight(patch.weight_per_length) { fail :bad_patch_weight(index) }
 }
 
 // A negative weight is most likely a mix-up over which way is down, and would swap tension for

@@ -79,8 +79,8 @@ fn vehicle_of(axles: [(i32, F64)]) -> Vehicle {
 }
 
 // Rates a bridge that has one timber.
-fn envelope_of(beams: [Beam], line: [F64], vehicles: [Vehicle]) -> Envelope {
-  [:rated(found)] = bridge_of(beams, [line]).rate(vehicles) else panic("it wasn't rated")
+fn envelope_of(beams: [Beam], line: [F64], vehicles: [Vehicle], patches: [Patch] = []) -> Envelope {
+  [:rated(found)] = bridge_of(beams, [line]).rate(vehicles, patches) else panic("it wasn't rated")
   found
 }
 
@@ -133,15 +133,15 @@ test "each extreme names its own worst vehicle, and the first of any that tie" {
 
 test "a timber with a gap isn't rated, even if nothing loads that beam" {
   bridge = bridge_of(beams_at([0, 8, 24]), [[0.0, 1.0, nan], [0.0, 1.0, 0.0]])
-  expect bridge.rate([]) is [:unanswered(2), :rated(_)]
-  expect bridge.rate([cart]) is [:unanswered(2), :rated(_)]
+  expect bridge.rate([], []) is [:unanswered(2), :rated(_)]
+  expect bridge.rate([cart], []) is [:unanswered(2), :rated(_)]
 }
 
 test "a force that overflows isn't passed over" {
   huge = F64.max_value()
   lines: List<List<F64>> = [[huge, -huge], [1.0, 1.0]]
-  expect bridge_of(beams_at([0, 4]), lines).rate([cart]) is [:overflow, :rated(_)]
-  expect bridge_of(beams_at([0, 4], 2.0), lines).rate([]) is [:overflow, :rated(_)]
+  expect bridge_of(beams_at([0, 4]), lines).rate([cart], []) is [:overflow, :rated(_)]
+  expect bridge_of(beams_at([0, 4], 2.0), lines).rate([], []) is [:overflow, :rated(_)]
 }
 
 test "the farthest beams and axles stay exact" {
@@ -153,14 +153,36 @@ test "the farthest beams and axles stay exact" {
 
 test "a bad vehicle is refused" {
   bridge = bridge_of(beams_at([0, 8]), [[1.0, 1.0]])
-  expect bridge.rate([cart, vehicle_of([])]) fails :no_axles(1)
+  expect bridge.rate([cart, vehicle_of([])], []) fails :no_axles(1)
 
   gaps_for_offsets = vehicle_of([(0, 1.0), (14, 1.0), (each(4, 14), 1.0)])
-  expect bridge.rate([cart, gaps_for_offsets]) fails :axle_out_of_order(AxleIndex {
+  expect bridge.rate([cart, gaps_for_offsets], []) fails :axle_out_of_order(AxleIndex {
     vehicle: 1,
     axle: 2,
   })
 
   badly_weighed = vehicle_of([(0, 1.0), (4, each(-1.0, nan, F64.infinity()))])
-  expect bridge.rate([badly_weighed]) fails :bad_axle_weight(AxleIndex { vehicle: 0, axle: 1 })
+  expect bridge.rate([badly_weighed], []) fails :bad_axle_weight(AxleIndex { vehicle: 0, axle: 1 })
+}
+
+test "a crowd adds to the vehicle and the permanent weight" {
+  sidewalk = Patch { from: 0, to: 24, weight_per_length: 0.5 }
+  found = envelope_of(beams_at([0, 8, 24], 100.0), [0.0, 1.0, 0.0], [cart], [sidewalk])
+  expect found.tension.force == 100.0 + 9.5 + 6.0 and found.tension.from_crowd == 6.0
+  expect found.tension.stretches.map(stretch => (stretch.from, stretch.to)) == [(0.0, 24.0)]
+  expect found.compression.force == 100.0 and found.compression.stretches.is_empty()
+}
+
+test "a crowd's force that overflows isn't passed over" {
+  crush = Patch { from: 0, to: 8, weight_per_length: F64.max_value() }
+  expect bridge_of(beams_at([0, 8]), [[4.0, each(4.0, -4.0)]]).rate([], [crush]) is [:overflow]
+}
+
+test "a bad patch is refused" {
+  bridge = bridge_of(beams_at([0, 8]), [[1.0, 1.0]])
+  good = Patch { from: 0, to: 8, weight_per_length: 1.0 }
+  expect bridge.rate([], [good, Patch { ..good, from: 9 }]) fails :reversed_patch(1)
+
+  weight_per_length = each(-1.0, nan, F64.infinity())
+  expect bridge.rate([], [Patch { ..good, weight_per_length }]) fails :bad_patch_weight(0)
 }
