@@ -1,0 +1,172 @@
+// Compares ratings with a slow model, which creeps each vehicle across in small steps and knows
+// nothing of where the worst places are.
+
+import ../crossing { Axle, Vehicle }
+import ../crowd { Patch }
+import ../envelope { Extreme }
+import ../wagon { Beam, Bridge }
+
+// The numbers are small, so that axles often meet beams and ends together.
+type Gap = i32 where 1 <= it <= 6
+type Place = i32 where -6 <= it <= 30
+type Weight = Int where 0 <= it <= 9
+type Answer = Int where -9 <= it <= 9
+
+data BeamPlan { gap: Gap, weight: Weight, answer: Answer }
+data AxlePlan { gap: Gap, weight: Weight }
+data VehiclePlan { axles: List<AxlePlan> } where 1 <= axles.size <= 4
+data PatchPlan { ends: (Place, Place), weight: Weight }
+
+data Plan { beams: List<BeamPlan>, vehicles: List<VehiclePlan>, patches: List<PatchPlan> }
+  where 2 <= beams.size <= 6 and vehicles.size <= 3 and patches.size <= 3
+
+// A bridge with one timber, and its loads.
+data World { beams: List<Beam>, answers: List<F64>, vehicles: List<Vehicle>, patches: List<Patch> }
+
+fn world_of(plan: Plan) -> World {
+  var beams = List<Beam>(), position: i32 = -4
+  for beam in plan.beams {
+    position += beam.gap
+    beams.push(Beam { position, permanent_weight: F64(beam.weight) })
+  }
+
+  World {
+    beams,
+    answers: plan.beams.map(beam => F64(beam.answer) / 7.0),
+    vehicles: plan.vehicles.map(vehicle_of),
+    patches: plan.patches.map(patch => {
+      (a, b) = patch.ends
+      Patch { from: min(a, b), to: max(a, b), weight_per_length: F64(patch.weight) }
+    }),
+  }
+}
+
+fn vehicle_of(plan: VehiclePlan) -> Vehicle {
+  var axles = List<Axle>(), offset: i32 = -1
+  for axle in plan.axles {
+    offset += axle.gap
+    axles.push(Axle { offset, weight: F64(axle.weight) })
+  }
+
+  Vehicle { axles }
+}
+
+// Returns the library's two extremes, each with the sign that makes a worse force larger.
+fn World.extremes(self) -> List<(Extreme, F64)> {
+  bridge = Bridge.new(@beams, 1, (beam, edit forces) => {
+    forces[0] = @answers[beam]
+    true
+  })
+
+  [:rated(found)] = bridge.rate(@vehicles, @patches) else panic("it wasn't rated")
+  [(found.tension, 1.0), (found.compression, -1.0)]
+}
+
+// The force for a unit load anywhere, on the bridge or off it.
+fn World.unit_force(self, at: F64) -> F64 {
+  for i in 1..@beams.size {
+    (left, right) = (F64(@beams[i - 1].position), F64(@beams[i].position))
+    if left <= at <= right {
+      return (@answers[i - 1] * (right - at) + @answers[i] * (at - left)) / (right - left)
+    }
+  }
+
+  0.0
+}
+
+const rounding = 1e-9
+const hair = 1.0 / F64(1 << 45)
+
+fn is_close(a: F64, b: F64) -> Bool { (a - b).abs() <= rounding }
+
+// Every force that a vehicle causes as it creeps across, by quarters and a hair to each side.
+fn World.crossing_forces(self) -> List<F64> {
+  var forces: List<F64> = [0.0]
+  for vehicle in @vehicles {
+    for direction in [1.0, -1.0] {
+      for quarter in -30 * 4..60 * 4 {
+        for shift in [-hair, 0.0, hair] {
+          front = F64(quarter) / 4.0 + shift
+          forces.push(vehicle.axles.sum(axle => {
+            axle.weight * @unit_force(front - direction * F64(axle.offset))
+          }))
+        }
+      }
+    }
+  }
+
+  forces
+}
+
+test "a vehicle's force is the worst that creeping across can find" (plan: Plan) {
+  world = world_of(plan)
+  forces = world.crossing_forces()
+  for (extreme, sign) in world.extremes() {
+    expect forces.all(force => sign * force <= sign * extreme.from_vehicle + rounding)
+    expect forces.any(force => is_close(force, extreme.from_vehicle))
+  }
+}
+
+test "the crowd stands wherever it makes things worse, and nowhere else" (plan: Plan) {
+  world = world_of(plan)
+  for (extreme, sign) in world.extremes() {
+    for index, patch in world.patches {
+      for step in -8 * 16..34 * 16 {
+        at = (F64(step) + 0.5) / 16.0
+        effect = sign * world.unit_force(at)
+        if is_close(effect, 0.0) { continue }
+
+        is_in_patch = F64(patch.from) < at < F64(patch.to) and patch.weight_per_length > 0.0
+        layers = extreme.stretches.count(part => part.patch == index and part.from < at < part.to)
+        expect layers == if is_in_patch and effect > 0.0 { 1 } else { 0 }
+      }
+    }
+  }
+}
+
+// The force for a unit weight per length. The line is straight between whole positions, so the
+// middle of each slice gives its exact mean.
+fn World.spread_force(self, from: F64, to: F64) -> F64 {
+  var total = 0.0
+  for whole in -8..34 {
+    (left, right) = (max(from, F64(whole)), min(to, F64(whole + 1)))
+    if left < right { total += (right - left) * @unit_force((left + right) / 2.0) }
+  }
+
+  total
+}
+
+// The force from a reported vehicle, whose axles have to keep their spacing. They're moved a hair
+// if that's what it takes to have just the reported ones on the bridge.
+fn World.placed_force(self, extreme: Extreme) -> F64 {
+  placement = extreme.placement else return 0.0
+  axles = @vehicles[placement.vehicle].axles
+  direction = if placement.heading is :forward { 1 } else { -1 }
+  front = placement.axles[0].position + direction * axles[0].offset
+  expect placement.axles.map(spot => spot.position)
+    == axles.map(axle => front - direction * axle.offset)
+
+  (start, end) = (F64(@beams[0].position), F64(@beams[@beams.size - 1].position))
+  shifts = [0.0, -hair, hair].filter(shift => {
+    placement.axles.all(spot => spot.is_on_bridge == (start <= F64(spot.position) + shift <= end))
+  })
+
+  expect not shifts.is_empty()
+  axles.sum(axle => axle.weight * @unit_force(F64(front - direction * axle.offset) + shifts[0]))
+}
+
+test "loading the bridge as reported gives the reported force" (plan: Plan) {
+  world = world_of(plan)
+  permanent = world.beams.sum(beam => beam.permanent_weight * world.unit_force(F64(beam.position)))
+  for (extreme, _) in world.extremes() {
+    vehicle = world.placed_force(extreme)
+    crowd = extreme.stretches.sum(part => {
+      world.patches[part.patch].weight_per_length * world.spread_force(part.from, part.to)
+    })
+
+    expect is_close(extreme.from_permanent, permanent)
+    expect is_close(extreme.from_vehicle, vehicle)
+    expect is_close(extreme.from_crowd, crowd)
+    expect is_close(extreme.force, permanent + vehicle + crowd)
+  }
+}
