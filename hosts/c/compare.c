@@ -1,0 +1,124 @@
+// Compares three vehicles on a 60-foot covered bridge, and then shows each brace's worst loading.
+#include <stdio.h>
+#include <stdlib.h>
+#include <string.h>
+
+#include "truss.h"
+#include "wagon.h"
+
+enum { VEHICLE_COUNT = 3 };
+
+static const char *const vehicle_names[VEHICLE_COUNT] = {"hay wagon", "school bus", "fire engine"};
+
+// Each axle is its distance behind the front one in inches, and then its weight in pounds.
+static wagon_Axle hay_wagon[] = {{0, 2000}, {90, 5000}, {210, 4000}, {342, 4000}};
+static wagon_Axle school_bus[] = {{0, 9000}, {276, 17000}};
+static wagon_Axle fire_engine[] = {{0, 12000}, {174, 13000}, {228, 13000}};
+
+static const wagon_Vehicle vehicles[VEHICLE_COUNT] = {
+  {.axles = {.data = hay_wagon, .size = 4}},
+  {.axles = {.data = school_bus, .size = 2}},
+  {.axles = {.data = fire_engine, .size = 3}},
+};
+
+// A sidewalk that's 3 feet wide, at 60 pounds per square foot.
+static const wagon_Patch sidewalk = {.from = 0, .to = 720, .weight_per_length = 3 * 60 / 12.0};
+
+static bool answer(void *context, int64_t beam, wagon_MutableF64Slice forces) {
+  (void)context;
+  double loads[BEAM_COUNT] = {0};
+  loads[beam] = 1;
+  return truss_solve(loads, forces.data);
+}
+
+static wagon_RatingList rate(const wagon_Bridge *bridge, wagon_VehicleSlice crossing,
+                             wagon_PatchSlice patches) {
+  wagon_RatingListOrProblem ratings = wagon_Bridge_rate(bridge, crossing, patches);
+  if (ratings.kind != wagon_RatingListOrProblem_ok) {
+    fprintf(stderr, "The loads were refused, with problem %d.\n", ratings.failed.kind);
+    exit(1);
+  }
+  return ratings.ok;
+}
+
+static void print_comparison(const wagon_Bridge *bridge) {
+  printf("Highest and lowest forces in pounds, with no crowd. Tension is positive.\n\n%11s", "");
+  wagon_RatingList columns[VEHICLE_COUNT];
+  for (int i = 0; i < VEHICLE_COUNT; i++) {
+    columns[i] = rate(bridge, (wagon_VehicleSlice){&vehicles[i], 1}, (wagon_PatchSlice){NULL, 0});
+    printf("%19s", vehicle_names[i]);
+  }
+
+  for (int timber = 0; timber < TIMBER_COUNT; timber++) {
+    printf("\n%-11s", truss_timber_name(timber));
+    for (int i = 0; i < VEHICLE_COUNT; i++) {
+      const wagon_Rating *rating = &columns[i].data[timber];
+      if (rating->kind == wagon_Rating_rated) {
+        printf("%+11.0f%+8.0f", rating->rated.tension.force, rating->rated.compression.force);
+      } else {
+        printf("%19s", "not rated");
+      }
+    }
+  }
+
+  printf("\n");
+  for (int i = 0; i < VEHICLE_COUNT; i++) wagon_drop_RatingList(&columns[i]);
+}
+
+static void print_extreme(const wagon_Extreme *extreme) {
+  printf("  %+7.0f  permanent weight", extreme->force);
+  if (extreme->placement.is_some) {
+    const wagon_Placement *placement = &extreme->placement.value;
+    printf(", %s heading %s on", vehicle_names[placement->vehicle],
+           placement->heading == wagon_Heading_forward ? "to L6" : "to L0");
+    for (size_t i = 0; i < placement->axles.size; i++) {
+      wagon_Spot spot = placement->axles.data[i];
+      printf(spot.is_on_bridge ? " %lld" : " (%lld)", (long long)spot.position);
+    }
+  }
+
+  for (size_t i = 0; i < extreme->stretches.size; i++) {
+    printf(", crowd %.0f to %.0f", extreme->stretches.data[i].from, extreme->stretches.data[i].to);
+  }
+  printf("\n");
+}
+
+static void print_braces(const wagon_Bridge *bridge) {
+  printf("\nThe braces, with any vehicle and a crowd. Positions are in inches from L0, and axles in\n"
+         "parentheses are off the bridge.\n\n");
+  wagon_RatingList ratings =
+    rate(bridge, (wagon_VehicleSlice){vehicles, VEHICLE_COUNT}, (wagon_PatchSlice){&sidewalk, 1});
+
+  for (int timber = 0; timber < TIMBER_COUNT; timber++) {
+    if (!strstr(truss_timber_name(timber), "brace")) continue;
+    printf("%s\n", truss_timber_name(timber));
+
+    const wagon_Rating *rating = &ratings.data[timber];
+    if (rating->kind == wagon_Rating_rated) {
+      print_extreme(&rating->rated.tension);
+      print_extreme(&rating->rated.compression);
+    } else {
+      printf("  not rated\n");
+    }
+  }
+  wagon_drop_RatingList(&ratings);
+}
+
+int main(void) {
+  wagon_Beam beams[BEAM_COUNT];
+  for (int i = 0; i < BEAM_COUNT; i++) {
+    bool is_end = i == 0 || i == BEAM_COUNT - 1;
+    beams[i] = (wagon_Beam){.position = i * PANEL_LENGTH, .permanent_weight = is_end ? 3000 : 6000};
+  }
+
+  wagon_BridgeOrProblem bridge =
+    wagon_Bridge_new((wagon_BeamSlice){beams, BEAM_COUNT}, TIMBER_COUNT, answer, NULL);
+  if (bridge.kind != wagon_BridgeOrProblem_ok) {
+    fprintf(stderr, "The bridge was refused, with problem %d.\n", bridge.failed.kind);
+    return 1;
+  }
+
+  print_comparison(&bridge.ok);
+  print_braces(&bridge.ok);
+  wagon_drop_Bridge(&bridge.ok);
+}

@@ -1,0 +1,15 @@
+#!/bin/sh
+# Builds the library for C, and runs the programs that call it. It runs in the package's folder.
+set -eu
+
+stet build --lib c wagon.stet -o dist/c
+
+compile() {
+  cc -O2 -Wall -Wextra -iquote dist/c "hosts/c/$1.c" hosts/c/truss.c \
+    dist/c/wagon_rt.c dist/c/libwagon.a -pthread -lm -o "dist/$1"
+}
+
+compile compare
+dist/compare > dist/compare.txt
+grep -qxF 'brace L2-U3       -889   -5986      +2222  -10458      +4076  -14354' dist/compare.txt
+grep -qF '+4676  permanent weight, fire engine heading to L0 on 12 186 240, crowd 0 to 288' dist/compare.txt
