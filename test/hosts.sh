@@ -13,3 +13,6 @@ compile compare
 dist/compare > dist/compare.txt
 grep -qxF 'brace L2-U3       -889   -5986      +2222  -10458      +4076  -14354' dist/compare.txt
 grep -qF '+4676  permanent weight, fire engine heading to L0 on 12 186 240, crowd 0 to 288' dist/compare.txt
+
+compile test
+dist/test
