@@ -98,13 +98,32 @@ fn World.crossing_forces(self) -> List<F64> {
   forces
 }
 
-test "a vehicle's force is the worst that creeping across can find" (plan: Plan) {
-  world = world_of(plan)
+fn expect_worst_of_crossing(world: World) {
   forces = world.crossing_forces()
   for (extreme, sign) in world.extremes() {
     expect forces.all(force => sign * force <= sign * extreme.from_vehicle + rounding)
     expect forces.any(force => is_close(force, extreme.from_vehicle))
+    expect is_close(world.placed_force(extreme), extreme.from_vehicle)
   }
+}
+
+test "a vehicle's force is the worst that creeping across can find" (plan: Plan) {
+  expect_worst_of_crossing(world_of(plan))
+}
+
+// Generated bridges seldom have their worst place a hair off an end, and many of these do.
+test "the same holds for every small bridge under two axles" {
+  levels = [-2.0, 0.0, 1.0, 3.0]
+  expect_worst_of_crossing(World {
+    beams: [0, 2, 5].map(position => Beam { position: i32(position), permanent_weight: 0.0 }),
+    answers: [each(levels), each(levels), each(levels)],
+    vehicles: [
+      vehicle_of(VehiclePlan {
+        axles: [AxlePlan { gap: 1, weight: 2 }, AxlePlan { gap: i32(each(1..=6)), weight: 3 }],
+      }),
+    ],
+    patches: [],
+  })
 }
 
 test "the crowd stands wherever it makes things worse, and nowhere else" (plan: Plan) {
