@@ -55,10 +55,11 @@ pub fn Stop.spot_of(self, axle: Axle, line: Line) -> Spot {
 
 // Returns the force that a vehicle at `stop` puts in the timber.
 pub fn force(line: Line, vehicle: Vehicle, stop: Stop) -> F64 {
-  vehicle.axles.sum(axle => axle_force(line, axle, stop.spot_of(axle, line)))
+  vehicle.axles.sum(axle => axle_force(line, axle, stop))
 }
 
-fn axle_force(line: Line, axle: Axle, spot: Spot) -> F64 {
+fn axle_force(line: Line, axle: Axle, stop: Stop) -> F64 {
+  spot = stop.spot_of(axle, line)
   if spot.is_on_bridge { axle.weight * line.force_at(spot.position) } else { 0.0 }
 }
 

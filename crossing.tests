@@ -1,13 +1,11 @@
 import ./influence { Point }
 
 // Both end beams load this timber.
-const line = Line {
-  points: [
-    Point { position: 0, force: -1.0 },
-    Point { position: 8, force: 1.0 },
-    Point { position: 16, force: 0.5 },
-  ],
-}
+const line = Line([
+  Point { position: 0, force: -1.0 },
+  Point { position: 8, force: 1.0 },
+  Point { position: 16, force: 0.5 },
+])
 
 const cart = Vehicle { axles: [Axle { offset: 0, weight: 1.0 }, Axle { offset: 6, weight: 10.0 }] }
 

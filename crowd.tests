@@ -1,12 +1,10 @@
 // A diagonal's line, which crosses zero at 12.5.
-const diagonal = Line {
-  points: [
-    Point { position: 0, force: 0.0 },
-    Point { position: 10, force: -0.25 },
-    Point { position: 20, force: 0.75 },
-    Point { position: 40, force: 0.0 },
-  ],
-}
+const diagonal = Line([
+  Point { position: 0, force: 0.0 },
+  Point { position: 10, force: -0.25 },
+  Point { position: 20, force: 0.75 },
+  Point { position: 40, force: 0.0 },
+])
 
 fn patch(from: i32, to: i32, weight_per_length: F64) -> Patch {
   Patch { from, to, weight_per_length }
@@ -43,7 +41,7 @@ test "patches that meet or overlap add up, and are reported apart" {
 
 test "a patch can hold several stretches" {
   forces = [1.0, -1.0, 1.0]
-  line = Line { points: List.filled_by(3, i => Point { position: i32(4 * i), force: forces[i] }) }
+  line = Line(List.filled_by(3, i => Point { position: i32(4 * i), force: forces[i] }))
   expect worst(line, [patch(0, 8, 1.0)], :tension)
     == Crowd { force: 2.0, stretches: [stretch(0, 0.0, 2.0), stretch(0, 6.0, 8.0)] }
 }

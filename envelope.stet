@@ -53,6 +53,8 @@ pub fn find(line: Line, loads: Loads) -> Envelope? {
 }
 
 fn try_stops(line: Line, vehicles: [Vehicle]) -> List<Trial> {
+  claim every trial in result { trial.vehicle < vehicles.size }
+
   var trials = List<Trial>()
   for index, vehicle in vehicles {
     for stop in crossing.stops(line, vehicle) {
@@ -65,6 +67,10 @@ fn try_stops(line: Line, vehicles: [Vehicle]) -> List<Trial> {
 
 // Returns the first of the worst trials, or none if an empty bridge is as bad.
 fn worst(trials: [Trial], sense: Sense) -> Trial? {
+  claim if result is some(chosen) {
+    any trial in trials { identical(trial, chosen) }
+  }
+
   var found: Trial? = none
   for trial in trials {
     if sense.is_worse(trial.force, found?.force else 0.0) { found = trial }
@@ -75,6 +81,8 @@ fn worst(trials: [Trial], sense: Sense) -> Trial? {
 
 // The model is linear, so the vehicle and the crowd can each find their own worst place.
 fn extreme(line: Line, loads: Loads, trials: [Trial], sense: Sense) -> Extreme {
+  proved require every trial in trials { trial.vehicle < loads.vehicles.size }
+
   trial = worst(trials, sense)
   from_vehicle = trial?.force else 0.0
   people = crowd.worst(line, loads.patches, sense)
@@ -90,6 +98,8 @@ fn extreme(line: Line, loads: Loads, trials: [Trial], sense: Sense) -> Extreme {
 }
 
 fn placement(line: Line, vehicles: [Vehicle], trial: Trial) -> Placement {
+  require trial.vehicle < vehicles.size
+
   axles = vehicles[trial.vehicle].axles.map(axle => trial.stop.spot_of(axle, line))
   Placement { vehicle: trial.vehicle, heading: trial.stop.heading, axles }
 }

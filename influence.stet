@@ -14,9 +14,16 @@ pub fn Sense.is_worse(self, force: F64, than: F64) -> Bool {
 pub data Point { position: i32, force: F64 }
 
 // The deck runs from the first point to the last.
-pub data Line { points: List<Point> } where is_deck(points)
+pub type Line { pub readonly points: List<Point> }
+  claim is_deck(@points)
 
-pub fn is_deck(points: [Point]) -> Bool {
+pub fn Line.new(take points: List<Point>) -> Line {
+  proved require is_deck(points)
+
+  Line { points }
+}
+
+pub spec fn is_deck(points: [Point]) -> Bool {
   points.size >= 2 and every i in 1..points.size { points[i - 1].position < points[i].position }
 }
 

@@ -1,5 +1,8 @@
 // Finds where a row of axles strains each timber of a bridge most.
 
+// A panic would end the caller's program.
+must not panic
+
 import ./crossing { Vehicle }
 import ./crowd { Patch }
 import ./envelope { Envelope, Loads }
@@ -49,6 +52,12 @@ pub type Bridge {
   // `answers[beam][timber]` is the force for a unit load. It's missing if it isn't finite.
   answers: List<List<F64>>,
 }
+  claim is_in_order(@beams) and @beams.size >= 2 and @answers.size == @beams.size
+  claim every forces in @answers { forces.size == @timber_count }
+
+spec fn is_in_order(beams: [Beam]) -> Bool {
+  every i in 1..beams.size { beams[i - 1].position < beams[i].position }
+}
 
 // Asks the model one question for each beam, in order, and keeps the answers for later ratings. The
 // deck runs from the first beam to the last.
@@ -59,9 +68,13 @@ pub type Bridge {
 // all of that beam's answers are missing.
 export fn Bridge.new(
   beams: [Beam],
-  timber_count: Int,
+  timber_count: i32,
   model: fn(Size, edit [F64]) -> Bool,
 ) -> Bridge fails Problem {
+  claim if succeeds {
+    identical(result.beams, beams) and result.timber_count == timber_count
+  }
+
   check_beams(beams)
   if timber_count < 1 { fail :no_timbers }
 
@@ -75,13 +88,36 @@ export fn Bridge.new(
 // vehicles side by side, rate each in a call of its own. A crowd fills whichever parts of the
 // patches make that extreme worse. Either list may be empty.
 export fn Bridge.rate(self, vehicles: [Vehicle], patches: [Patch]) -> List<Rating> fails Problem {
+  claim succeeds == (vehicles.all(is_valid_vehicle) and patches.all(is_valid_patch))
+  claim if succeeds { result.size == @timber_count }
+
+  // A timber is left unanswered exactly when one of its own answers is missing.
+  claim if succeeds {
+    every timber, rating in result {
+      (rating is :unanswered(_)) == any forces in @answers { not forces[timber].is_finite() }
+    }
+  }
+
   for index, vehicle in vehicles { check_vehicle(vehicle, index) }
   for index, patch in patches { check_patch(patch, index) }
 
   List.filled_by(@timber_count, timber => @rate_timber(timber, vehicles, patches))
 }
 
+spec fn is_valid_vehicle(vehicle: Vehicle) -> Bool {
+  axles = vehicle.axles
+  axles.size > 0
+    and every axle in axles { axle.weight.is_finite() and axle.weight >= 0.0 }
+    and every i in 1..axles.size { axles[i - 1].offset < axles[i].offset }
+}
+
+spec fn is_valid_patch(patch: Patch) -> Bool {
+  patch.from <= patch.to and patch.weight_per_length.is_finite() and patch.weight_per_length >= 0.0
+}
+
 fn Bridge.rate_timber(self, timber: Size, vehicles: [Vehicle], patches: [Patch]) -> Rating {
+  require timber < @timber_count
+
   if @first_gap(timber) is some(beam) { return :unanswered(beam) }
 
   loads = Loads { permanent: @permanent_force(timber), vehicles, patches }
@@ -133,18 +169,22 @@ fn ask(model: fn(Size, edit [F64]) -> Bool, beam: Size, timber_count: Size) -> L
 
 // Returns the first beam for which the model gave this timber no answer.
 fn Bridge.first_gap(self, timber: Size) -> Size? {
+  require timber < @timber_count
+
   @answers.find_where(forces => not forces[timber].is_finite())
 }
 
 fn Bridge.line_of(self, timber: Size) -> Line {
-  Line {
-    points: List.filled_by(@beams.size, beam => {
-      Point { position: @beams[beam].position, force: @answers[beam][timber] }
-    }),
-  }
+  require timber < @timber_count
+
+  Line(List.filled_by(@beams.size, beam => {
+    Point { position: @beams[beam].position, force: @answers[beam][timber] }
+  }))
 }
 
 fn Bridge.permanent_force(self, timber: Size) -> F64 {
+  require timber < @timber_count
+
   var total = 0.0
   for index, beam in @beams { total += beam.permanent_weight * @answers[index][timber] }
   total

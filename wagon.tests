@@ -9,7 +9,7 @@ fn beams_at(positions: [i32], permanent_weight: F64 = 0.0) -> List<Beam> {
 
 // Makes a bridge whose model reads its answers from `lines[timber][beam]`.
 fn bridge_of(beams: [Beam], lines: [List<F64>]) -> Bridge {
-  Bridge.new(beams, lines.size, (beam, edit forces) => {
+  Bridge.new(beams, i32(lines.size), (beam, edit forces) => {
     for timber, line in lines { forces[timber] = line[beam] }
     true
   })
@@ -59,7 +59,7 @@ test "what a model wrote before it gave up is a gap" {
   expect bridge.first_gap(0) == 1 and bridge.first_gap(1) == 1
 }
 
-fn unasked_bridge(beams: [Beam], timber_count: Int) -> Bridge {
+fn unasked_bridge(beams: [Beam], timber_count: i32) -> Bridge {
   Bridge.new(beams, timber_count, (_, edit _forces) => panic("the model was asked"))
 }
 
