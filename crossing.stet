@@ -63,18 +63,40 @@ fn axle_force(line: Line, axle: Axle, stop: Stop) -> F64 {
   if spot.is_on_bridge { axle.weight * line.force_at(spot.position) } else { 0.0 }
 }
 
+// Whether a stop puts an axle on a floor beam, or a hair beyond an end one.
+pub spec fn is_critical(line: Line, vehicle: Vehicle, stop: Stop) -> Bool {
+  any axle in vehicle.axles { is_at_beam(line, stop.position_of(axle), stop.nudge) }
+}
+
+pub spec fn is_at_beam(line: Line, position: Int, nudge: Nudge) -> Bool {
+  match nudge {
+    :exact => any point in line.points { position == point.position }
+    :lower => position == line.points[0].position
+    :higher => position == line.points[line.points.size - 1].position
+  }
+}
+
 // Lists every stop that can be the worst. The force is linear in the vehicle's position until an
 // axle reaches a beam, so nothing in between is worse than both of the stops around it.
 pub fn stops(line: Line, vehicle: Vehicle) -> List<Stop> {
-  var found = List<Stop>()
-  for heading in Heading.all {
-    for axle in vehicle.axles {
-      for point in line.points { found.push(stop_with(axle, point.position, heading, :exact)) }
-      found.push(stop_with(axle, line.start(), heading, :lower))
-      found.push(stop_with(axle, line.end(), heading, :higher))
+  claim every stop: Stop {
+    if is_critical(line, vehicle, stop) { result.has(stop) }
+  }
+
+  vehicle.axles.flat_map(axle => stops_for(line, axle, :forward))
+    + vehicle.axles.flat_map(axle => stops_for(line, axle, :backward))
+}
+
+fn stops_for(line: Line, axle: Axle, heading: Heading) -> List<Stop> {
+  claim every stop: Stop {
+    if stop.heading == heading and is_at_beam(line, stop.position_of(axle), stop.nudge) {
+      result.has(stop)
     }
   }
 
+  var found = line.points.map(point => stop_with(axle, point.position, heading, :exact))
+  found.push(stop_with(axle, line.start(), heading, :lower))
+  found.push(stop_with(axle, line.end(), heading, :higher))
   found
 }
 

@@ -39,8 +39,21 @@ pub data Loads { permanent: F64, vehicles: [Vehicle], patches: [Patch] }
 // The force from one of the vehicles at one of its stops.
 data Trial { vehicle: Size, stop: Stop, force: F64 }
 
+// Whether no vehicle at a critical stop goes beyond the envelope.
+pub spec fn Envelope.covers(self, line: Line, vehicles: [Vehicle]) -> Bool {
+  every vehicle in vehicles {
+    every stop: Stop {
+      if crossing.is_critical(line, vehicle, stop) {
+        @compression.from_vehicle <= crossing.force(line, vehicle, stop) <= @tension.from_vehicle
+      }
+    }
+  }
+}
+
 // Returns none if a force is too large for a float.
 pub fn find(line: Line, loads: Loads) -> Envelope? {
+  claim if result is some(found) { found.covers(line, loads.vehicles) }
+
   trials = try_stops(line, loads.vehicles)
 
   // A NaN loses every comparison, so its stop would be passed over.
@@ -54,6 +67,13 @@ pub fn find(line: Line, loads: Loads) -> Envelope? {
 
 fn try_stops(line: Line, vehicles: [Vehicle]) -> List<Trial> {
   claim every trial in result { trial.vehicle < vehicles.size }
+  claim every vehicle in vehicles {
+    every stop: Stop {
+      if crossing.is_critical(line, vehicle, stop) {
+        any trial in result { identical(trial.force, crossing.force(line, vehicle, stop)) }
+      }
+    }
+  }
 
   var trials = List<Trial>()
   for index, vehicle in vehicles {
@@ -70,6 +90,8 @@ fn worst(trials: [Trial], sense: Sense) -> Trial? {
   claim if result is some(chosen) {
     any trial in trials { identical(trial, chosen) }
   }
+
+  claim every trial in trials { not sense.is_worse(trial.force, result?.force else 0.0) }
 
   var found: Trial? = none
   for trial in trials {

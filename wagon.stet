@@ -98,6 +98,13 @@ export fn Bridge.rate(self, vehicles: [Vehicle], patches: [Patch]) -> List<Ratin
     }
   }
 
+  // No position that puts an axle on a beam is overlooked.
+  claim if succeeds {
+    every timber, rating in result {
+      if rating is :rated(found) { found.covers(@line_of(timber), vehicles) }
+    }
+  }
+
   for index, vehicle in vehicles { check_vehicle(vehicle, index) }
   for index, patch in patches { check_patch(patch, index) }
 
