@@ -35,14 +35,17 @@ pub type Front = Int where -(1 << 32) <= it <= 1 << 32
 // A place where a vehicle is stopped to measure the forces.
 pub data Stop { heading: Heading, front: Front, nudge: Nudge = :exact }
 
-pub fn Stop.position_of(self, axle: Axle) -> Int {
+fn Stop.position_of(self, axle: Axle) -> Int {
   match @heading {
     :forward => @front - axle.offset
     :backward => @front + axle.offset
   }
 }
 
-pub fn Stop.spot_of(self, axle: Axle, line: Line) -> Spot {
+fn Stop.spot_of(self, axle: Axle, line: Line) -> Spot {
+  // An axle that's exactly on an end beam is on the bridge.
+  claim if @nudge is :exact and is_at_beam(line, result.position, :exact) { result.is_on_bridge }
+
   position = @position_of(axle)
   is_on_bridge = match @nudge {
     :exact => line.start() <= position <= line.end()
@@ -53,14 +56,53 @@ pub fn Stop.spot_of(self, axle: Axle, line: Line) -> Spot {
   Spot { position, is_on_bridge }
 }
 
-// Returns the force that a vehicle at `stop` puts in the timber.
-pub fn force(line: Line, vehicle: Vehicle, stop: Stop) -> F64 {
-  vehicle.axles.sum(axle => axle_force(line, axle, stop))
+// Whether `spots` has the vehicle's axles in order and exactly as far apart as they are, with those
+// between the ends on the bridge, and those beyond them off it.
+pub spec fn is_layout_of(spots: [Spot], vehicle: Vehicle, heading: Heading, line: Line) -> Bool {
+  axles = vehicle.axles
+  (start, end) = (line.points[0].position, line.points[line.points.size - 1].position)
+  spots.size == axles.size and every i, spot in spots {
+    behind = axles[i].offset - axles[0].offset
+    spot.position == spots[0].position + (if heading is :forward { -behind } else { behind })
+      and if spot.is_on_bridge {
+        start <= spot.position <= end
+      } else {
+        not start < spot.position < end
+      }
+  }
 }
 
-fn axle_force(line: Line, axle: Axle, stop: Stop) -> F64 {
-  spot = stop.spot_of(axle, line)
-  if spot.is_on_bridge { axle.weight * line.force_at(spot.position) } else { 0.0 }
+// The force from the first `count` axles, where those that are off the bridge are left out.
+pub spec fn force_from(spots: [Spot], vehicle: Vehicle, line: Line, count: Int) -> F64 {
+  decreases count
+
+  if not 0 < count <= min(spots.size, vehicle.axles.size) { return 0.0 }
+  others = force_from(spots, vehicle, line, count - 1)
+  spot = spots[count - 1]
+  if not (spot.is_on_bridge and line.start() <= spot.position <= line.end()) { return others }
+  others + vehicle.axles[count - 1].weight * line.force_at(spot.position)
+}
+
+pub fn spots(line: Line, vehicle: Vehicle, stop: Stop) -> List<Spot> {
+  claim is_layout_of(result, vehicle, stop.heading, line)
+
+  vehicle.axles.map(axle => stop.spot_of(axle, line))
+}
+
+// Returns the force that a vehicle at `stop` puts in the timber.
+pub fn force(line: Line, vehicle: Vehicle, stop: Stop) -> F64 {
+  spec placed = vehicle.axles.map(axle => stop.spot_of(axle, line))
+  claim identical(result, force_from(placed, vehicle, line, placed.size))
+
+  var total = 0.0
+  for index, axle in vehicle.axles {
+    invariant identical(total, force_from(placed, vehicle, line, index))
+
+    spot = stop.spot_of(axle, line)
+    if spot.is_on_bridge { total += axle.weight * line.force_at(spot.position) }
+  }
+
+  total
 }
 
 // Whether a stop puts an axle on a floor beam, or a hair beyond an end one.
@@ -68,7 +110,7 @@ pub spec fn is_critical(line: Line, vehicle: Vehicle, stop: Stop) -> Bool {
   any axle in vehicle.axles { is_at_beam(line, stop.position_of(axle), stop.nudge) }
 }
 
-pub spec fn is_at_beam(line: Line, position: Int, nudge: Nudge) -> Bool {
+spec fn is_at_beam(line: Line, position: Int, nudge: Nudge) -> Bool {
   match nudge {
     :exact => any point in line.points { position == point.position }
     :lower => position == line.points[0].position

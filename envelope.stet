@@ -50,9 +50,28 @@ pub spec fn Envelope.covers(self, line: Line, vehicles: [Vehicle]) -> Bool {
   }
 }
 
+// Whether the reported vehicle keeps its shape, and its axles on the bridge cause its force.
+pub spec fn Extreme.is_placed_truly(self, line: Line, vehicles: [Vehicle]) -> Bool {
+  placed = @placement else return @from_vehicle == 0.0
+  vehicle = vehicles.get(placed.vehicle) else return false
+  crossing.is_layout_of(placed.axles, vehicle, placed.heading, line)
+    and identical(
+      @from_vehicle,
+      crossing.force_from(placed.axles, vehicle, line, placed.axles.size),
+    )
+}
+
+spec fn Trial.is_true(self, line: Line, vehicles: [Vehicle]) -> Bool {
+  @vehicle < vehicles.size and identical(@force, crossing.force(line, vehicles[@vehicle], @stop))
+}
+
 // Returns none if a force is too large for a float.
 pub fn find(line: Line, loads: Loads) -> Envelope? {
   claim if result is some(found) { found.covers(line, loads.vehicles) }
+  claim if result is some(found) {
+    found.tension.is_placed_truly(line, loads.vehicles)
+      and found.compression.is_placed_truly(line, loads.vehicles)
+  }
 
   trials = try_stops(line, loads.vehicles)
 
@@ -66,7 +85,7 @@ pub fn find(line: Line, loads: Loads) -> Envelope? {
 }
 
 fn try_stops(line: Line, vehicles: [Vehicle]) -> List<Trial> {
-  claim every trial in result { trial.vehicle < vehicles.size }
+  claim every trial in result { trial.is_true(line, vehicles) }
   claim every vehicle in vehicles {
     every stop: Stop {
       if crossing.is_critical(line, vehicle, stop) {
@@ -103,7 +122,8 @@ fn worst(trials: [Trial], sense: Sense) -> Trial? {
 
 // The model is linear, so the vehicle and the crowd can each find their own worst place.
 fn extreme(line: Line, loads: Loads, trials: [Trial], sense: Sense) -> Extreme {
-  proved require every trial in trials { trial.vehicle < loads.vehicles.size }
+  proved require every trial in trials { trial.is_true(line, loads.vehicles) }
+  claim result.is_placed_truly(line, loads.vehicles)
 
   trial = worst(trials, sense)
   from_vehicle = trial?.force else 0.0
@@ -122,6 +142,6 @@ fn extreme(line: Line, loads: Loads, trials: [Trial], sense: Sense) -> Extreme {
 fn placement(line: Line, vehicles: [Vehicle], trial: Trial) -> Placement {
   require trial.vehicle < vehicles.size
 
-  axles = vehicles[trial.vehicle].axles.map(axle => trial.stop.spot_of(axle, line))
+  axles = crossing.spots(line, vehicles[trial.vehicle], trial.stop)
   Placement { vehicle: trial.vehicle, heading: trial.stop.heading, axles }
 }

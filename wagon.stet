@@ -105,6 +105,16 @@ export fn Bridge.rate(self, vehicles: [Vehicle], patches: [Patch]) -> List<Ratin
     }
   }
 
+  // The reported axles keep their spacing, and those on the bridge cause the vehicle's force.
+  claim if succeeds {
+    every timber, rating in result {
+      if rating is :rated(found) {
+        found.tension.is_placed_truly(@line_of(timber), vehicles)
+          and found.compression.is_placed_truly(@line_of(timber), vehicles)
+      }
+    }
+  }
+
   for index, vehicle in vehicles { check_vehicle(vehicle, index) }
   for index, patch in patches { check_patch(patch, index) }
 
