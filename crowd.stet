@@ -27,6 +27,8 @@ data Piece { from: F64, to: F64, mean: F64 }
 
 // Fills each part of each patch where weight makes the force worse, and leaves the rest empty.
 pub fn worst(line: Line, patches: [Patch], sense: Sense) -> Crowd {
+  claim if sense is :tension { result.force >= 0.0 } else { result.force <= 0.0 }
+
   var crowd = Crowd {}
   for index, patch in patches {
     for piece in pieces(line, patch) {

@@ -61,6 +61,17 @@ pub spec fn Extreme.is_placed_truly(self, line: Line, vehicles: [Vehicle]) -> Bo
     )
 }
 
+// Whether the force is the sum of its parts, and the live ones pull the way that they should.
+pub spec fn Extreme.adds_up(self, permanent: F64, sense: Sense) -> Bool {
+  @force.is_finite()
+    and identical(@from_permanent, permanent)
+    and @force == @from_permanent + @from_vehicle + @from_crowd
+    and match sense {
+      :tension => @from_vehicle >= 0.0 and @from_crowd >= 0.0
+      :compression => @from_vehicle <= 0.0 and @from_crowd <= 0.0
+    }
+}
+
 spec fn Trial.is_true(self, line: Line, vehicles: [Vehicle]) -> Bool {
   @vehicle < vehicles.size and identical(@force, crossing.force(line, vehicles[@vehicle], @stop))
 }
@@ -71,6 +82,11 @@ pub fn find(line: Line, loads: Loads) -> Envelope? {
   claim if result is some(found) {
     found.tension.is_placed_truly(line, loads.vehicles)
       and found.compression.is_placed_truly(line, loads.vehicles)
+  }
+
+  claim if result is some(found) {
+    found.tension.adds_up(loads.permanent, :tension)
+      and found.compression.adds_up(loads.permanent, :compression)
   }
 
   trials = try_stops(line, loads.vehicles)
@@ -110,6 +126,7 @@ fn worst(trials: [Trial], sense: Sense) -> Trial? {
     any trial in trials { identical(trial, chosen) }
   }
 
+  claim if result is some(chosen) { sense.is_worse(chosen.force, 0.0) }
   claim every trial in trials { not sense.is_worse(trial.force, result?.force else 0.0) }
 
   var found: Trial? = none
@@ -124,6 +141,7 @@ fn worst(trials: [Trial], sense: Sense) -> Trial? {
 fn extreme(line: Line, loads: Loads, trials: [Trial], sense: Sense) -> Extreme {
   proved require every trial in trials { trial.is_true(line, loads.vehicles) }
   claim result.is_placed_truly(line, loads.vehicles)
+  claim if result.force.is_finite() { result.adds_up(loads.permanent, sense) }
 
   trial = worst(trials, sense)
   from_vehicle = trial?.force else 0.0

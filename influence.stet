@@ -34,6 +34,9 @@ pub fn Line.end(self) -> i32 { @points[@points.size - 1].position }
 // lever rule, so the line is straight between them.
 pub fn Line.force_at(self, position: Int) -> F64 {
   require @start() <= position <= @end()
+  claim every point in @points {
+    if point.position == position { identical(result, point.force) }
+  }
 
   next = @points.partition_point(point => point.position < position)
   right = @points[next]

@@ -115,6 +115,16 @@ export fn Bridge.rate(self, vehicles: [Vehicle], patches: [Patch]) -> List<Ratin
     }
   }
 
+  // Permanent weight is always counted, and neither a vehicle nor a crowd ever relieves it.
+  claim if succeeds {
+    every timber, rating in result {
+      if rating is :rated(found) {
+        found.tension.adds_up(@permanent_force(timber), :tension)
+          and found.compression.adds_up(@permanent_force(timber), :compression)
+      }
+    }
+  }
+
   for index, vehicle in vehicles { check_vehicle(vehicle, index) }
   for index, patch in patches { check_patch(patch, index) }
 
@@ -193,6 +203,10 @@ fn Bridge.first_gap(self, timber: Size) -> Size? {
 
 fn Bridge.line_of(self, timber: Size) -> Line {
   require timber < @timber_count
+  claim result.points.size == @beams.size
+  claim every beam, point in result.points {
+    point.position == @beams[beam].position and identical(point.force, @answers[beam][timber])
+  }
 
   Line(List.filled_by(@beams.size, beam => {
     Point { position: @beams[beam].position, force: @answers[beam][timber] }
