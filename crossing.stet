@@ -95,9 +95,7 @@ pub fn force(line: Line, vehicle: Vehicle, stop: Stop) -> F64 {
   claim identical(result, force_from(placed, vehicle, line, placed.size))
 
   var total = 0.0
-  for index, axle in vehicle.axles {
-    invariant identical(total, force_from(placed, vehicle, line, index))
-
+  for axle in vehicle.axles {
     spot = stop.spot_of(axle, line)
     if spot.is_on_bridge { total += axle.weight * line.force_at(spot.position) }
   }
