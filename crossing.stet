@@ -46,6 +46,10 @@ fn Stop.spot_of(self, axle: Axle, line: Line) -> Spot {
   // An axle that's exactly on an end beam is on the bridge.
   claim if @nudge is :exact and is_at_beam(line, result.position, :exact) { result.is_on_bridge }
 
+  // A nudge takes it off just the end that it points beyond.
+  claim if is_at_beam(line, result.position, :lower) { result.is_on_bridge == (@nudge != :lower) }
+  claim if is_at_beam(line, result.position, :higher) { result.is_on_bridge == (@nudge != :higher) }
+
   position = @position_of(axle)
   is_on_bridge = match @nudge {
     :exact => line.start() <= position <= line.end()
@@ -83,6 +87,7 @@ pub spec fn force_from(spots: [Spot], vehicle: Vehicle, line: Line, count: Int) 
   others + vehicle.axles[count - 1].weight * line.force_at(spot.position)
 }
 
+// Returns where each axle stands.
 pub fn spots(line: Line, vehicle: Vehicle, stop: Stop) -> List<Spot> {
   claim is_layout_of(result, vehicle, stop.heading, line)
 
