@@ -22,3 +22,16 @@
 5. A timber with a missing model answer is never rated, and a gap for one timber doesn't cost the
    others their ratings.
 6. Permanent weight is always counted, and a crowd never makes a rating milder.
+
+## Other rules
+- Weights have to be finite and not negative. Beams' positions and axles' offsets have to rise
+  strictly. A bridge needs two beams and a timber, a vehicle needs an axle, and a patch can't end
+  before it begins. Anything else fails the whole call, which names the first fault.
+- An axle that's exactly on an end beam is on the bridge. One that's reported there as off the bridge
+  is a hair beyond it, and the force is the limit as it comes up to the beam.
+- The empty bridge is an arrangement too. An extreme has no vehicle if none makes it worse.
+- Where arrangements tie exactly, the earlier vehicle is reported, and then the forward heading.
+- Patches that overlap add up, and the parts beyond the end beams are ignored.
+- The model's answers are used as given, so its rounding noise, such as 1e-17 for 0, can attract a
+  vehicle or a crowd whose force is as small.
+- A timber with a force too large for a double gets `overflow`, and no rating.
