@@ -1,0 +1,270 @@
+// Rates bridges of the size that an engineer would bring: many timbers, uneven panels in inches or
+// millimeters, and an origin anywhere. They're checked by a model that shares no code with the
+// library. model.tests has small bridges, where axles meet beams and ends together more often.
+
+import random { Rng }
+import ../crossing { Axle, Vehicle }
+import ../crowd { Patch }
+import ../envelope { Extreme }
+import ../wagon { Beam, Bridge }
+
+table Unit   | per_foot: Int {
+  inch       | 12
+  millimeter | 305
+}
+
+// The last two put a beam at the very end of what a position can hold.
+type Origin = first_beam | midspan | last_beam | far_behind | far_ahead
+
+// `lines[timber][beam]` is the model's answer.
+data Site {
+  beams: List<Beam>,
+  lines: List<List<F64>>,
+  vehicles: List<Vehicle>,
+  patches: List<Patch>,
+}
+
+fn draw_site(seed: u64, unit: Unit, origin: Origin) -> Site {
+  var rng = random.new(seed)
+  beams = draw_beams(edit rng, unit, origin)
+  Site {
+    beams,
+    lines: List.filled_by(rng.between(2, 24), _ => draw_line(edit rng, beams.size)),
+    vehicles: List.filled_by(rng.between(0, 8), _ => draw_vehicle(edit rng, unit)),
+    patches: List.filled_by(rng.between(0, 8), _ => draw_patch(edit rng, unit, beams)),
+  }
+}
+
+fn draw_beams(edit rng: Rng, unit: Unit, origin: Origin) -> List<Beam> {
+  var distances: List<Int> = [0], span = 0
+  for _ in 0..rng.between(1, 24) {
+    span += rng.between(2 * unit.per_foot, 14 * unit.per_foot)
+    distances.push(span)
+  }
+
+  start = match origin {
+    :first_beam => 0
+    :midspan => -span / 2
+    :last_beam => -span
+    :far_behind => i32.max_value() - span
+    :far_ahead => Int(i32.min_value())
+  }
+
+  distances.map(distance => {
+    Beam { position: i32(start + distance), permanent_weight: 8000.0 * rng.float() }
+  })
+}
+
+// Most timbers feel nothing of a load on an abutment, and some feel only a few beams.
+fn draw_line(edit rng: Rng, beam_count: Size) -> List<F64> {
+  feels_ends = rng.chance(0.4)
+  density = if rng.chance(0.25) { 0.2 } else { 1.0 }
+  List.filled_by(beam_count, beam => {
+    is_felt = (feels_ends or 0 < beam < beam_count - 1) and rng.chance(density)
+    if is_felt { 6.0 * rng.float() - 3.0 } else { 0.0 }
+  })
+}
+
+fn draw_vehicle(edit rng: Rng, unit: Unit) -> Vehicle {
+  var axles = List<Axle>(), offset = rng.between(0, 4 * unit.per_foot)
+  for _ in 0..rng.between(1, 9) {
+    axles.push(Axle { offset: i32(offset), weight: 24_000.0 * rng.float() })
+    offset += rng.between(3 * unit.per_foot, 30 * unit.per_foot)
+  }
+
+  Vehicle { axles }
+}
+
+// A patch may run past either end, or miss the bridge.
+fn draw_patch(edit rng: Rng, unit: Unit, beams: [Beam]) -> Patch {
+  approach = 20 * unit.per_foot
+  low = max(Int(beams[0].position) - approach, i32.min_value())
+  high = min(Int(beams[beams.size - 1].position) + approach, i32.max_value())
+  (a, b) = (i32(rng.between(low, high)), i32(rng.between(low, high)))
+  weight_per_length = 900.0 * rng.float() / F64(unit.per_foot)
+  Patch { from: min(a, b), to: max(a, b), weight_per_length }
+}
+
+// One of a timber's two extremes, with the sign that makes a worse force larger.
+data Outcome { line: List<F64>, extreme: Extreme, sign: F64 }
+
+fn Site.outcomes(self) -> List<Outcome> {
+  bridge = Bridge.new(@beams, i32(@lines.size), (beam, edit forces) => {
+    for timber, line in @lines { forces[timber] = line[beam] }
+    true
+  })
+
+  ratings = bridge.rate(@vehicles, @patches)
+  expect ratings.size == @lines.size
+
+  var outcomes = List<Outcome>()
+  for timber, line in @lines {
+    :rated(found) = ratings[timber] else panic("it wasn't rated")
+    outcomes.push(Outcome { line, extreme: found.tension, sign: 1.0 })
+    outcomes.push(Outcome { line, extreme: found.compression, sign: -1.0 })
+  }
+
+  outcomes
+}
+
+fn Site.start(self) -> Int { @beams[0].position }
+fn Site.end(self) -> Int { @beams[@beams.size - 1].position }
+
+// The force for a unit load that's on the bridge.
+fn Site.unit_force(self, line: [F64], at: F64) -> F64 {
+  var i = 1
+  while F64(@beams[i].position) < at { i += 1 }
+  (left, right) = (F64(@beams[i - 1].position), F64(@beams[i].position))
+  (line[i - 1] * (right - at) + line[i] * (at - left)) / (right - left)
+}
+
+// In pounds, where forces run to hundreds of thousands.
+const rounding = 1e-6
+
+// A stretch can end between whole positions. Two billion units from the origin, a double only holds
+// that place to 1e-7 of a unit, and a crowd can put over 100 pounds in a timber for each unit.
+const crowd_rounding = 1e-3
+
+// An axle is this many hairs beyond its position.
+const hairs = [-1, 0, 1]
+
+fn Site.is_on_bridge(self, position: Int, hair: Int) -> Bool {
+  3 * @start() <= 3 * position + hair <= 3 * @end()
+}
+
+fn Site.vehicle_force(self, line: [F64], axles: [Axle], positions: [Int], hair: Int) -> F64 {
+  var total = 0.0
+  for i, position in positions {
+    if @is_on_bridge(position, hair) { total += axles[i].weight * @unit_force(line, F64(position)) }
+  }
+
+  total
+}
+
+// `direction` is 1 for a vehicle that's going forward, and -1 for one that's going backward.
+fn positions_of(axles: [Axle], front: Int, direction: Int) -> List<Int> {
+  axles.map(axle => front - direction * axle.offset)
+}
+
+// The forces with each axle on each beam and a hair to each side, and at 50 other places.
+fn Site.crossing_forces(self, line: [F64], axles: [Axle]) -> List<F64> {
+  var forces = List<F64>()
+  reach = Int(axles[axles.size - 1].offset)
+  for direction in [1, -1] {
+    var fronts = @beams.flat_map(beam => axles.map(axle => beam.position + direction * axle.offset))
+    for step in 0..50 {
+      fronts.push(@start() - reach + (@end() - @start() + 2 * reach) * step / 49)
+    }
+
+    for front in fronts {
+      positions = positions_of(axles, front, direction)
+      forces.push(@vehicle_force(line, axles, positions, 0))
+
+      // A hair only matters at an end.
+      if positions.has(@start()) or positions.has(@end()) {
+        for hair in [-1, 1] { forces.push(@vehicle_force(line, axles, positions, hair)) }
+      }
+    }
+  }
+
+  forces
+}
+
+// The force from a reported vehicle, whose axles have to keep their spacing, and to be on or off
+// the bridge as one position of the whole vehicle would have them.
+fn Site.placed_force(self, line: [F64], extreme: Extreme) -> F64 {
+  placement = extreme.placement else return 0.0
+  axles = @vehicles[placement.vehicle].axles
+  direction = if placement.heading is :forward { 1 } else { -1 }
+  front = placement.axles[0].position + direction * axles[0].offset
+  positions = positions_of(axles, front, direction)
+  expect placement.axles.map(spot => spot.position) == positions
+
+  fitting = hairs.filter(hair => {
+    placement.axles.all(spot => spot.is_on_bridge == @is_on_bridge(spot.position, hair))
+  })
+
+  expect not fitting.is_empty()
+  @vehicle_force(line, axles, positions, fitting[0])
+}
+
+test "no place is worse than the one where the vehicle is reported" (
+  seed: u64,
+  unit: Unit,
+  origin: Origin,
+) {
+  site = draw_site(seed, unit, origin)
+  for found in site.outcomes().chunks(2) {
+    line = found[0].line
+    forces = [0.0] + site.vehicles.flat_map(vehicle => site.crossing_forces(line, vehicle.axles))
+    for Outcome { extreme, sign, .. } in found {
+      expect forces.all(force => sign * force <= sign * extreme.from_vehicle + rounding)
+      expect (site.placed_force(line, extreme) - extreme.from_vehicle).abs() <= rounding
+    }
+  }
+}
+
+test "every beam's weight is in both extremes of every timber" (
+  seed: u64,
+  unit: Unit,
+  origin: Origin,
+) {
+  site = draw_site(seed, unit, origin)
+  for Outcome { line, extreme, .. } in site.outcomes() {
+    permanent = site.beams.sum(beam => {
+      beam.permanent_weight * site.unit_force(line, F64(beam.position))
+    })
+
+    expect (extreme.from_permanent - permanent).abs() <= rounding
+    expect (extreme.force - permanent - extreme.from_vehicle - extreme.from_crowd).abs() <= rounding
+  }
+}
+
+// Adds up `area` over the part of each panel that's between `from` and `to`. It's given the forces
+// at that part's two ends, and returns the area for a length of 1.
+fn Site.area_under(self, line: [F64], from: F64, to: F64, area: fn(F64, F64) -> F64) -> F64 {
+  var total = 0.0
+  for i in 1..@beams.size {
+    (left, right) = (max(from, F64(@beams[i - 1].position)), min(to, F64(@beams[i].position)))
+    if left < right {
+      total += (right - left) * area(@unit_force(line, left), @unit_force(line, right))
+    }
+  }
+
+  total
+}
+
+// The area between a straight line and zero, where the line is above it. It has no need to find
+// where the line crosses.
+fn area_above_zero(a: F64, b: F64) -> F64 {
+  height = max(a, 0.0) + max(b, 0.0)
+  if height == 0.0 { 0.0 } else { height * height / (a.abs() + b.abs()) / 2.0 }
+}
+
+test "each patch's crowd is the worst that it can hold, and stands as reported" (
+  seed: u64,
+  unit: Unit,
+  origin: Origin,
+) {
+  site = draw_site(seed, unit, origin)
+  for Outcome { line, extreme, sign } in site.outcomes() {
+    var total = 0.0
+    for index, patch in site.patches {
+      (from, to) = (F64(max(patch.from, site.start())), F64(min(patch.to, site.end())))
+      worst_area = site.area_under(line, from, to, (a, b) => area_above_zero(sign * a, sign * b))
+
+      var area = 0.0, reached = from
+      for stretch in extreme.stretches.filter(part => part.patch == index) {
+        expect reached <= stretch.from < stretch.to <= to
+        reached = stretch.to
+        area += site.area_under(line, stretch.from, stretch.to, (a, b) => (a + b) / 2.0)
+      }
+
+      expect (patch.weight_per_length * (area - sign * worst_area)).abs() <= rounding
+      total += patch.weight_per_length * area
+    }
+
+    expect (extreme.from_crowd - total).abs() <= crowd_rounding
+    expect extreme.stretches.map(stretch => stretch.patch).is_sorted()
+  }
+}
