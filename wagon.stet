@@ -75,11 +75,32 @@ export fn Bridge.new(
     identical(result.beams, beams) and result.timber_count == timber_count
   }
 
+  // The model is asked about each beam once, in order, and every slot starts out missing.
+  claim if succeeds { call_model.calls.size == beams.size } else { call_model never called }
+  claim before call_model(_, beam, slots) {
+    beam == call_model.calls.size and slots.size == timber_count and is_all_missing(slots)
+  }
+
+  // A beam's stored answers are what the model wrote, or are all missing if it gave up.
+  claim if succeeds {
+    every call_model(_, beam, written) returned is_solved {
+      beam < beams.size and is_record_of(result.answers[beam], written, is_solved)
+    }
+  }
+
   check_beams(beams)
   if timber_count < 1 { fail :no_timbers }
 
   answers = List.filled_by(beams.size, beam => ask(model, beam, timber_count))
   Bridge { beams, timber_count, answers }
+}
+
+spec fn is_all_missing(forces: [F64]) -> Bool {
+  every force in forces { not force.is_finite() }
+}
+
+spec fn is_record_of(stored: [F64], written: [F64], is_solved: Bool) -> Bool {
+  if is_solved { identical(stored, written) } else { is_all_missing(stored) }
 }
 
 // Returns a rating for each timber, in the model's order.
@@ -95,6 +116,17 @@ export fn Bridge.rate(self, vehicles: [Vehicle], patches: [Patch]) -> List<Ratin
   claim if succeeds {
     every timber, rating in result {
       (rating is :unanswered(_)) == any forces in @answers { not forces[timber].is_finite() }
+    }
+  }
+
+  // The beam that it names is the first one with no answer.
+  claim if succeeds {
+    every timber, rating in result {
+      if rating is :unanswered(gap) {
+        gap < @answers.size
+          and not @answers[gap][timber].is_finite()
+          and every beam in 0..gap { @answers[beam][timber].is_finite() }
+      }
     }
   }
 
@@ -190,8 +222,13 @@ fn ask(model: fn(Size, edit [F64]) -> Bool, beam: Size, timber_count: Size) -> L
   var forces = List.filled(timber_count, missing)
 
   // A solver that gave up may have written half an answer.
-  if not model(beam, edit forces) { forces.fill(missing) }
+  if not call_model(model, beam, edit forces) { forces.fill(missing) }
   forces
+}
+
+// A claim can't name a callback's calls, so it names this function's. Keep all logic out of it.
+fn call_model(model: fn(Size, edit [F64]) -> Bool, beam: Size, edit forces: [F64]) -> Bool {
+  model(beam, edit forces)
 }
 
 // Returns the first beam for which the model gave this timber no answer.

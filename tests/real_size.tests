@@ -268,3 +268,36 @@ test "each patch's crowd is the worst that it can hold, and stands as reported" 
     expect extreme.stretches.map(stretch => stretch.patch).is_sorted()
   }
 }
+
+type Lapse = gives_up | leaves_slot | writes_nan | writes_infinity
+
+test "a missing answer at any beam costs just its own timbers their ratings" (
+  seed: u64,
+  unit: Unit,
+  origin: Origin,
+  lapse: Lapse,
+) {
+  site = draw_site(seed, unit, origin)
+  unlucky = Int(seed % u64(site.lines.size))
+  for gap in 0..site.beams.size {
+    bridge = Bridge.new(site.beams, i32(site.lines.size), (beam, edit forces) => {
+      for timber, line in site.lines {
+        if beam != gap or timber != unlucky or lapse is :gives_up {
+          forces[timber] = line[beam]
+        } else if lapse is not :leaves_slot {
+          forces[timber] = if lapse is :writes_nan { 0.0 / 0.0 } else { F64.infinity() }
+        }
+      }
+
+      beam != gap or lapse is not :gives_up
+    })
+
+    for timber, rating in bridge.rate(site.vehicles.first_items(1), []) {
+      if timber == unlucky or lapse is :gives_up {
+        expect rating == :unanswered(gap)
+      } else {
+        expect rating is :rated(_)
+      }
+    }
+  }
+}
