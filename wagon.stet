@@ -147,12 +147,13 @@ export fn Bridge.rate(self, vehicles: [Vehicle], patches: [Patch]) -> List<Ratin
     }
   }
 
-  // Permanent weight is always counted, and neither a vehicle nor a crowd ever relieves it.
+  // Every beam's permanent weight is counted, and neither a vehicle nor a crowd ever relieves it.
   claim if succeeds {
     every timber, rating in result {
       if rating is :rated(found) {
-        found.tension.adds_up(@permanent_force(timber), :tension)
-          and found.compression.adds_up(@permanent_force(timber), :compression)
+        permanent = @force_from_beams(timber, @beams.size)
+        found.tension.adds_up(permanent, :tension)
+          and found.compression.adds_up(permanent, :compression)
       }
     }
   }
@@ -161,6 +162,15 @@ export fn Bridge.rate(self, vehicles: [Vehicle], patches: [Patch]) -> List<Ratin
   for index, patch in patches { check_patch(patch, index) }
 
   List.filled_by(@timber_count, timber => @rate_timber(timber, vehicles, patches))
+}
+
+// The force from the permanent weight on the first `count` beams.
+spec fn Bridge.force_from_beams(self, timber: Int, count: Int) -> F64 {
+  decreases count
+
+  if not (0 < count <= @beams.size and 0 <= timber < @timber_count) { return 0.0 }
+  beam = count - 1
+  @force_from_beams(timber, beam) + @beams[beam].permanent_weight * @answers[beam][timber]
 }
 
 spec fn is_valid_vehicle(vehicle: Vehicle) -> Bool {
@@ -252,6 +262,7 @@ fn Bridge.line_of(self, timber: Size) -> Line {
 
 fn Bridge.permanent_force(self, timber: Size) -> F64 {
   require timber < @timber_count
+  claim identical(result, @force_from_beams(timber, @beams.size))
 
   var total = 0.0
   for index, beam in @beams { total += beam.permanent_weight * @answers[index][timber] }
