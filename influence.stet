@@ -30,12 +30,40 @@ pub spec fn is_deck(points: [Point]) -> Bool {
 pub fn Line.start(self) -> i32 { @points[0].position }
 pub fn Line.end(self) -> i32 { @points[@points.size - 1].position }
 
+spec fn by_lever_rule(left: Point, right: Point, position: Int) -> F64 {
+  share = F64(position - left.position) / F64(right.position - left.position)
+  left.force * (1.0 - share) + right.force * share
+}
+
+// The lever rule gives the straight line between two beams, so a load there is no worse than on one
+// of them. The limit on the forces is only there to bound the rounding.
+pub proof fn is_straight_between_beams(left: Point, right: Point, position: i32) {
+  require left.position < position < right.position
+  require left.force.abs() <= 1000.0 and right.force.abs() <= 1000.0
+
+  force = by_lever_rule(left, right, position)
+  (run, length) = (F64(position - left.position), F64(right.position - left.position))
+  claim (force - (left.force + (right.force - left.force) * run / length)).abs() <= 1e-10
+  claim min(left.force, right.force) - 1e-10 <= force <= max(left.force, right.force) + 1e-10
+
+  prove run <= length
+  prove 0.0 <= run / length <= 1.0
+}
+
 // Returns the force for a unit load at `position`. The two beams beside a load share it by the
 // lever rule, so the line is straight between them.
 pub fn Line.force_at(self, position: Int) -> F64 {
   require @start() <= position <= @end()
   claim every point in @points {
     if point.position == position { identical(result, point.force) }
+  }
+
+  // Between two beams, the load is shared by just those two.
+  claim every panel in 1..@points.size {
+    (before, after) = (@points[panel - 1], @points[panel])
+    if before.position < position < after.position {
+      identical(result, by_lever_rule(before, after, position))
+    }
   }
 
   next = @points.partition_point(point => point.position < position)
