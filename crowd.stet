@@ -25,9 +25,84 @@ pub data Crowd { force: F64 = 0.0, stretches: List<Stretch> = [] }
 // A straight piece of an influence line, with its mean force for a unit load.
 data Piece { from: F64, to: F64, mean: F64 }
 
+// The force from the first `count` patches, when each has a crowd on just its pieces that make
+// things worse.
+pub spec fn worst_force(line: Line, patches: [Patch], sense: Sense, count: Int) -> F64 {
+  decreases count
+
+  if not 0 < count <= patches.size { return 0.0 }
+  patch = patches[count - 1]
+  parts = pieces_under(line, patch, line.points.size)
+  with_pieces(worst_force(line, patches, sense, count - 1), patch, parts, sense, parts.size)
+}
+
+// Adds to `total` those of the first `count` pieces that make things worse.
+spec fn with_pieces(total: F64, patch: Patch, parts: [Piece], sense: Sense, count: Int) -> F64 {
+  decreases count
+
+  if not 0 < count <= parts.size { return total }
+  others = with_pieces(total, patch, parts, sense, count - 1)
+  piece = parts[count - 1]
+  if is_adverse(patch, piece, sense) { others + force_on(patch, piece) } else { others }
+}
+
+spec fn force_on(patch: Patch, piece: Piece) -> F64 {
+  patch.weight_per_length * piece.mean * (piece.to - piece.from)
+}
+
+spec fn is_adverse(patch: Patch, piece: Piece, sense: Sense) -> Bool {
+  if sense is :tension { force_on(patch, piece) > 0.0 } else { force_on(patch, piece) < 0.0 }
+}
+
+// The pieces of the line that lie under a patch, as far as the first `beam_count` beams reach.
+spec fn pieces_under(line: Line, patch: Patch, beam_count: Int) -> [Piece] {
+  decreases beam_count
+
+  if not 2 <= beam_count <= line.points.size { return [] }
+  from = max(patch.from, line.points[beam_count - 2].position)
+  to = min(patch.to, line.points[beam_count - 1].position)
+  pieces_under(line, patch, beam_count - 1) + pieces_between(line, from, to)
+}
+
+// A part of a panel is one trapezoid, or two triangles if the line crosses zero there.
+spec fn pieces_between(line: Line, from: i32, to: i32) -> [Piece] {
+  if not line.start() <= from < to <= line.end() { return [] }
+  (first, last) = (line.force_at(from), line.force_at(to))
+  if not have_opposite_signs(first, last) {
+    return [Piece { from: F64(from), to: F64(to), mean: first / 2.0 + last / 2.0 }]
+  }
+
+  zero = zero_of(from, first, to, last)
+  [
+    Piece { from: F64(from), to: zero, mean: first / 2.0 },
+    Piece { from: zero, to: F64(to), mean: last / 2.0 },
+  ]
+}
+
+spec fn have_opposite_signs(a: F64, b: F64) -> Bool {
+  (a < 0.0 and b > 0.0) or (a > 0.0 and b < 0.0)
+}
+
+spec fn zero_of(from: i32, first: F64, to: i32, last: F64) -> F64 {
+  F64(from) + 1.0 / (1.0 - last / first) * F64(to - from)
+}
+
+// The line does cross zero there, to within a ten-thousandth of a unit of length. The limits on the
+// forces are only there to bound the rounding.
+pub proof fn zero_is_on_the_line(from: i32, first: F64, to: i32, last: F64) {
+  require from < to and have_opposite_signs(first, last)
+  require 1e-12 <= first.abs() <= 1000.0 and 1e-12 <= last.abs() <= 1000.0
+  claim (
+    zero_of(from, first, to, last) - (F64(from) + F64(to - from) * (first / (first - last)))
+  ).abs() <= 1e-4 by {
+    cases first < 0.0
+  }
+}
+
 // Fills each part of each patch where weight makes the force worse, and leaves the rest empty.
 pub fn worst(line: Line, patches: [Patch], sense: Sense) -> Crowd {
   claim if sense is :tension { result.force >= 0.0 } else { result.force <= 0.0 }
+  claim identical(result.force, worst_force(line, patches, sense, patches.size))
 
   var crowd = Crowd {}
   for index, patch in patches {
@@ -56,6 +131,8 @@ fn Crowd.add(edit self, stretch: Stretch, force: F64) {
 
 // Cuts the line under a patch at each beam and each zero, so that no piece changes sign.
 fn pieces(line: Line, patch: Patch) -> List<Piece> {
+  claim identical(result, pieces_under(line, patch, line.points.size))
+
   var found = List<Piece>()
   for panel in 1..line.points.size {
     from = max(patch.from, line.points[panel - 1].position)

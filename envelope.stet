@@ -72,6 +72,11 @@ pub spec fn Extreme.adds_up(self, permanent: F64, sense: Sense) -> Bool {
     }
 }
 
+// Whether the crowd is the worst that the patches can hold.
+pub spec fn Extreme.has_worst_crowd(self, line: Line, patches: [Patch], sense: Sense) -> Bool {
+  identical(@from_crowd, crowd.worst_force(line, patches, sense, patches.size))
+}
+
 spec fn Trial.is_true(self, line: Line, vehicles: [Vehicle]) -> Bool {
   @vehicle < vehicles.size and identical(@force, crossing.force(line, vehicles[@vehicle], @stop))
 }
@@ -87,6 +92,11 @@ pub fn find(line: Line, loads: Loads) -> Envelope? {
   claim if result is some(found) {
     found.tension.adds_up(loads.permanent, :tension)
       and found.compression.adds_up(loads.permanent, :compression)
+  }
+
+  claim if result is some(found) {
+    found.tension.has_worst_crowd(line, loads.patches, :tension)
+      and found.compression.has_worst_crowd(line, loads.patches, :compression)
   }
 
   trials = try_stops(line, loads.vehicles)
@@ -141,6 +151,7 @@ fn worst(trials: [Trial], sense: Sense) -> Trial? {
 fn extreme(line: Line, loads: Loads, trials: [Trial], sense: Sense) -> Extreme {
   proved require every trial in trials { trial.is_true(line, loads.vehicles) }
   claim result.is_placed_truly(line, loads.vehicles)
+  claim result.has_worst_crowd(line, loads.patches, sense)
   claim if result.force.is_finite() { result.adds_up(loads.permanent, sense) }
 
   trial = worst(trials, sense)

@@ -158,6 +158,16 @@ export fn Bridge.rate(self, vehicles: [Vehicle], patches: [Patch]) -> List<Ratin
     }
   }
 
+  // A crowd loads every part of every patch where it makes things worse, and no other.
+  claim if succeeds {
+    every timber, rating in result {
+      if rating is :rated(found) {
+        found.tension.has_worst_crowd(@line_of(timber), patches, :tension)
+          and found.compression.has_worst_crowd(@line_of(timber), patches, :compression)
+      }
+    }
+  }
+
   for index, vehicle in vehicles { check_vehicle(vehicle, index) }
   for index, patch in patches { check_patch(patch, index) }
 
