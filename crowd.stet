@@ -1,5 +1,7 @@
 // Stands a crowd where it strains a timber most.
 
+part proofs/crowd
+
 import ./influence { Line, Point, Sense }
 
 // A part of the deck where a crowd may stand. Whatever lies beyond the end beams is ignored, and
@@ -99,16 +101,94 @@ pub proof fn zero_is_on_the_line(from: i32, first: F64, to: i32, last: F64) {
   }
 }
 
+// Whether the stretches cover exactly the pieces that make things worse.
+pub spec fn is_worst_layout(
+  stretches: [Stretch],
+  line: Line,
+  patches: [Patch],
+  sense: Sense,
+) -> Bool {
+  every index, patch in patches {
+    every at: F64 {
+      stands_at(stretches, index, at)
+        == is_adverse_at(patch, pieces_under(line, patch, line.points.size), sense, at)
+    }
+  }
+}
+
+spec fn stands_at(stretches: [Stretch], patch: Int, at: F64) -> Bool {
+  any stretch in stretches { stretch.patch == patch and stretch.from <= at < stretch.to }
+}
+
+spec fn is_adverse_at(patch: Patch, parts: [Piece], sense: Sense, at: F64) -> Bool {
+  any piece in parts {
+    piece.from <= at < piece.to and is_adverse(patch, piece, sense)
+  }
+}
+
+// Whether each stretch has some length, and is inside its patch and on the bridge.
+pub spec fn stays_inside(stretches: [Stretch], line: Line, patches: [Patch]) -> Bool {
+  every stretch in stretches {
+    stretch.patch < patches.size
+      and stretch.from < stretch.to
+      and is_inside(stretch.from, stretch.to, line, patches[stretch.patch])
+  }
+}
+
+// Whether the stretches go by patch and then along the bridge, so that none is listed twice.
+pub spec fn is_in_order(stretches: [Stretch]) -> Bool {
+  every i in 1..stretches.size {
+    (before, after) = (stretches[i - 1], stretches[i])
+    before.patch < after.patch or (before.patch == after.patch and before.to <= after.from)
+  }
+}
+
+spec fn is_inside(from: F64, to: F64, line: Line, patch: Patch) -> Bool {
+  F64(patch.from) <= from
+    and F64(line.start()) <= from
+    and to <= F64(patch.to)
+    and to <= F64(line.end())
+}
+
 // Fills each part of each patch where weight makes the force worse, and leaves the rest empty.
 pub fn worst(line: Line, patches: [Patch], sense: Sense) -> Crowd {
   claim if sense is :tension { result.force >= 0.0 } else { result.force <= 0.0 }
   claim identical(result.force, worst_force(line, patches, sense, patches.size))
+  claim stays_inside(result.stretches, line, patches) and is_in_order(result.stretches)
+  claim is_worst_layout(result.stretches, line, patches, sense)
 
   var crowd = Crowd {}
   for index, patch in patches {
-    for piece in pieces(line, patch) {
+    invariant if sense is :tension { crowd.force >= 0.0 } else { crowd.force <= 0.0 }
+    invariant identical(crowd.force, worst_force(line, patches, sense, index))
+    invariant stays_inside(crowd.stretches, line, patches) and is_in_order(crowd.stretches)
+    invariant every stretch in crowd.stretches { stretch.patch < index }
+    invariant is_worst_layout(crowd.stretches, line, patches[..index], sense)
+
+    parts = pieces(line, patch)
+    proof pieces_are_in_a_row(line, patch, line.points.size)
+    for done, piece in parts {
+      invariant if sense is :tension { crowd.force >= 0.0 } else { crowd.force <= 0.0 }
+      invariant identical(
+        crowd.force,
+        with_pieces(worst_force(line, patches, sense, index), patch, parts, sense, done),
+      )
+      invariant stays_inside(crowd.stretches, line, patches) and is_in_order(crowd.stretches)
+      invariant every stretch in crowd.stretches { stretch.patch <= index }
+      invariant is_worst_layout(crowd.stretches, line, patches[..index], sense)
+      invariant every stretch in crowd.stretches {
+        if stretch.patch == index {
+          every j in done..parts.size { not parts[j].from < stretch.to }
+        }
+      }
+
+      invariant every at: F64 {
+        stands_at(crowd.stretches, index, at) == is_adverse_at(patch, parts[..done], sense, at)
+      }
+
       force = patch.weight_per_length * piece.mean * (piece.to - piece.from)
       if sense.is_worse(force, 0.0) {
+        prove piece.from < piece.to
         crowd.add(Stretch { patch: index, from: piece.from, to: piece.to }, force)
       }
     }
@@ -119,6 +199,16 @@ pub fn worst(line: Line, patches: [Patch], sense: Sense) -> Crowd {
 
 // Adds a stretch, or extends the last one if the two meet.
 fn Crowd.add(edit self, stretch: Stretch, force: F64) {
+  claim if stretch.from < stretch.to and every each in old @stretches { each.from < each.to } {
+    every patch: Int {
+      every at: F64 {
+        stands_at(@stretches, patch, at)
+          == (stands_at(old @stretches, patch, at)
+            or (patch == stretch.patch and stretch.from <= at < stretch.to))
+      }
+    }
+  }
+
   @force += force
   if edit @stretches.last() is some(last)
       and last.patch == stretch.patch

@@ -72,9 +72,12 @@ pub spec fn Extreme.adds_up(self, permanent: F64, sense: Sense) -> Bool {
     }
 }
 
-// Whether the crowd is the worst that the patches can hold.
+// Whether the crowd is the worst that the patches can hold, and is reported where it stands.
 pub spec fn Extreme.has_worst_crowd(self, line: Line, patches: [Patch], sense: Sense) -> Bool {
   identical(@from_crowd, crowd.worst_force(line, patches, sense, patches.size))
+    and crowd.is_worst_layout(@stretches, line, patches, sense)
+    and crowd.stays_inside(@stretches, line, patches)
+    and crowd.is_in_order(@stretches)
 }
 
 spec fn Trial.is_true(self, line: Line, vehicles: [Vehicle]) -> Bool {

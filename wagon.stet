@@ -158,7 +158,8 @@ export fn Bridge.rate(self, vehicles: [Vehicle], patches: [Patch]) -> List<Ratin
     }
   }
 
-  // A crowd loads every part of every patch where it makes things worse, and no other.
+  // A crowd loads every part of every patch where it makes things worse, and no other. The
+  // reported stretches are those parts.
   claim if succeeds {
     every timber, rating in result {
       if rating is :rated(found) {

@@ -1,0 +1,72 @@
+// Shows that a patch's pieces don't overlap, and stay inside it and on the bridge.
+
+part of crowd
+
+// Whether the pieces follow one another between `low` and `high`. An end is a NaN if the forces
+// beside it overflowed, so this only says what isn't so.
+spec fn is_row(parts: [Piece], low: i32, high: i32) -> Bool {
+  every j, piece in parts {
+    not (piece.from < F64(low) or piece.to < piece.from or F64(high) < piece.to)
+      and every i in 0..j { not piece.from < parts[i].to }
+  }
+}
+
+proof fn pieces_are_in_a_row(line: Line, patch: Patch, beam_count: Int) {
+  require 1 <= beam_count <= line.points.size
+  decreases beam_count
+  claim is_row(
+    pieces_under(line, patch, beam_count),
+    max(patch.from, line.start()),
+    min(patch.to, line.points[beam_count - 1].position),
+  )
+
+  if beam_count > 1 {
+    pieces_are_in_a_row(line, patch, beam_count - 1)
+    from = max(patch.from, line.points[beam_count - 2].position)
+    to = min(patch.to, line.points[beam_count - 1].position)
+    prove line.start() <= line.points[beam_count - 2].position
+    panel_is_a_row(line, from, to)
+    if from < to {
+      rows_join(
+        pieces_under(line, patch, beam_count - 1),
+        pieces_between(line, from, to),
+        max(patch.from, line.start()),
+        min(patch.to, line.points[beam_count - 2].position),
+        from,
+        to,
+      )
+    }
+  }
+}
+
+proof fn rows_join(first: [Piece], second: [Piece], low: i32, end: i32, start: i32, high: i32) {
+  require is_row(first, low, end) and is_row(second, start, high)
+  require low <= start and end <= start and end <= high
+  claim is_row(first + second, low, high)
+}
+
+proof fn panel_is_a_row(line: Line, from: i32, to: i32) {
+  claim is_row(pieces_between(line, from, to), from, to)
+
+  if line.start() <= from < to <= line.end() {
+    (first, last) = (line.force_at(from), line.force_at(to))
+    if have_opposite_signs(first, last) { zero_is_between(from, first, to, last) }
+  }
+}
+
+proof fn zero_is_between(from: i32, first: F64, to: i32, last: F64) {
+  require from < to and have_opposite_signs(first, last)
+
+  zero = zero_of(from, first, to, last)
+  claim zero.is_nan() or F64(from) <= zero <= F64(to)
+
+  if not (last / first).is_nan() {
+    prove last / first <= 0.0
+    prove 1.0 - last / first >= 1.0
+    (share, length) = (1.0 / (1.0 - last / first), F64(to - from))
+    prove 0.0 <= share <= 1.0
+    prove 1.0 <= length <= 5e9
+    prove 0.0 <= share * length <= length by { cases share == 1.0 }
+    prove F64(from) + length == F64(to)
+  }
+}
