@@ -1,7 +1,7 @@
 // Slides a vehicle across the deck. Positions are whole numbers, so an axle that's put on a beam is
 // exactly on it, and rounding can't stretch a vehicle or push an axle off the end.
 
-import ./influence { Line }
+import ./influence { Line, is_moderate }
 
 pub data Axle {
   // The distance behind the vehicle's front, and not behind the previous axle.
@@ -13,6 +13,10 @@ pub data Axle {
 pub data Vehicle {
   // From front to back.
   axles: List<Axle>,
+}
+
+pub spec fn Vehicle.is_moderate(self) -> Bool {
+  every axle in @axles { is_moderate(axle.weight) }
 }
 
 // A vehicle that's going forward has its front toward the higher positions.
@@ -98,9 +102,13 @@ pub fn spots(line: Line, vehicle: Vehicle, stop: Stop) -> List<Spot> {
 pub fn force(line: Line, vehicle: Vehicle, stop: Stop) -> F64 {
   spec placed = vehicle.axles.map(axle => stop.spot_of(axle, line))
   claim identical(result, force_from(placed, vehicle, line, placed.size))
+  claim if line.is_moderate() and vehicle.is_moderate() { result.abs() <= 1e50 }
 
   var total = 0.0
   for axle in vehicle.axles {
+    // The number of axles doesn't matter, since rounding drops an axle's force from so large a sum.
+    invariant if line.is_moderate() and vehicle.is_moderate() { total.abs() <= 1e50 }
+
     spot = stop.spot_of(axle, line)
     if spot.is_on_bridge { total += axle.weight * line.force_at(spot.position) }
   }

@@ -2,7 +2,7 @@
 
 part proofs/crowd
 
-import ./influence { Line, Point, Sense }
+import ./influence { Line, Point, Sense, is_moderate }
 
 // A part of the deck where a crowd may stand. Whatever lies beyond the end beams is ignored, and
 // where patches overlap their weights add up.
@@ -12,6 +12,8 @@ pub data Patch {
   // The crowd's weight on one unit of the bridge's length, across the patch's whole width.
   weight_per_length: F64,
 }
+
+pub spec fn Patch.is_moderate(self) -> Bool { is_moderate(@weight_per_length) }
 
 // A part of a patch where the crowd does stand. It can end between whole positions, where the
 // timber's influence line crosses zero.

@@ -36,6 +36,12 @@ pub data Envelope {
 // What one timber may have to carry.
 pub data Loads { permanent: F64, vehicles: [Vehicle], patches: [Patch] }
 
+spec fn Loads.is_moderate(self) -> Bool {
+  @permanent.abs() <= 1e50
+    and every vehicle in @vehicles { vehicle.is_moderate() }
+    and every patch in @patches { patch.is_moderate() }
+}
+
 // The force from one of the vehicles at one of its stops.
 data Trial { vehicle: Size, stop: Stop, force: F64 }
 
@@ -86,6 +92,7 @@ spec fn Trial.is_true(self, line: Line, vehicles: [Vehicle]) -> Bool {
 
 // Returns none if a force is too large for a float.
 pub fn find(line: Line, loads: Loads) -> Envelope? {
+  claim if line.is_moderate() and loads.is_moderate() { result is not none }
   claim if result is some(found) { found.covers(line, loads.vehicles) }
   claim if result is some(found) {
     found.tension.is_placed_truly(line, loads.vehicles)
@@ -156,10 +163,16 @@ fn extreme(line: Line, loads: Loads, trials: [Trial], sense: Sense) -> Extreme {
   claim result.is_placed_truly(line, loads.vehicles)
   claim result.has_worst_crowd(line, loads.patches, sense)
   claim if result.force.is_finite() { result.adds_up(loads.permanent, sense) }
+  claim if line.is_moderate() and loads.is_moderate() { result.force.is_finite() }
 
   trial = worst(trials, sense)
   from_vehicle = trial?.force else 0.0
   people = crowd.worst(line, loads.patches, sense)
+  prove if line.is_moderate() and loads.is_moderate() { people.force.abs() <= 1e58 } by {
+    crowd.force_is_bounded(line, loads.patches, sense, loads.patches.size)
+  }
+
+  prove if line.is_moderate() and loads.is_moderate() { from_vehicle.abs() <= 1e50 }
 
   Extreme {
     force: loads.permanent + from_vehicle + people.force,

@@ -30,6 +30,14 @@ pub spec fn is_deck(points: [Point]) -> Bool {
 pub fn Line.start(self) -> i32 { @points[0].position }
 pub fn Line.end(self) -> i32 { @points[@points.size - 1].position }
 
+// Whether an answer or a weight is small enough that no force can overflow. Real ones are far
+// smaller, in any unit.
+pub spec fn is_moderate(number: F64) -> Bool { number.abs() <= 1e15 }
+
+pub spec fn Line.is_moderate(self) -> Bool {
+  every point in @points { is_moderate(point.force) }
+}
+
 spec fn by_lever_rule(left: Point, right: Point, position: Int) -> F64 {
   share = F64(position - left.position) / F64(right.position - left.position)
   left.force * (1.0 - share) + right.force * share
@@ -65,6 +73,8 @@ pub fn Line.force_at(self, position: Int) -> F64 {
       identical(result, by_lever_rule(before, after, position))
     }
   }
+
+  claim if @is_moderate() { result.abs() <= 2e15 }
 
   next = @points.partition_point(point => point.position < position)
   right = @points[next]

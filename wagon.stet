@@ -6,7 +6,7 @@ must not panic
 import ./crossing { Vehicle }
 import ./crowd { Patch }
 import ./envelope { Envelope, Loads }
-import ./influence { Line, Point }
+import ./influence { Line, Point, is_moderate }
 
 // A floor beam. Here and throughout, lengths are whole numbers of any one unit, such as inches.
 // Weights act downward, and forces come back in the same unit as the weights.
@@ -130,6 +130,15 @@ export fn Bridge.rate(self, vehicles: [Vehicle], patches: [Patch]) -> List<Ratin
     }
   }
 
+  // A timber is rated if it has all its answers, and none of those or of the weights is over 1e15.
+  claim if succeeds
+      and vehicles.all(vehicle => vehicle.is_moderate())
+      and patches.all(patch => patch.is_moderate()) {
+    every timber, rating in result {
+      if @is_moderate_for(timber) { rating is :rated(_) }
+    }
+  }
+
   // No position that puts an axle on a beam is overlooked.
   claim if succeeds {
     every timber, rating in result {
@@ -173,6 +182,12 @@ export fn Bridge.rate(self, vehicles: [Vehicle], patches: [Patch]) -> List<Ratin
   for index, patch in patches { check_patch(patch, index) }
 
   List.filled_by(@timber_count, timber => @rate_timber(timber, vehicles, patches))
+}
+
+spec fn Bridge.is_moderate_for(self, timber: Int) -> Bool {
+  0 <= timber < @timber_count
+    and every beam in @beams { is_moderate(beam.permanent_weight) }
+    and every forces in @answers { is_moderate(forces[timber]) }
 }
 
 // The force from the permanent weight on the first `count` beams.
@@ -274,8 +289,15 @@ fn Bridge.line_of(self, timber: Size) -> Line {
 fn Bridge.permanent_force(self, timber: Size) -> F64 {
   require timber < @timber_count
   claim identical(result, @force_from_beams(timber, @beams.size))
+  claim if @is_moderate_for(timber) { result.abs() <= 1e50 }
 
   var total = 0.0
-  for index, beam in @beams { total += beam.permanent_weight * @answers[index][timber] }
+  for index, beam in @beams {
+    invariant identical(total, @force_from_beams(timber, index))
+    invariant if @is_moderate_for(timber) { total.abs() <= 1e50 }
+
+    total += beam.permanent_weight * @answers[index][timber]
+  }
+
   total
 }

@@ -151,6 +151,14 @@ test "the farthest beams and axles stay exact" {
   expect found.force == 3.0 and found.placement?.axles == [on(high), on(low)]
 }
 
+test "the heaviest loads that are promised a rating get one, on the longest bridge" {
+  (low, high, limit) = (i32.min_value(), i32.max_value(), 1e15)
+  vehicles = List.filled(20, vehicle_of([(0, limit), (1, limit), (high, limit)]))
+  patches = List.filled(20, Patch { from: low, to: high, weight_per_length: limit })
+  bridge = bridge_of(beams_at([low, 0, high], limit), [[limit, limit, each(limit, -limit)]])
+  expect bridge.rate(vehicles, patches) is [:rated(_)]
+}
+
 test "a bad vehicle is refused" {
   bridge = bridge_of(beams_at([0, 8]), [[1.0, 1.0]])
   expect bridge.rate([cart, vehicle_of([])], []) fails :no_axles(1)

@@ -1,4 +1,5 @@
-// Shows that a patch's pieces don't overlap, and stay inside it and on the bridge.
+// Shows that a patch's pieces don't overlap, and stay inside it and on the bridge, and that
+// moderate weights can't make the crowd's force overflow.
 
 part of crowd
 
@@ -68,5 +69,46 @@ proof fn zero_is_between(from: i32, first: F64, to: i32, last: F64) {
     prove 1.0 <= length <= 5e9
     prove 0.0 <= share * length <= length by { cases share == 1.0 }
     prove F64(from) + length == F64(to)
+  }
+}
+
+// The number of pieces doesn't matter, since rounding drops a piece's force from so large a sum.
+pub proof fn force_is_bounded(line: Line, patches: [Patch], sense: Sense, count: Int) {
+  require line.is_moderate() and every patch in patches { patch.is_moderate() }
+  decreases count
+  claim worst_force(line, patches, sense, count).abs() <= 1e58
+
+  if 0 < count <= patches.size {
+    force_is_bounded(line, patches, sense, count - 1)
+    patch = patches[count - 1]
+    parts = pieces_under(line, patch, line.points.size)
+    pieces_are_in_a_row(line, patch, line.points.size)
+    means_are_bounded(line, patch, line.points.size)
+    sum_is_bounded(worst_force(line, patches, sense, count - 1), patch, parts, sense, parts.size)
+  }
+}
+
+proof fn means_are_bounded(line: Line, patch: Patch, beam_count: Int) {
+  require line.is_moderate()
+  decreases beam_count
+  claim every piece in pieces_under(line, patch, beam_count) { piece.mean.abs() <= 3e15 }
+
+  if 2 <= beam_count <= line.points.size { means_are_bounded(line, patch, beam_count - 1) }
+}
+
+proof fn sum_is_bounded(total: F64, patch: Patch, parts: [Piece], sense: Sense, count: Int) {
+  require total.abs() <= 1e58 and patch.is_moderate()
+  require is_row(parts, i32.min_value(), i32.max_value())
+  require every piece in parts { piece.mean.abs() <= 3e15 }
+  decreases count
+  claim with_pieces(total, patch, parts, sense, count).abs() <= 1e58
+
+  if 0 < count <= parts.size {
+    sum_is_bounded(total, patch, parts, sense, count - 1)
+    piece = parts[count - 1]
+    if is_adverse(patch, piece, sense) {
+      prove piece.from.abs() <= 3e9 and piece.to.abs() <= 3e9
+      prove force_on(patch, piece).abs() <= 1e41
+    }
   }
 }
