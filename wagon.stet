@@ -59,6 +59,12 @@ spec fn is_in_order(beams: [Beam]) -> Bool {
   every i in 1..beams.size { beams[i - 1].position < beams[i].position }
 }
 
+spec fn is_valid_deck(beams: [Beam]) -> Bool {
+  beams.size >= 2 and is_in_order(beams) and every beam in beams {
+    beam.permanent_weight.is_finite() and beam.permanent_weight >= 0.0
+  }
+}
+
 // Asks the model one question for each beam, in order, and keeps the answers for later ratings. The
 // deck runs from the first beam to the last.
 //
@@ -71,6 +77,7 @@ export fn Bridge.new(
   timber_count: i32,
   model: fn(Size, edit [F64]) -> Bool,
 ) -> Bridge fails Problem {
+  claim succeeds == (is_valid_deck(beams) and timber_count >= 1)
   claim if succeeds {
     identical(result.beams, beams) and result.timber_count == timber_count
   }

@@ -194,3 +194,25 @@ test "a bad patch is refused" {
   weight_per_length = each(-1.0, nan, F64.infinity())
   expect bridge.rate([], [Patch { ..good, weight_per_length }]) fails :bad_patch_weight(0)
 }
+
+test "of several bad beams, the first is named" {
+  var beams = beams_at([-30, -20, -10, 0, 10, 10, 5])
+  expect unasked_bridge(beams, 0) fails :beam_out_of_order(5)
+
+  beams[6].permanent_weight = nan
+  expect unasked_bridge(beams, 1) fails :beam_out_of_order(5)
+
+  beams[4].permanent_weight = -1.0
+  expect unasked_bridge(beams, 1) fails :bad_permanent_weight(4)
+}
+
+test "of several bad vehicles and patches, the first is named" {
+  bridge = bridge_of(beams_at([0, 8]), [[1.0, 1.0]])
+  good = Patch { from: 0, to: 8, weight_per_length: 1.0 }
+  patches = [good, good, Patch { ..good, weight_per_length: -1.0 }, Patch { ..good, from: 9 }]
+  expect bridge.rate([cart], patches) fails :bad_patch_weight(2)
+
+  muddled = vehicle_of([(0, 1.0), (4, -1.0), (2, 1.0)])
+  first = AxleIndex { vehicle: 2, axle: 1 }
+  expect bridge.rate([cart, cart, muddled, vehicle_of([])], patches) fails :bad_axle_weight(first)
+}
