@@ -65,11 +65,13 @@ fn Stop.spot_of(self, axle: Axle, line: Line) -> Spot {
 }
 
 // Whether `spots` has the vehicle's axles in order and exactly as far apart as they are, with those
-// between the ends on the bridge, and those beyond them off it.
+// between the ends on the bridge, and those beyond them off it. A vehicle can be a hair to one side
+// but not to both, so it can't have an axle just off each end.
 pub spec fn is_layout_of(spots: [Spot], vehicle: Vehicle, heading: Heading, line: Line) -> Bool {
   axles = vehicle.axles
   (start, end) = (line.points[0].position, line.points[line.points.size - 1].position)
-  spots.size == axles.size and every i, spot in spots {
+  is_off_both_ends = is_just_off(spots, start) and is_just_off(spots, end)
+  spots.size == axles.size and not is_off_both_ends and every i, spot in spots {
     behind = axles[i].offset - axles[0].offset
     spot.position == spots[0].position + (if heading is :forward { -behind } else { behind })
       and if spot.is_on_bridge {
@@ -78,6 +80,10 @@ pub spec fn is_layout_of(spots: [Spot], vehicle: Vehicle, heading: Heading, line
         not start < spot.position < end
       }
   }
+}
+
+spec fn is_just_off(spots: [Spot], end: Int) -> Bool {
+  any spot in spots { spot.position == end and not spot.is_on_bridge }
 }
 
 // The force from the first `count` axles, where those that are off the bridge are left out.

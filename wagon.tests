@@ -124,6 +124,23 @@ test "the worst place can have a relieving axle a hair off the end" {
   expect found.force == 8.0 and found.placement?.axles == [off(8), on(4)]
 }
 
+test "a vehicle that's exactly as long as the bridge can't be off both ends at once" {
+  spanning = vehicle_of([(0, 1.0), (4, 8.0), (8, 2.0)])
+  found = envelope_of(beams_at([-4, 0, 4]), [-1.0, 1.0, -1.0], [spanning])
+  expect found.tension.force == 8.0 - 1.0
+  expect found.tension.placement?.axles == [on(4), on(0), off(-4)]
+}
+
+test "a tie goes to the earlier vehicle, and then to the forward heading" {
+  expect envelope_of(beams_at([0, 8, 16]), [0.0, 1.0, 0.0], [cart]).tension.placement?.heading
+    == :forward
+
+  // The cart only does its worst here going backward, and its mirror image going forward.
+  mirrored = vehicle_of([(0, 8.0), (4, 2.0)])
+  found = envelope_of(beams_at([0, 16, 24]), [0.0, 1.0, 0.0], [cart, mirrored]).tension
+  expect found.placement?.vehicle == 0 and found.placement?.heading == :backward
+}
+
 test "each extreme names its own worst vehicle, and the first of any that tie" {
   heavy = vehicle_of([(0, 9.0)])
   found = envelope_of(beams_at([0, 1, 2, 50]), [0.0, 1.0, -1.0, -1.0], [heavy, cart, cart])
