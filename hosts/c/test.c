@@ -117,17 +117,62 @@ static void test_the_model_agrees_with_each_arrangement(void) {
   wagon_drop_RatingList(&ratings);
 }
 
-static void test_missing_answers(void) {
-  wagon_RatingList skipped = rate_with((Model){.bad_beam = 4, .skipped_timber = 9});
-  wagon_RatingList given_up = rate_with((Model){.bad_beam = 6, .skipped_timber = NONE});
+static void test_missing_answers(int beam) {
+  wagon_RatingList skipped = rate_with((Model){.bad_beam = beam, .skipped_timber = 9});
+  wagon_RatingList given_up = rate_with((Model){.bad_beam = beam, .skipped_timber = NONE});
 
-  EXPECT(skipped.data[9].kind == wagon_Rating_unanswered && skipped.data[9].unanswered == 4);
+  EXPECT(skipped.data[9].kind == wagon_Rating_unanswered && skipped.data[9].unanswered == beam);
   for (int timber = 0; timber < TIMBER_COUNT; timber++) {
     EXPECT(timber == 9 || skipped.data[timber].kind == wagon_Rating_rated);
-    EXPECT(given_up.data[timber].kind == wagon_Rating_unanswered && given_up.data[timber].unanswered == 6);
+    EXPECT(given_up.data[timber].kind == wagon_Rating_unanswered && given_up.data[timber].unanswered == beam);
   }
   wagon_drop_RatingList(&skipped);
   wagon_drop_RatingList(&given_up);
+}
+
+// Measures the same bridge in tenths of an inch from midspan, cuts the sidewalk into a patch for each
+// panel, and sends four lighter vehicles across before the engine.
+static void test_the_unit_and_origin_dont_matter(void) {
+  enum { TENTHS = 10, VEHICLE_COUNT = 5, PATCH_COUNT = BEAM_COUNT - 1 };
+  wagon_Beam beams[BEAM_COUNT];
+  wagon_Patch patches[PATCH_COUNT];
+  wagon_Axle scaled[VEHICLE_COUNT][3];
+  wagon_Vehicle vehicles[VEHICLE_COUNT];
+  for (int i = 0; i < BEAM_COUNT; i++) {
+    beams[i] = (wagon_Beam){(i * PANEL_LENGTH - SPAN / 2) * TENTHS, PERMANENT_WEIGHT};
+  }
+  for (int i = 0; i < PATCH_COUNT; i++) {
+    patches[i] = (wagon_Patch){beams[i].position, beams[i + 1].position, sidewalk.weight_per_length / TENTHS};
+  }
+  for (int v = 0; v < VEHICLE_COUNT; v++) {
+    for (int i = 0; i < 3; i++) {
+      scaled[v][i] = (wagon_Axle){axles[i].offset * TENTHS, axles[i].weight * (v + 1) / VEHICLE_COUNT};
+    }
+    vehicles[v] = (wagon_Vehicle){.axles = {.data = scaled[v], .size = 3}};
+  }
+
+  Model model = {.bad_beam = NONE};
+  wagon_BridgeOrProblem bridge =
+    wagon_Bridge_new((wagon_BeamSlice){beams, BEAM_COUNT}, TIMBER_COUNT, answer, &model);
+  EXPECT(bridge.kind == wagon_BridgeOrProblem_ok);
+  wagon_RatingListOrProblem ratings = wagon_Bridge_rate(
+    &bridge.ok, (wagon_VehicleSlice){vehicles, VEHICLE_COUNT}, (wagon_PatchSlice){patches, PATCH_COUNT});
+  EXPECT(ratings.kind == wagon_RatingListOrProblem_ok);
+
+  wagon_RatingList in_inches = rate_with((Model){.bad_beam = NONE});
+  for (int timber = 0; timber < TIMBER_COUNT; timber++) {
+    const wagon_Rating *rating = &ratings.ok.data[timber];
+    EXPECT(rating->kind == wagon_Rating_rated);
+    EXPECT(is_close(rating->rated.tension.force, in_inches.data[timber].rated.tension.force));
+    EXPECT(is_close(rating->rated.compression.force, in_inches.data[timber].rated.compression.force));
+  }
+
+  wagon_Placement placement = ratings.ok.data[BRACE_L2_U3].rated.tension.placement.value;
+  EXPECT(placement.vehicle == VEHICLE_COUNT - 1);
+  EXPECT(placement.axles.data[2].position == (240 - SPAN / 2) * TENTHS);
+  wagon_drop_RatingList(&in_inches);
+  wagon_drop_RatingList(&ratings.ok);
+  wagon_drop_Bridge(&bridge.ok);
 }
 
 static void test_bad_input_is_refused(void) {
@@ -183,7 +228,8 @@ static void test_a_large_bridge(void) {
 int main(void) {
   test_a_brace_by_hand();
   test_the_model_agrees_with_each_arrangement();
-  test_missing_answers();
+  for (int beam = 0; beam < BEAM_COUNT; beam++) test_missing_answers(beam);
+  test_the_unit_and_origin_dont_matter();
   test_bad_input_is_refused();
   test_a_large_bridge();
 }
