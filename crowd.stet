@@ -96,11 +96,9 @@ spec fn zero_of(from: i32, first: F64, to: i32, last: F64) -> F64 {
 pub proof fn zero_is_on_the_line(from: i32, first: F64, to: i32, last: F64) {
   require from < to and have_opposite_signs(first, last)
   require 1e-12 <= first.abs() <= 1000.0 and 1e-12 <= last.abs() <= 1000.0
-  claim (
-    zero_of(from, first, to, last) - (F64(from) + F64(to - from) * (first / (first - last)))
-  ).abs() <= 1e-4 by {
-    cases first < 0.0
-  }
+
+  by_similar_triangles = F64(from) + F64(to - from) * (first / (first - last))
+  claim (zero_of(from, first, to, last) - by_similar_triangles).abs() <= 1e-4
 }
 
 // Whether the stretches cover exactly the pieces that make things worse.

@@ -172,8 +172,6 @@ fn extreme(line: Line, loads: Loads, trials: [Trial], sense: Sense) -> Extreme {
     crowd.force_is_bounded(line, loads.patches, sense, loads.patches.size)
   }
 
-  prove if line.is_moderate() and loads.is_moderate() { from_vehicle.abs() <= 1e50 }
-
   Extreme {
     force: loads.permanent + from_vehicle + people.force,
     from_permanent: loads.permanent,

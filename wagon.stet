@@ -299,12 +299,6 @@ fn Bridge.permanent_force(self, timber: Size) -> F64 {
   claim if @is_moderate_for(timber) { result.abs() <= 1e50 }
 
   var total = 0.0
-  for index, beam in @beams {
-    invariant identical(total, @force_from_beams(timber, index))
-    invariant if @is_moderate_for(timber) { total.abs() <= 1e50 }
-
-    total += beam.permanent_weight * @answers[index][timber]
-  }
-
+  for index, beam in @beams { total += beam.permanent_weight * @answers[index][timber] }
   total
 }

@@ -25,7 +25,6 @@ proof fn pieces_are_in_a_row(line: Line, patch: Patch, beam_count: Int) {
     pieces_are_in_a_row(line, patch, beam_count - 1)
     from = max(patch.from, line.points[beam_count - 2].position)
     to = min(patch.to, line.points[beam_count - 1].position)
-    prove line.start() <= line.points[beam_count - 2].position
     panel_is_a_row(line, from, to)
     if from < to {
       rows_join(
@@ -106,9 +105,6 @@ proof fn sum_is_bounded(total: F64, patch: Patch, parts: [Piece], sense: Sense, 
   if 0 < count <= parts.size {
     sum_is_bounded(total, patch, parts, sense, count - 1)
     piece = parts[count - 1]
-    if is_adverse(patch, piece, sense) {
-      prove piece.from.abs() <= 3e9 and piece.to.abs() <= 3e9
-      prove force_on(patch, piece).abs() <= 1e41
-    }
+    if is_adverse(patch, piece, sense) { prove piece.from.abs() <= 3e9 and piece.to.abs() <= 3e9 }
   }
 }
