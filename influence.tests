@@ -1,4 +1,6 @@
 fn line_through(points: [(i32, F64)]) -> Line {
+  require points.size >= 2 and every i in 1..points.size { points[i - 1].0 < points[i].0 }
+
   Line { points: points.map(((position, force)) => Point { position, force }) }
 }
 
