@@ -22,6 +22,8 @@
 5. A timber with a missing model answer is never rated, and a gap for one timber doesn't cost the
    others their ratings.
 6. Permanent weight is always counted, and a crowd never makes a rating milder.
+7. A crowd loads every part of every patch where it makes a force worse, and no other.
+8. A timber with all its answers is rated, unless a force overflows.
 
 ## Other rules
 - Weights have to be finite and not negative. Beams' positions and axles' offsets have to rise

@@ -76,25 +76,44 @@ out/compare
   each call to compare them. The model isn't asked again.
 
 ## What's proved
-- A timber is `unanswered` exactly when one of its stored answers is missing. Storing what your model
-  wrote is only tested.
-- For a rated timber, no position that puts an axle on a floor beam, in either direction, gives a
-  vehicle force beyond the two reported. Nor does one with an axle a hair off either end.
-- The reported axles are exactly as far apart as you gave them. The vehicle's reported force is the
-  sum over those that are on the bridge, and the others add nothing.
-- On a beam, the influence line is exactly the stored answer.
-- Each force is finite, and is the sum of its permanent, vehicle and crowd parts. Neither of the last
-  two ever makes it milder.
-- `rate` accepts all valid vehicles and patches, and no others. No call panics, though running out of
-  memory still ends the program.
+The proofs are about doubles, so a sum here is the rounded one that the library works out.
+
+- **Missing answers.** Your model is asked about each beam once, in order, with every slot missing.
+  The stored answers are what it wrote, or are all missing for a beam where it returned false. A
+  timber is `unanswered` exactly when one of its own is missing, and names the first such beam.
+- **Getting a rating.** A timber that has all its answers is rated, however many beams, vehicles and
+  patches there are, as long as none of those answers and no weight is over 1e15 in size.
+- **Influence lines.** On a beam, the line is exactly the stored answer. Between two beams, it follows
+  the lever rule. For answers up to 1,000 in size, that's within 1e-10 of a straight line.
+- **Vehicles.** For a rated timber, no position that puts an axle on a floor beam, in either direction,
+  gives a vehicle force beyond the two reported. Nor does one with an axle a hair off either end.
+- **Axles.** The reported axles are exactly as far apart as you gave them, and are never a hair off both
+  ends at once. The vehicle's reported force is the sum over those that are on the bridge, and the
+  others add nothing.
+- **Permanent weight.** Its force is the sum, over every beam, of that beam's weight times its answer.
+- **Crowds.** Every patch is cut into pieces at the beams and where the line crosses zero. The crowd's
+  force is the sum over just the pieces that make things worse, and the reported stretches cover just
+  those. A stretch stays inside its patch and on the bridge, and overlaps no other of that patch. A
+  crossing is within 1e-4 of a unit of length of its true place, if the forces at the two ends of that
+  part of the panel are between 1e-12 and 1,000 in size.
+- **Totals.** Each force is finite, and is the sum of its permanent, vehicle and crowd parts. Neither of
+  the last two ever makes it milder.
+- **Refusals.** `new` accepts all valid bridges, and `rate` all valid vehicles and patches. They accept
+  no others, and the model isn't asked about a bridge that's refused.
+- No call panics, though running out of memory still ends the program.
 
 ## What's only tested
-- Interpolating between beams, adding up the permanent weight, and finding the crowd's worst place
-  and its force.
-- That no position between beams is worse, apart from rounding.
-- That a fully answered timber is rated unless a force overflows a double, and which bridges are
-  refused.
+- That no position of a vehicle between beams is worse, apart from rounding.
+- That the crowd's pieces add up to the area under the line, and so that no other crowd is worse. The
+  proof takes the areas of a triangle and a trapezoid as given.
+- The one line that calls your model, `call_model`, and passing values to and from C. The claims about
+  your model's answers start from what that line returns.
+- With an answer or a weight over 1e15, that a timber only gets `overflow` if a force overflows a double.
+- Which fault a refusal names, which arrangement is reported in a tie, and that a vehicle is left out
+  if it makes nothing worse.
 
-The tests compare the library with a slow model that creeps across the bridge, and hosts/c/test.c
-puts each reported arrangement back on a truss and solves it. That test also rates 1,000 timbers on
-200 beams under 12 axles, which takes under a second.
+tests/model.tests compares the library with a slow model that creeps across small bridges.
+tests/real_size.tests draws bridges with up to 24 timbers, 25 beams, 8 vehicles and 8 patches, in inches
+or millimeters, with the origin at an end, at midspan or two billion units away. hosts/c/test.c puts each
+reported arrangement back on a truss and solves it. It also rates 1,000 timbers on 200 beams under 12
+axles, which takes about a second.
