@@ -66,7 +66,8 @@ fn Stop.spot_of(self, axle: Axle, line: Line) -> Spot {
 
 // Whether `spots` has the vehicle's axles in order and exactly as far apart as they are, with those
 // between the ends on the bridge, and those beyond them off it. A vehicle can be a hair to one side
-// but not to both, so it can't have an axle just off each end.
+// but not to both, so it can't have an axle just off each end. Axles in one place are on or off
+// together.
 pub spec fn is_layout_of(spots: [Spot], vehicle: Vehicle, heading: Heading, line: Line) -> Bool {
   axles = vehicle.axles
   (start, end) = (line.points[0].position, line.points[line.points.size - 1].position)
@@ -75,7 +76,7 @@ pub spec fn is_layout_of(spots: [Spot], vehicle: Vehicle, heading: Heading, line
     behind = axles[i].offset - axles[0].offset
     spot.position == spots[0].position + (if heading is :forward { -behind } else { behind })
       and if spot.is_on_bridge {
-        start <= spot.position <= end
+        start <= spot.position <= end and not is_just_off(spots, spot.position)
       } else {
         not start < spot.position < end
       }
@@ -84,6 +85,13 @@ pub spec fn is_layout_of(spots: [Spot], vehicle: Vehicle, heading: Heading, line
 
 spec fn is_just_off(spots: [Spot], end: Int) -> Bool {
   any spot in spots { spot.position == end and not spot.is_on_bridge }
+}
+
+// Whether `spots` has the vehicle facing either way, with an axle on a floor beam or a hair beyond
+// an end one.
+pub spec fn is_layout_at_beam(spots: [Spot], vehicle: Vehicle, line: Line) -> Bool {
+  (is_layout_of(spots, vehicle, :forward, line) or is_layout_of(spots, vehicle, :backward, line))
+    and any spot in spots { is_at_beam(line, spot.position, :exact) }
 }
 
 // The force from the first `count` axles, where those that are off the bridge are left out.
@@ -123,7 +131,7 @@ pub fn force(line: Line, vehicle: Vehicle, stop: Stop) -> F64 {
 }
 
 // Whether a stop puts an axle on a floor beam, or a hair beyond an end one.
-pub spec fn is_critical(line: Line, vehicle: Vehicle, stop: Stop) -> Bool {
+spec fn is_critical(line: Line, vehicle: Vehicle, stop: Stop) -> Bool {
   any axle in vehicle.axles { is_at_beam(line, stop.position_of(axle), stop.nudge) }
 }
 
@@ -142,8 +150,56 @@ pub fn stops(line: Line, vehicle: Vehicle) -> List<Stop> {
     if is_critical(line, vehicle, stop) { result.has(stop) }
   }
 
+  claim every layout: List<Spot> {
+    if is_layout_at_beam(layout, vehicle, line) {
+      any stop in result { stop.gives(layout, vehicle, line) }
+    }
+  }
+
+  prove every layout: List<Spot> {
+    if is_layout_at_beam(layout, vehicle, line) {
+      any stop: Stop {
+        is_critical(line, vehicle, stop) and stop.gives(layout, vehicle, line)
+      }
+    }
+  } by {
+    layout_has_a_stop(layout, vehicle, line)
+  }
+
   vehicle.axles.flat_map(axle => stops_for(line, axle, :forward))
     + vehicle.axles.flat_map(axle => stops_for(line, axle, :backward))
+}
+
+spec fn Stop.gives(self, layout: [Spot], vehicle: Vehicle, line: Line) -> Bool {
+  identical(vehicle.axles.map(axle => @spot_of(axle, line)), layout)
+}
+
+// A Stop can hold every position that puts an axle at a beam.
+proof fn layout_has_a_stop(layout: [Spot], vehicle: Vehicle, line: Line) {
+  require is_layout_at_beam(layout, vehicle, line)
+  claim any stop: Stop {
+    is_critical(line, vehicle, stop) and stop.gives(layout, vehicle, line)
+  }
+
+  heading: Heading = if is_layout_of(layout, vehicle, :forward, line) {
+    :forward
+  } else {
+    :backward
+  }
+
+  nudge: Nudge = if is_just_off(layout, line.start()) {
+    :lower
+  } else if is_just_off(layout, line.end()) {
+    :higher
+  } else {
+    :exact
+  }
+
+  offset = vehicle.axles[0].offset
+  front = layout[0].position + (if heading is :forward { offset } else { -offset })
+  stop = Stop { heading, front, nudge }
+  prove every i, axle in vehicle.axles { stop.spot_of(axle, line) == layout[i] }
+  prove is_critical(line, vehicle, stop) and stop.gives(layout, vehicle, line)
 }
 
 fn stops_for(line: Line, axle: Axle, heading: Heading) -> List<Stop> {

@@ -45,12 +45,14 @@ spec fn Loads.is_moderate(self) -> Bool {
 // The force from one of the vehicles at one of its stops.
 data Trial { vehicle: Size, stop: Stop, force: F64 }
 
-// Whether no vehicle at a critical stop goes beyond the envelope.
+// Whether no vehicle goes beyond the envelope with an axle at a beam. This speaks of where the
+// axles stand, and not of stops, so that it also counts a position that a Stop couldn't hold.
 pub spec fn Envelope.covers(self, line: Line, vehicles: [Vehicle]) -> Bool {
   every vehicle in vehicles {
-    every stop: Stop {
-      if crossing.is_critical(line, vehicle, stop) {
-        @compression.from_vehicle <= crossing.force(line, vehicle, stop) <= @tension.from_vehicle
+    every spots: List<Spot> {
+      if crossing.is_layout_at_beam(spots, vehicle, line) {
+        force = crossing.force_from(spots, vehicle, line, spots.size)
+        @compression.from_vehicle <= force <= @tension.from_vehicle
       }
     }
   }
@@ -123,9 +125,10 @@ pub fn find(line: Line, loads: Loads) -> Envelope? {
 fn try_stops(line: Line, vehicles: [Vehicle]) -> List<Trial> {
   claim every trial in result { trial.is_true(line, vehicles) }
   claim every vehicle in vehicles {
-    every stop: Stop {
-      if crossing.is_critical(line, vehicle, stop) {
-        any trial in result { identical(trial.force, crossing.force(line, vehicle, stop)) }
+    every spots: List<Spot> {
+      if crossing.is_layout_at_beam(spots, vehicle, line) {
+        force = crossing.force_from(spots, vehicle, line, spots.size)
+        any trial in result { identical(trial.force, force) }
       }
     }
   }
