@@ -23,7 +23,7 @@
    others their ratings.
 6. Permanent weight is always counted, and a crowd never makes a rating milder.
 7. A crowd loads every part of every patch where it makes a force worse, and no other.
-8. A timber with all its answers is rated, unless a force overflows.
+8. A timber with all its answers is rated, unless working out a force overflows a double.
 
 ## Other rules
 - Weights have to be finite and not negative. Beams' positions and axles' offsets have to rise
@@ -36,4 +36,5 @@
 - Patches that overlap add up, and the parts beyond the end beams are ignored.
 - The model's answers are used as given, so its rounding noise, such as 1e-17 for 0, can attract a
   vehicle or a crowd whose force is as small.
-- A timber with a force too large for a double gets `overflow`, and no rating.
+- A timber gets `overflow`, and no rating, if a force or a step in working it out is too large for a
+  double, even where the whole force would fit.

@@ -108,7 +108,8 @@ The proofs are about doubles, so a sum here is the rounded one that the library 
   proof takes the areas of a triangle and a trapezoid as given.
 - The one line that calls your model, `call_model`, and passing values to and from C. The claims about
   your model's answers start from what that line returns.
-- With an answer or a weight over 1e15, that a timber only gets `overflow` if a force overflows a double.
+- With an answer or a weight over 1e15, that a timber only gets `overflow` if working out a force
+  overflows a double.
 - Which fault a refusal names, which arrangement is reported in a tie, and that a vehicle is left out
   if it makes nothing worse.
 

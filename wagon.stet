@@ -42,7 +42,7 @@ pub type Rating =
   | rated(Envelope)
   // The model gave this timber no answer at this beam, and maybe at later ones.
   | unanswered(Size)
-  // A force was too large for a double.
+  // A force, or a step in working it out, was too large for a double.
   | overflow
 
 // A bridge's floor beams, and what its model said about them.

@@ -176,6 +176,29 @@ test "the heaviest loads that are promised a rating get one, on the longest brid
   expect bridge.rate(vehicles, patches) is [:rated(_)]
 }
 
+test "larger answers and weights are rated too, until a force overflows" {
+  // A power of two scales a force exactly. The last leaves it within a factor of 3 of the limit.
+  scale = F64(2.0).powi(each(60, 200, 600, 1016))
+  (answer, weight) = each((scale, 1.0), (-scale, 1.0), (1.0, scale), (-1.0, scale))
+  found = envelope_of(
+    beams_at([0, 8, 24], 100.0 * weight),
+    [0.0, answer, 0.0],
+    [vehicle_of([(0, 2.0 * weight), (4, 8.0 * weight)])],
+    [Patch { from: 0, to: 24, weight_per_length: 0.5 * weight }],
+  )
+
+  worst = if answer > 0.0 { found.tension } else { found.compression }
+  expect worst.force == (100.0 + 9.5 + 6.0) * answer * weight
+}
+
+test "a step that overflows costs the rating, even if the whole force would fit" {
+  huge = F64.max_value()
+  expect bridge_of(beams_at([0, 1, 2], 1.0), [[huge, huge, -huge]]).rate([], []) is [:overflow]
+
+  crush = Patch { from: 0, to: 1, weight_per_length: huge }
+  expect bridge_of(beams_at([0, 1]), [[3.0, -3.0]]).rate([], [crush]) is [:overflow]
+}
+
 test "a bad vehicle is refused" {
   bridge = bridge_of(beams_at([0, 8]), [[1.0, 1.0]])
   expect bridge.rate([cart, vehicle_of([])], []) fails :no_axles(1)
