@@ -65,10 +65,13 @@ out/compare
 ```
 
 - **Lengths are whole numbers** of any one unit, such as inches or millimeters, which keeps spacings
-  exact. A crowd's weight is per that unit. An axle's `offset` is from the vehicle's front.
+  exact. Choose one that needs no fractions, since C turns 14.5 into 14 and gcc only warns of that
+  with `-Wconversion`. A crowd's weight is per that unit. An axle's `offset` is from the vehicle's front.
 - **Tension is positive** in both extremes. A negative `tension.force` means that the timber never
   leaves compression.
 - **The deck runs from the first beam to the last,** so list the abutments as beams too.
+- **Permanent weight acts at the beams.** If the roof's real place matters, as it does to a post, give
+  the beams no weight, and add your model's own permanent force to both extremes.
 - **An answer is missing** if your model leaves its slot alone, writes a NaN or an infinity, or
   returns false for that beam. The timber is then `unanswered`, and has no forces.
 - **A patch is where a crowd may stand.** The crowd fills the parts that make a force worse.
@@ -117,4 +120,4 @@ tests/model.tests compares the library with a slow model that creeps across smal
 tests/real_size.tests draws bridges with up to 24 timbers, 25 beams, 8 vehicles and 8 patches, in inches
 or millimeters, with the origin at an end, at midspan or two billion units away. hosts/c/test.c puts each
 reported arrangement back on a truss and solves it. It also rates 1,000 timbers on 200 beams under 12
-axles, which takes about a second.
+axles, which takes about a second. The time grows with the square of a vehicle's number of axles.
