@@ -85,7 +85,7 @@ The proofs are about doubles, so a sum here is the rounded one that the library 
   The stored answers are what it wrote, or are all missing for a beam where it returned false. A
   timber is `unanswered` exactly when one of its own is missing, and names the first such beam.
 - **Getting a rating.** A timber that has all its answers is rated, however many beams, vehicles and
-  patches there are, as long as none of those answers and no weight is over 1e15 in size.
+  patches there are, as long as none of those answers and no weight is over 1e100 in size.
 - **Influence lines.** On a beam, the line is exactly the stored answer. Between two beams, it follows
   the lever rule. For answers up to 1,000 in size, that's within 1e-10 of a straight line.
 - **Vehicles.** For a rated timber, no position that puts an axle on a floor beam, in either direction,
@@ -111,7 +111,7 @@ The proofs are about doubles, so a sum here is the rounded one that the library 
   proof takes the areas of a triangle and a trapezoid as given.
 - The one line that calls your model, `call_model`, and passing values to and from C. The claims about
   your model's answers start from what that line returns.
-- With an answer or a weight over 1e15, that a timber only gets `overflow` if working out a force
+- With an answer or a weight over 1e100, that a timber only gets `overflow` if working out a force
   overflows a double.
 - Which fault a refusal names, which arrangement is reported in a tie, and that a vehicle is left out
   if it makes nothing worse.

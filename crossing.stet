@@ -1,6 +1,7 @@
 // Slides a vehicle across the deck. Positions are whole numbers, so an axle that's put on a beam is
 // exactly on it, and rounding can't stretch a vehicle or push an axle off the end.
 
+import ./bounds
 import ./influence { Line, is_moderate }
 
 pub data Axle {
@@ -116,15 +117,22 @@ pub fn spots(line: Line, vehicle: Vehicle, stop: Stop) -> List<Spot> {
 pub fn force(line: Line, vehicle: Vehicle, stop: Stop) -> F64 {
   spec placed = vehicle.axles.map(axle => stop.spot_of(axle, line))
   claim identical(result, force_from(placed, vehicle, line, placed.size))
-  claim if line.is_moderate() and vehicle.is_moderate() { result.abs() <= 1e50 }
+  claim if line.is_moderate() and vehicle.is_moderate() { result.abs() <= 1e230 }
 
   var total = 0.0
   for axle in vehicle.axles {
-    // The number of axles doesn't matter, since rounding drops an axle's force from so large a sum.
-    invariant if line.is_moderate() and vehicle.is_moderate() { total.abs() <= 1e50 }
+    invariant if line.is_moderate() and vehicle.is_moderate() { total.abs() <= 1e230 }
 
     spot = stop.spot_of(axle, line)
-    if spot.is_on_bridge { total += axle.weight * line.force_at(spot.position) }
+    if not spot.is_on_bridge { continue }
+
+    unit_force = line.force_at(spot.position)
+    proof if line.is_moderate() and vehicle.is_moderate() {
+      bounds.of_product(axle.weight, 1e100, unit_force, 2e100)
+      bounds.of_total(total, axle.weight * unit_force)
+    }
+
+    total += axle.weight * unit_force
   }
 
   total

@@ -2,6 +2,7 @@
 
 part proofs/crowd
 
+import ./bounds
 import ./influence { Line, Point, Sense, is_moderate }
 
 // A part of the deck where a crowd may stand. Whatever lies beyond the end beams is ignored, and

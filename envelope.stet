@@ -1,5 +1,6 @@
 // Finds one timber's greatest tension and compression from its influence line.
 
+import ./bounds
 import ./crossing { Heading, Spot, Stop, Vehicle }
 import ./crowd { Patch, Stretch }
 import ./influence { Line, Sense }
@@ -37,7 +38,7 @@ pub data Envelope {
 pub data Loads { permanent: F64, vehicles: [Vehicle], patches: [Patch] }
 
 spec fn Loads.is_moderate(self) -> Bool {
-  @permanent.abs() <= 1e50
+  @permanent.abs() <= 1e230
     and every vehicle in @vehicles { vehicle.is_moderate() }
     and every patch in @patches { patch.is_moderate() }
 }
@@ -171,8 +172,12 @@ fn extreme(line: Line, loads: Loads, trials: [Trial], sense: Sense) -> Extreme {
   trial = worst(trials, sense)
   from_vehicle = trial?.force else 0.0
   people = crowd.worst(line, loads.patches, sense)
-  prove if line.is_moderate() and loads.is_moderate() { people.force.abs() <= 1e58 } by {
+  prove if line.is_moderate() and loads.is_moderate() {
+    (loads.permanent + from_vehicle + people.force).is_finite()
+  } by {
     crowd.force_is_bounded(line, loads.patches, sense, loads.patches.size)
+    bounds.of_sum(loads.permanent, 1e230, from_vehicle, 1e230)
+    bounds.of_sum(loads.permanent + from_vehicle, 2e230, people.force, 1e230)
   }
 
   Extreme {

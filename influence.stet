@@ -1,5 +1,7 @@
 // Influence lines, which give one timber's force for a unit load anywhere on the deck.
 
+import ./bounds
+
 // Tension is positive, and compression is negative.
 pub type Sense = tension | compression
 
@@ -32,7 +34,7 @@ pub fn Line.end(self) -> i32 { @points[@points.size - 1].position }
 
 // Whether an answer or a weight is small enough that no force can overflow. Real ones are far
 // smaller, in any unit.
-pub spec fn is_moderate(number: F64) -> Bool { number.abs() <= 1e15 }
+pub spec fn is_moderate(number: F64) -> Bool { number.abs() <= 1e100 }
 
 pub spec fn Line.is_moderate(self) -> Bool {
   every point in @points { is_moderate(point.force) }
@@ -74,7 +76,7 @@ pub fn Line.force_at(self, position: Int) -> F64 {
     }
   }
 
-  claim if @is_moderate() { result.abs() <= 2e15 }
+  claim if @is_moderate() { result.abs() <= 2e100 }
 
   next = @points.partition_point(point => point.position < position)
   right = @points[next]
@@ -82,5 +84,14 @@ pub fn Line.force_at(self, position: Int) -> F64 {
 
   left = @points[next - 1]
   share = F64(position - left.position) / F64(Int(right.position) - left.position)
+  prove if @is_moderate() {
+    (left.force * (1.0 - share) + right.force * share).abs() <= 2e100
+  } by {
+    prove 0.0 <= share <= 1.0
+    bounds.of_product(left.force, 1e100, 1.0 - share, 1.0)
+    bounds.of_product(right.force, 1e100, share, 1.0)
+    bounds.of_sum(left.force * (1.0 - share), 1e100, right.force * share, 1e100)
+  }
+
   left.force * (1.0 - share) + right.force * share
 }

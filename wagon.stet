@@ -3,6 +3,7 @@
 // A panic would end the caller's program.
 must not panic
 
+import ./bounds
 import ./crossing { Vehicle }
 import ./crowd { Patch }
 import ./envelope { Envelope, Loads }
@@ -137,7 +138,7 @@ export fn Bridge.rate(self, vehicles: [Vehicle], patches: [Patch]) -> List<Ratin
     }
   }
 
-  // A timber is rated if it has all its answers, and none of those or of the weights is over 1e15.
+  // A timber is rated if it has all its answers, and none of those or of the weights is over 1e100.
   claim if succeeds
       and vehicles.all(vehicle => vehicle.is_moderate())
       and patches.all(patch => patch.is_moderate()) {
@@ -296,9 +297,20 @@ fn Bridge.line_of(self, timber: Size) -> Line {
 fn Bridge.permanent_force(self, timber: Size) -> F64 {
   require timber < @timber_count
   claim identical(result, @force_from_beams(timber, @beams.size))
-  claim if @is_moderate_for(timber) { result.abs() <= 1e50 }
+  claim if @is_moderate_for(timber) { result.abs() <= 1e230 }
 
   var total = 0.0
-  for index, beam in @beams { total += beam.permanent_weight * @answers[index][timber] }
+  for index, beam in @beams {
+    invariant if @is_moderate_for(timber) { total.abs() <= 1e230 }
+
+    answer = @answers[index][timber]
+    proof if @is_moderate_for(timber) {
+      bounds.of_product(beam.permanent_weight, 1e100, answer, 1e100)
+      bounds.of_total(total, beam.permanent_weight * answer)
+    }
+
+    total += beam.permanent_weight * answer
+  }
+
   total
 }

@@ -169,10 +169,11 @@ test "the farthest beams and axles stay exact" {
 }
 
 test "the heaviest loads that are promised a rating get one, on the longest bridge" {
-  (low, high, limit) = (i32.min_value(), i32.max_value(), 1e15)
+  (low, high, limit) = (i32.min_value(), i32.max_value(), 1e100)
   vehicles = List.filled(20, vehicle_of([(0, limit), (1, limit), (high, limit)]))
   patches = List.filled(20, Patch { from: low, to: high, weight_per_length: limit })
-  bridge = bridge_of(beams_at([low, 0, high], limit), [[limit, limit, each(limit, -limit)]])
+  bridge =
+    bridge_of(beams_at([low, 0, high], limit), [[limit, limit, each(limit, -limit, -1e-300)]])
   expect bridge.rate(vehicles, patches) is [:rated(_)]
 }
 

@@ -71,11 +71,10 @@ proof fn zero_is_between(from: i32, first: F64, to: i32, last: F64) {
   }
 }
 
-// The number of pieces doesn't matter, since rounding drops a piece's force from so large a sum.
 pub proof fn force_is_bounded(line: Line, patches: [Patch], sense: Sense, count: Int) {
   require line.is_moderate() and every patch in patches { patch.is_moderate() }
   decreases count
-  claim worst_force(line, patches, sense, count).abs() <= 1e58
+  claim worst_force(line, patches, sense, count).abs() <= 1e230
 
   if 0 < count <= patches.size {
     force_is_bounded(line, patches, sense, count - 1)
@@ -90,21 +89,43 @@ pub proof fn force_is_bounded(line: Line, patches: [Patch], sense: Sense, count:
 proof fn means_are_bounded(line: Line, patch: Patch, beam_count: Int) {
   require line.is_moderate()
   decreases beam_count
-  claim every piece in pieces_under(line, patch, beam_count) { piece.mean.abs() <= 3e15 }
+  claim every piece in pieces_under(line, patch, beam_count) { piece.mean.abs() <= 3e100 }
 
-  if 2 <= beam_count <= line.points.size { means_are_bounded(line, patch, beam_count - 1) }
+  if 2 <= beam_count <= line.points.size {
+    means_are_bounded(line, patch, beam_count - 1)
+    from = max(patch.from, line.points[beam_count - 2].position)
+    to = min(patch.to, line.points[beam_count - 1].position)
+    panel_is_bounded(line, from, to)
+  }
+}
+
+proof fn panel_is_bounded(line: Line, from: i32, to: i32) {
+  require line.is_moderate()
+  claim every piece in pieces_between(line, from, to) { piece.mean.abs() <= 3e100 }
+
+  if line.start() <= from < to <= line.end() {
+    (first, last) = (line.force_at(from), line.force_at(to))
+    prove -2e100 / 2.0 <= first / 2.0 <= 2e100 / 2.0
+    prove -2e100 / 2.0 <= last / 2.0 <= 2e100 / 2.0
+    bounds.of_sum(first / 2.0, 1e100, last / 2.0, 1e100)
+  }
 }
 
 proof fn sum_is_bounded(total: F64, patch: Patch, parts: [Piece], sense: Sense, count: Int) {
-  require total.abs() <= 1e58 and patch.is_moderate()
+  require total.abs() <= 1e230 and patch.is_moderate()
   require is_row(parts, i32.min_value(), i32.max_value())
-  require every piece in parts { piece.mean.abs() <= 3e15 }
+  require every piece in parts { piece.mean.abs() <= 3e100 }
   decreases count
-  claim with_pieces(total, patch, parts, sense, count).abs() <= 1e58
+  claim with_pieces(total, patch, parts, sense, count).abs() <= 1e230
 
   if 0 < count <= parts.size {
     sum_is_bounded(total, patch, parts, sense, count - 1)
     piece = parts[count - 1]
-    if is_adverse(patch, piece, sense) { prove piece.from.abs() <= 3e9 and piece.to.abs() <= 3e9 }
+    if is_adverse(patch, piece, sense) {
+      prove piece.from.abs() <= 3e9 and piece.to.abs() <= 3e9
+      bounds.of_product(patch.weight_per_length, 1e100, piece.mean, 3e100)
+      bounds.of_product(patch.weight_per_length * piece.mean, 1e201, piece.to - piece.from, 1e10)
+      bounds.of_total(with_pieces(total, patch, parts, sense, count - 1), force_on(patch, piece))
+    }
   }
 }
