@@ -12,6 +12,14 @@ pub fn Sense.is_worse(self, force: F64, than: F64) -> Bool {
   }
 }
 
+// How far a force goes in this sense. It's negative if the force goes the other way.
+pub fn Sense.measure(self, force: F64) -> F64 {
+  match self {
+    :tension => force
+    :compression => -force
+  }
+}
+
 // The timber's force when a unit load stands on the floor beam at `position`.
 pub data Point { position: i32, force: F64 }
 

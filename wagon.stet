@@ -1,4 +1,4 @@
-// Finds where a row of axles strains each timber of a bridge most.
+// Finds where a row of axles strains each timber of a bridge most, and which vehicles may cross.
 
 // A panic would end the caller's program.
 must not panic
@@ -6,15 +6,17 @@ must not panic
 import ./bounds
 import ./crossing { Vehicle }
 import ./crowd { Patch }
+import ./demand { Capacity, Timber }
 import ./envelope { Envelope, Loads }
 import ./influence { Line, Point, is_moderate }
+import ./verdict { Gap, Judgment }
 
 // A floor beam. Here and throughout, lengths are whole numbers of any one unit, such as inches.
 // Weights act downward, and forces come back in the same unit as the weights.
 pub data Beam {
   // The distance along the bridge, from any origin.
   position: i32,
-  // This beam's share of the weight of the deck, the trusses and the roof.
+  // This beam's share of the bridge's own weight. `judge` also takes weight that acts elsewhere.
   permanent_weight: F64,
 }
 
@@ -36,6 +38,18 @@ pub type Problem =
   | reversed_patch(Size)
   // This patch's weight is negative or isn't finite.
   | bad_patch_weight(Size)
+  // There isn't one capacity for each timber.
+  | wrong_capacity_count
+  // There isn't one extra force for each timber.
+  | wrong_extra_force_count
+  // There isn't one impact for each vehicle.
+  | wrong_impact_count
+  // One of this timber's capacities is negative or isn't finite.
+  | bad_capacity(Size)
+  // This timber's extra force isn't finite.
+  | bad_extra_force(Size)
+  // This vehicle's impact is negative or isn't finite.
+  | bad_impact(Size)
 
 pub data AxleIndex { vehicle: Size, axle: Size }
 
@@ -186,10 +200,43 @@ export fn Bridge.rate(self, vehicles: [Vehicle], patches: [Patch]) -> List<Ratin
     }
   }
 
-  for index, vehicle in vehicles { check_vehicle(vehicle, index) }
-  for index, patch in patches { check_patch(patch, index) }
-
+  check_loads(vehicles, patches)
   List.filled_by(@timber_count, timber => @rate_timber(timber, vehicles, patches))
+}
+
+// Says whether the bridge is open, and if so, which vehicles may cross and what weight to post. A
+// force that's exactly at capacity is allowed.
+//
+// `capacities` and `extra_forces` have an item for each timber. An extra force is permanent, with
+// tension positive, and adds to the force from the beams' weights. It's for weight that doesn't act
+// at the beams, such as the roof. `impacts` has an allowance for each vehicle, where 0.25 makes
+// that vehicle's force a quarter greater.
+export fn Bridge.judge(
+  self,
+  vehicles: [Vehicle],
+  patches: [Patch],
+  capacities: [Capacity],
+  extra_forces: [F64],
+  impacts: [F64],
+) -> Judgment fails Problem {
+  check_loads(vehicles, patches)
+  if capacities.size != @timber_count { fail :wrong_capacity_count }
+  if extra_forces.size != @timber_count { fail :wrong_extra_force_count }
+  if impacts.size != vehicles.size { fail :wrong_impact_count }
+  check_numbers(capacities, extra_forces, impacts)
+
+  for timber in 0..@timber_count {
+    if @first_gap(timber) is some(beam) { return :unanswered(Gap { timber, beam }) }
+  }
+
+  var timbers = List<Timber>()
+  for timber, capacity in capacities {
+    loads = Loads { permanent: @permanent_force(timber) + extra_forces[timber], vehicles, patches }
+    found = demand.find(@line_of(timber), loads, impacts, capacity) else return :overflow(timber)
+    timbers.push(found)
+  }
+
+  verdict.decide(timbers)
 }
 
 spec fn Bridge.is_moderate_for(self, timber: Int) -> Bool {
@@ -232,8 +279,13 @@ fn check_beams(beams: [Beam]) fails Problem {
   if beams.size < 2 { fail :too_few_beams }
   for index, beam in beams {
     if index > 0 and beam.position <= beams[index - 1].position { fail :beam_out_of_order(index) }
-    if not is_weight(beam.permanent_weight) { fail :bad_permanent_weight(index) }
+    if not is_size(beam.permanent_weight) { fail :bad_permanent_weight(index) }
   }
+}
+
+fn check_loads(vehicles: [Vehicle], patches: [Patch]) fails Problem {
+  for index, vehicle in vehicles { check_vehicle(vehicle, index) }
+  for index, patch in patches { check_patch(patch, index) }
 }
 
 fn check_vehicle(vehicle: Vehicle, vehicle_index: Size) fails Problem {
@@ -247,18 +299,34 @@ fn check_vehicle(vehicle: Vehicle, vehicle_index: Size) fails Problem {
       fail :axle_out_of_order(which)
     }
 
-    if not is_weight(axle.weight) { fail :bad_axle_weight(which) }
+    if not is_size(axle.weight) { fail :bad_axle_weight(which) }
   }
 }
 
 fn check_patch(patch: Patch, index: Size) fails Problem {
   if patch.to < patch.from { fail :reversed_patch(index) }
-  if not is_weight(patch.weight_per_length) { fail :bad_patch_weight(index) }
+  if not is_size(patch.weight_per_length) { fail :bad_patch_weight(index) }
 }
 
-// A negative weight is most likely a mix-up over which way is down, and would swap tension for
+fn check_numbers(capacities: [Capacity], extra_forces: [F64], impacts: [F64]) fails Problem {
+  for timber, capacity in capacities {
+    if not (is_size(capacity.tension) and is_size(capacity.compression)) {
+      fail :bad_capacity(timber)
+    }
+  }
+
+  for timber, force in extra_forces {
+    if not force.is_finite() { fail :bad_extra_force(timber) }
+  }
+
+  for vehicle, impact in impacts {
+    if not is_size(impact) { fail :bad_impact(vehicle) }
+  }
+}
+
+// A negative weight or capacity is most likely a mix-up over signs, and would swap tension for
 // compression.
-fn is_weight(weight: F64) -> Bool { weight.is_finite() and weight >= 0.0 }
+fn is_size(number: F64) -> Bool { number.is_finite() and number >= 0.0 }
 
 const missing = 0.0 / 0.0
 
