@@ -23,6 +23,35 @@ pub data Demand {
 
 pub data Timber { tension: Demand, compression: Demand }
 
+pub spec fn Timber.has_passes(self, count: Int) -> Bool {
+  @tension.passes.size == count and @compression.passes.size == count
+}
+
+pub fn Timber.demand(self, sense: Sense) -> read Demand {
+  if sense is :tension { @tension } else { @compression }
+}
+
+// Returns the timber's reserve divided by the vehicle's force. That's infinite if the vehicle adds
+// no force in this sense, or if the factor is too large to hold.
+pub fn Demand.factor(self, vehicle: Size) -> F64 {
+  require vehicle < @passes.size
+
+  (used, force) = (@sense.measure(@standing.force), @sense.measure(@passes[vehicle].force))
+  if force <= 0.0 { return F64.infinity() }
+
+  // A reserve can overflow where its factor doesn't, and the timber still sets a limit then.
+  reserve = @capacity - used
+  if reserve.is_finite() { reserve / force } else { @capacity / force - used / force }
+}
+
+// Returns the timber's force with the vehicle and the crowd both at their worst.
+pub fn Demand.extreme(self, vehicle: Size) -> Extreme {
+  require vehicle < @passes.size
+
+  Pass { force, placement } = @passes[vehicle]
+  Extreme { ..@standing, force: @standing.force + force, from_vehicle: force, placement }
+}
+
 // Returns none if a force is too large for a float.
 pub fn find(line: Line, loads: Loads, impacts: [F64], capacity: Capacity) -> Timber? {
   require impacts.size == loads.vehicles.size

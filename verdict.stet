@@ -1,7 +1,9 @@
 // Sets each timber's forces against its capacities, and says what may cross.
 
+import ./crossing { Vehicle }
 import ./crowd { Stretch }
 import ./demand { Demand, Timber }
+import ./envelope { Extreme }
 import ./influence { Sense }
 
 // The first of these that applies.
@@ -14,8 +16,8 @@ pub type Judgment =
   | closed_under_own_weight(List<Overload>)
   // Permanent force and the worst crowd exceed these. A timber's tension is before its compression.
   | closed_under_crowd(List<Overload>)
-  // The bridge bears its own weight and any crowd.
-  | open
+  // The bridge bears its own weight and any crowd. There's a verdict for each vehicle, in order.
+  | open(List<Verdict>)
 
 // A timber, and the first beam at which it has no answer.
 pub data Gap { timber: Size, beam: Size }
@@ -30,14 +32,42 @@ pub data Overload {
   stretches: List<Stretch>,
 }
 
-pub fn decide(timbers: [Timber]) -> Judgment {
+// Whether one vehicle may cross, with no other on the bridge.
+pub data Verdict {
+  // Whether its factor is at least 1, or nothing limits it.
+  may_cross: Bool,
+  // None if nothing limits it.
+  governing: Governing?,
+  // Each timber's own least factor, or none if that timber sets no limit.
+  timbers: List<Limit?>,
+}
+
+// A factor is a timber's reserve, after permanent force and the worst crowd, divided by the
+// vehicle's worst force with impact.
+pub data Limit { factor: F64, sense: Sense }
+
+// The timber that gives a vehicle its least factor. A tie goes to the earlier one, then to tension.
+pub data Governing {
+  timber: Size,
+  sense: Sense,
+  factor: F64,
+  // The factor times the vehicle's total axle weight, rounded down to a whole number.
+  posted_weight: F64,
+  // The timber's force under the vehicle as it was given, and where the axles and the crowd stand.
+  // Its parts include the extra force and the impact, and it always has a placement.
+  extreme: Extreme,
+}
+
+pub fn decide(timbers: [Timber], vehicles: [Vehicle]) -> Judgment {
+  proved require every timber in timbers { timber.has_passes(vehicles.size) }
+
   by_own_weight = overloads(timbers, :own_weight)
   if not by_own_weight.is_empty() { return :closed_under_own_weight(by_own_weight) }
 
   by_crowd = overloads(timbers, :with_crowd)
   if not by_crowd.is_empty() { return :closed_under_crowd(by_crowd) }
 
-  :open
+  :open(List.filled_by(vehicles.size, index => verdict_on(vehicles[index], index, timbers)))
 }
 
 type Loading = own_weight | with_crowd
@@ -59,4 +89,60 @@ fn overload(demand: Demand, timber: Size, loading: Loading) -> Overload? {
 
   stretches = if loading is :own_weight { [] } else { standing.stretches }
   Overload { timber, sense, force, stretches }
+}
+
+fn verdict_on(vehicle: Vehicle, index: Size, timbers: [Timber]) -> Verdict {
+  proved require every timber in timbers {
+    index < timber.tension.passes.size and index < timber.compression.passes.size
+  }
+
+  limits = timbers.map(timber => limit_of(timber, index))
+  (timber, Limit { factor, sense }) = least(limits)
+    else return Verdict { may_cross: true, governing: none, timbers: limits }
+
+  governing = Governing {
+    timber,
+    sense,
+    factor,
+    posted_weight: posted_weight(vehicle, factor),
+    extreme: timbers[timber].demand(sense).extreme(index),
+  }
+
+  Verdict { may_cross: factor >= 1.0, governing, timbers: limits }
+}
+
+// Returns the lesser of a timber's two factors, with a tie going to tension.
+fn limit_of(timber: Timber, vehicle: Size) -> Limit? {
+  proved require vehicle < timber.tension.passes.size and vehicle < timber.compression.passes.size
+
+  (tension, compression) = (timber.tension.factor(vehicle), timber.compression.factor(vehicle))
+  if compression < tension { return Limit { factor: compression, sense: :compression } }
+  if tension.is_finite() { Limit { factor: tension, sense: :tension } } else { none }
+}
+
+// Returns the first of the least limits, and its index.
+fn least(limits: [Limit?]) -> (Size, Limit)? {
+  var found: (Size, Limit)? = none
+  for index, limit in limits {
+    candidate = limit else continue
+    if found is some((_, lowest)) and lowest.factor <= candidate.factor { continue }
+    found = (index, candidate)
+  }
+
+  found
+}
+
+fn posted_weight(vehicle: Vehicle, factor: F64) -> F64 {
+  total = vehicle.axles.sum(axle => axle.weight)
+
+  // A small factor can bring a total that overflows back into range.
+  scaled = if total.is_finite() {
+    factor * total
+  } else {
+    vehicle.axles.sum(axle => factor * axle.weight)
+  }
+
+  // A weight that's too large to hold is rounded down too, since no bridge can take an infinite
+  // one.
+  if scaled.is_finite() { scaled.floor() } else { F64.max_value() }
 }

@@ -236,7 +236,7 @@ export fn Bridge.judge(
     timbers.push(found)
   }
 
-  verdict.decide(timbers)
+  verdict.decide(timbers, vehicles)
 }
 
 spec fn Bridge.is_moderate_for(self, timber: Int) -> Bool {

@@ -1,9 +1,11 @@
 // Examples of judging a bridge, worked by hand.
 
-import ../crossing { Axle, Vehicle }
+import ../crossing { Axle, Spot, Vehicle }
 import ../crowd { Patch, Stretch }
 import ../demand { Capacity }
-import ../verdict { Gap, Judgment, Overload }
+import ../envelope { Extreme, Placement }
+import ../influence { Sense }
+import ../verdict { Gap, Judgment, Limit, Overload, Verdict }
 import ../wagon { Beam, Bridge }
 
 const nan = 0.0 / 0.0
@@ -53,6 +55,175 @@ fn Case.add_timber(edit self, line: [F64], tension: F64, compression: F64) {
   @extra_forces.push(0.0)
 }
 
+fn Case.verdicts(self) -> List<Verdict> {
+  :open(verdicts) = @judge() else panic("the bridge isn't open")
+  expect verdicts.size == @vehicles.size
+  verdicts
+}
+
+// The governing timber and sense, the factor to five places, and the posted weight.
+fn summary(verdict: Verdict) -> (Int, Sense, F64, F64) {
+  found = verdict.governing else panic("nothing limits it")
+  (found.timber, found.sense, found.factor.round_to(5), found.posted_weight)
+}
+
+fn extreme_of(verdict: Verdict) -> Extreme {
+  verdict.governing?.extreme else panic("nothing limits it")
+}
+
+// A timber's own factor, to five places.
+fn limit_of(verdict: Verdict, timber: Size) -> (F64, Sense)? {
+  verdict.timbers[timber].map(limit => (limit.factor.round_to(5), limit.sense))
+}
+
+fn on(position: Int) -> Spot { Spot { position, is_on_bridge: true } }
+
+test "the cart may cross, and the brace governs" {
+  verdict = Case {}.verdicts()[0]
+  expect verdict.may_cross and summary(verdict) == (brace, :compression, 1.5, 10_500.0)
+  expect extreme_of(verdict).placement
+    == Placement { vehicle: 0, heading: :forward, axles: [on(210), on(120)] }
+
+  expect verdict.timbers
+    == [Limit { factor: 2.0, sense: :tension }, Limit { factor: 1.5, sense: :compression }]
+}
+
+test "a tie goes to the earlier timber, and then to tension" {
+  var case = Case {}
+  case.capacities[brace].compression = 24_000.0
+  expect summary(case.verdicts()[0]) == (post, :tension, 2.0, 14_000.0)
+  expect limit_of(case.verdicts()[0], brace) == (2.0, :compression)
+
+  // This timber's factor is 2 each way.
+  case.add_timber([1.0, 0.0, -1.0], 11_000.0, 11_000.0)
+  case.capacities[post].tension = 13_000.0
+  expect summary(case.verdicts()[0]) == (brace, :compression, 2.0, 14_000.0)
+
+  case.capacities[brace].compression = 25_000.0
+  expect summary(case.verdicts()[0]) == (2, :tension, 2.0, 14_000.0)
+}
+
+test "a factor of exactly 1 may cross, and the next lower one may not" {
+  var case = Case { impacts: [0.5] }
+  verdict = case.verdicts()[0]
+  expect verdict.may_cross and verdict.governing?.factor == 1.0
+  expect verdict.governing?.posted_weight == 7000.0
+
+  case.capacities[brace].compression = F64(18_500.0).nextafter(0.0)
+  expect not case.verdicts()[0].may_cross and case.verdicts()[0].governing?.posted_weight == 6999.0
+}
+
+test "an impact of a tenth that just uses up the reserve may cross" {
+  var case = Case { vehicles: [vehicle_of([(0, 3000.0)])], impacts: [0.1] }
+  case.capacities[post].tension = 1000.0 + 3300.0
+  expect case.verdicts()[0].may_cross
+}
+
+test "each vehicle has its own impact, which the crowd and permanent force don't get" {
+  case = Case { vehicles: [cart, cart], impacts: [0.25, 0.5], patches: [sidewalk] }
+  [first, second] = case.verdicts() else panic("there aren't two")
+  expect first.may_cross and summary(first) == (brace, :compression, 1.02545, 7178.0)
+  expect not second.may_cross and summary(second) == (brace, :compression, 0.85455, 5981.0)
+  expect limit_of(first, post) == (1.42545, :tension)
+  expect limit_of(second, post) == (1.18788, :tension)
+  expect extreme_of(first).stretches == [whole_sidewalk]
+  expect extreme_of(second) == Extreme {
+    force: -20_900.0,
+    from_permanent: -2000.0,
+    from_vehicle: -16_500.0,
+    from_crowd: -2400.0,
+    placement: Placement { vehicle: 1, heading: :forward, axles: [on(210), on(120)] },
+    stretches: [whole_sidewalk],
+  }
+}
+
+test "permanent compression is all the reserve that a butted brace has in tension" {
+  case = Case {
+    beams: [(0, 4000.0), (100, 4000.0), (200, 4000.0), (300, 4000.0)],
+    lines: [[0.0, -0.5, 0.25, 0.0]],
+    capacities: [Capacity { tension: 0.0, compression: 20_000.0 }],
+    extra_forces: [0.0],
+    vehicles: [2000.0, 8000.0, 0.0].map(weight => vehicle_of([(0, weight)])),
+    impacts: [0.0, 0.0, 0.0],
+  }
+
+  [light, heavy, weightless] = case.verdicts() else panic("there aren't three")
+  expect light.may_cross and summary(light) == (0, :tension, 2.0, 4000.0)
+  expect not heavy.may_cross and summary(heavy) == (0, :tension, 0.5, 4000.0)
+  expect [light, heavy].all(verdict => extreme_of(verdict).placement?.axles == [on(200)])
+  expect weightless == Verdict { may_cross: true, governing: none, timbers: [none] }
+
+  deck = Patch { from: 0, to: 300, weight_per_length: 30.0 }
+  crowded = Case { ..case, patches: [deck] }.verdicts()[1]
+  expect limit_of(crowded, 0) == (0.25, :tension) and summary(crowded).2 == 0.25
+  expect extreme_of(crowded).stretches.map(part => (part.from.round_to(3), part.to))
+    == [(166.667, 300.0)]
+}
+
+test "an extra force that's exactly at capacity is allowed, and adds to the other reserve" {
+  var case = Case { extra_forces: [-1500.0, 0.0] }
+  case.capacities[post].compression = 500.0
+  verdict = case.verdicts()[0]
+  expect verdict.may_cross and summary(verdict) == (brace, :compression, 1.5, 10_500.0)
+  expect limit_of(verdict, post) == (2.27273, :tension)
+}
+
+test "with no vehicles, a sound bridge is open and has no verdicts" {
+  expect Case { vehicles: [], impacts: [], patches: [sidewalk] }.judge() == :open([])
+}
+
+test "a timber that feels nothing sets no limit, but the model's noise counts" {
+  var case = Case {}
+  case.add_timber([0.0, 0.0, 0.0], 0.0, 0.0)
+  expect case.verdicts()[0].may_cross and case.verdicts()[0].timbers[2] is none
+
+  case.lines[2] = [1e-17, 0.0, -1e-17]
+  expect summary(case.verdicts()[0]) == (2, :tension, 0.0, 0.0)
+
+  case.capacities[2] = Capacity { tension: 1.0, compression: 1.0 }
+  expect summary(case.verdicts()[0]) == (brace, :compression, 1.5, 10_500.0)
+}
+
+test "a factor that's too large to hold sets no limit" {
+  var case = Case { lines: [[0.0, 1e-320, 0.0], [0.0, -2.0, 0.0]] }
+  expect case.verdicts()[0].timbers == [none, Limit { factor: 1.5, sense: :compression }]
+
+  case.lines[brace] = [0.0, -1e-320, 0.0]
+  expect case.verdicts() == [Verdict { may_cross: true, governing: none, timbers: [none, none] }]
+}
+
+// A weightless bridge with just a post, under two axles that are never on it together.
+fn lone_post(answer: F64, capacity: F64, axle_weight: F64) -> Case {
+  Case {
+    beams: [(0, 0.0), (1, 0.0)],
+    lines: [[answer, answer]],
+    capacities: [Capacity { tension: capacity, compression: capacity }],
+    extra_forces: [0.0],
+    vehicles: [vehicle_of([(0, axle_weight), (2, axle_weight)])],
+  }
+}
+
+test "a reserve that's too large to hold still sets its limit" {
+  (sign, sense) = each((1.0, Sense.tension), (-1.0, Sense.compression))
+  case = Case { ..lone_post(sign * huge / 4.0, huge, 1.0), extra_forces: [-sign * huge] }
+  expect summary(case.verdicts()[0]) == (post, sense, 8.0, 16.0)
+}
+
+test "a posted weight is a finite whole number, however large the numbers are" {
+  expect lone_post(1.0, 1e30, 1.0).verdicts()[0].governing?.posted_weight == 2e30
+  expect lone_post(1.0, huge, 1.0).verdicts()[0].governing?.posted_weight == huge
+
+  // The total axle weight overflows.
+  heaviest = F64(2.0).powi(1023)
+  expect lone_post(1.0, 5.25, heaviest).verdicts()[0].governing?.posted_weight == 10.0
+  expect lone_post(1.0, 0.0, heaviest).verdicts()[0].governing?.posted_weight == 0.0
+}
+
+test "rounding can take 1 off a posted weight that's whole on paper" {
+  case = Case { ..lone_post(1.0, 15_000.0, 0.0), vehicles: [vehicle_of([(0, 5500.0)])] }
+  expect case.verdicts()[0].governing?.posted_weight == 14_999.0
+}
+
 test "an extra permanent force can close the bridge, with or without vehicles" {
   (vehicles, impacts): (List<Vehicle>, List<F64>) = each(([cart], [0.0]), ([], []))
   expect Case { extra_forces: [-1500.0, 0.0], vehicles, impacts }.judge()
@@ -72,7 +243,8 @@ test "a weak brace closes the bridge under its own weight, or else under the cro
     == :closed_under_crowd([Overload { ..overload, force: -4400.0, stretches: [whole_sidewalk] }])
 
   case.capacities[brace].compression = 4400.0
-  expect case.judge() is :open
+  verdict = case.verdicts()[0]
+  expect not verdict.may_cross and summary(verdict) == (brace, :compression, 0.0, 0.0)
 }
 
 test "every timber that its own weight overloads is listed, and none that only a crowd does" {
