@@ -1,8 +1,9 @@
-// Compares ratings with a slow model, which creeps each vehicle across in small steps and knows
-// nothing of where the worst places are.
+// Compares ratings and verdicts with a slow model, which creeps each vehicle across in small steps
+// and knows nothing of where the worst places are.
 
 import ../crossing { Axle, Vehicle }
 import ../crowd { Patch }
+import ../demand { Capacity }
 import ../envelope { Extreme }
 import ../wagon { Beam, Bridge }
 
@@ -51,14 +52,16 @@ fn vehicle_of(plan: VehiclePlan) -> Vehicle {
   Vehicle { axles }
 }
 
-// Returns the library's two extremes, each with the sign that makes a worse force larger.
-fn World.extremes(self) -> List<(Extreme, F64)> {
-  bridge = Bridge.new(@beams, 1, (beam, edit forces) => {
+fn World.bridge(self) -> Bridge {
+  Bridge.new(@beams, 1, (beam, edit forces) => {
     forces[0] = @answers[beam]
     true
   })
+}
 
-  [:rated(found)] = bridge.rate(@vehicles, @patches) else panic("it wasn't rated")
+// Returns the library's two extremes, each with the sign that makes a worse force larger.
+fn World.extremes(self) -> List<(Extreme, F64)> {
+  [:rated(found)] = @bridge().rate(@vehicles, @patches) else panic("it wasn't rated")
   [(found.tension, 1.0), (found.compression, -1.0)]
 }
 
@@ -187,5 +190,58 @@ test "loading the bridge as reported gives the reported force" (plan: Plan) {
     expect is_close(extreme.from_vehicle, vehicle)
     expect is_close(extreme.from_crowd, crowd)
     expect is_close(extreme.force, permanent + vehicle + crowd)
+  }
+}
+
+// The force from a crowd on each thin slice of each patch where it pulls the way of `sign`.
+fn World.sliced_crowd_force(self, sign: F64) -> F64 {
+  var total = 0.0
+  for patch in @patches {
+    for slice in patch.from * 16..patch.to * 16 {
+      force = patch.weight_per_length * @unit_force((F64(slice) + 0.5) / 16.0) / 16.0
+      if sign * force > 0.0 { total += force }
+    }
+  }
+
+  total
+}
+
+type Strength = Int where 0 <= it <= 150
+
+test "a vehicle that may cross, or is scaled to its posted weight, never overloads the timber" (
+  plan: Plan,
+  tension: Strength,
+  compression: Strength,
+  extra: Answer,
+  impact_tenths: Weight,
+) {
+  world = world_of(plan)
+  capacity = Capacity { tension: F64(tension), compression: F64(compression) }
+  impact = F64(impact_tenths) / 10.0
+  impacts = world.vehicles.map(_ => impact)
+  judgment = world.bridge().judge(world.vehicles, world.patches, [capacity], [F64(extra)], impacts)
+  expect judgment is not (:unanswered(_) | :overflow(_))
+  :open(verdicts) = judgment else return
+
+  permanent = F64(extra)
+    + world.beams.sum(beam => beam.permanent_weight * world.unit_force(F64(beam.position)))
+
+  highest = permanent + world.sliced_crowd_force(1.0)
+  lowest = permanent + world.sliced_crowd_force(-1.0)
+  for index, vehicle in world.vehicles {
+    verdict = verdicts[index]
+    var scales: List<F64> = if verdict.may_cross { [0.0, 1.0] } else { [0.0] }
+    if verdict.governing is some(found) {
+      scales.push(found.posted_weight / vehicle.axles.sum(axle => axle.weight))
+    }
+
+    for force in World { ..world, vehicles: [vehicle] }.crossing_forces() {
+      for scale in scales {
+        // Scaling a vehicle scales its rounding too.
+        (added, slack) = (force * scale * (1.0 + impact), rounding * max(scale, 1.0))
+        expect highest + added <= capacity.tension + slack
+        expect lowest + added >= -capacity.compression - slack
+      }
+    }
   }
 }

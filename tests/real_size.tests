@@ -1,11 +1,15 @@
-// Rates bridges of the size that an engineer would bring: many timbers, uneven panels in inches or
-// millimeters, and an origin anywhere. They're checked by a model that shares no code with the
-// library. model.tests has small bridges, where axles meet beams and ends together more often.
+// Rates and judges bridges of the size that an engineer would bring: many timbers, uneven panels in
+// inches or millimeters, and an origin anywhere. They're checked by a model that shares no code
+// with the library. model.tests has small bridges, where axles meet beams and ends together more
+// often.
 
 import random { Rng }
 import ../crossing { Axle, Vehicle }
-import ../crowd { Patch }
+import ../crowd { Patch, Stretch }
+import ../demand { Capacity }
 import ../envelope { Extreme }
+import ../influence { Sense }
+import ../verdict { Gap, Judgment, Overload, Verdict }
 import ../wagon { Beam, Bridge }
 
 table Unit   | per_foot: Int {
@@ -88,13 +92,15 @@ fn draw_patch(edit rng: Rng, unit: Unit, beams: [Beam]) -> Patch {
 // One of a timber's two extremes, with the sign that makes a worse force larger.
 data Outcome { line: List<F64>, extreme: Extreme, sign: F64 }
 
-fn Site.outcomes(self) -> List<Outcome> {
-  bridge = Bridge.new(@beams, i32(@lines.size), (beam, edit forces) => {
+fn Site.bridge(self) -> Bridge {
+  Bridge.new(@beams, i32(@lines.size), (beam, edit forces) => {
     for timber, line in @lines { forces[timber] = line[beam] }
     true
   })
+}
 
-  ratings = bridge.rate(@vehicles, @patches)
+fn Site.outcomes(self) -> List<Outcome> {
+  ratings = @bridge().rate(@vehicles, @patches)
   expect ratings.size == @lines.size
 
   var outcomes = List<Outcome>()
@@ -271,7 +277,7 @@ test "each patch's crowd is the worst that it can hold, and stands as reported" 
 
 type Lapse = gives_up | leaves_slot | writes_nan | writes_infinity
 
-test "a missing answer at any beam costs just its own timbers their ratings" (
+test "a missing answer at any beam costs just its own timbers their ratings, and leaves no verdict" (
   seed: u64,
   unit: Unit,
   origin: Origin,
@@ -299,5 +305,157 @@ test "a missing answer at any beam costs just its own timbers their ratings" (
         expect rating is :rated(_)
       }
     }
+
+    capacities = site.lines.map(_ => Capacity { tension: 1e9, compression: 1e9 })
+    judgment = bridge.judge(
+      site.vehicles.first_items(1),
+      [],
+      capacities,
+      site.lines.map(_ => 0.0),
+      site.vehicles.first_items(1).map(_ => 0.0),
+    )
+    expect judgment
+      == :unanswered(Gap { timber: if lapse is :gives_up { 0 } else { unlucky }, beam: gap })
+  }
+}
+
+// One timber in one sense, as the model has it. Forces here are positive if they go that way.
+data Side { timber: Size, sense: Sense, capacity: F64, permanent: F64, crowd: F64 }
+
+fn sign_of(sense: Sense) -> F64 {
+  if sense is :tension { 1.0 } else { -1.0 }
+}
+
+fn Side.reserve(self) -> F64 { @capacity - @permanent - @crowd }
+
+// The least that a drawn timber can bear.
+type Condition = nothing | own_weight | crowd
+
+// A judgment, with the model's view of each timber in tension and then in compression.
+data Inspection { sides: List<Side>, impacts: List<F64>, judgment: Judgment }
+
+fn Site.inspect(self, seed: u64, condition: Condition) -> Inspection {
+  var rng = random.new(~seed), sides = List<Side>()
+  extra_forces = @lines.map(_ => 20_000.0 * rng.float() - 10_000.0)
+  for timber, line in @lines {
+    from_beams = @beams.sum(beam => beam.permanent_weight * @unit_force(line, F64(beam.position)))
+    for sense in Sense.all {
+      sign = sign_of(sense)
+      permanent = sign * (from_beams + extra_forces[timber])
+      crowd = @patches.sum(patch => {
+        (from, to) = (F64(patch.from), F64(patch.to))
+        patch.weight_per_length
+          * @area_under(line, from, to, (a, b) => area_above_zero(sign * a, sign * b))
+      })
+
+      // A capacity is often 0 where that's enough, as a butted brace's is.
+      capacity = match condition {
+        :nothing => 100_000.0 * rng.float()
+        :own_weight => max(permanent + 1.0 + 50_000.0 * rng.float(), 0.0)
+        :crowd => max(permanent + crowd + 20_000.0 + 600_000.0 * rng.float() * rng.float(), 0.0)
+      }
+
+      sides.push(Side { timber, sense, capacity, permanent, crowd })
+    }
+  }
+
+  capacities = sides.chunks(2).map(both => {
+    Capacity { tension: both[0].capacity, compression: both[1].capacity }
+  })
+
+  impacts = @vehicles.map(_ => 0.5 * rng.float())
+  judgment = @bridge().judge(@vehicles, @patches, capacities, extra_forces, impacts)
+  Inspection { sides, impacts, judgment }
+}
+
+// The force from a crowd that stands on `stretches`.
+fn Site.stretch_force(self, line: [F64], stretches: [Stretch]) -> F64 {
+  stretches.sum(part => {
+    @patches[part.patch].weight_per_length
+      * @area_under(line, part.from, part.to, (a, b) => (a + b) / 2.0)
+  })
+}
+
+fn Site.expect_overloads(self, overloads: [Overload], sides: [Side]) {
+  expect overloads.map(found => (found.timber, found.sense))
+    == sides.map(side => (side.timber, side.sense))
+
+  for index, found in overloads {
+    (side, sign) = (sides[index], sign_of(found.sense))
+    crowd = sign * @stretch_force(@lines[found.timber], found.stretches)
+    expect (crowd - side.crowd).abs() <= crowd_rounding
+    expect (sign * found.force - side.permanent - side.crowd).abs() <= crowd_rounding
+  }
+}
+
+test "a bridge is closed by just the timbers that the model overloads" (
+  seed: u64,
+  unit: Unit,
+  origin: Origin,
+  condition: Condition,
+) {
+  site = draw_site(seed, unit, origin)
+  Inspection { sides, judgment, .. } = site.inspect(seed, condition)
+  by_own_weight = sides.filter(side => side.permanent > side.capacity)
+  by_crowd = sides.filter(side => side.reserve() < 0.0)
+  if not by_own_weight.is_empty() {
+    :closed_under_own_weight(overloads) = judgment else panic("its own weight didn't close it")
+    site.expect_overloads(overloads, by_own_weight.map(side => Side { ..side, crowd: 0.0 }))
+  } else if not by_crowd.is_empty() {
+    :closed_under_crowd(overloads) = judgment else panic("the crowd didn't close it")
+    site.expect_overloads(overloads, by_crowd)
+  } else {
+    expect judgment is :open(_)
+  }
+}
+
+// Checks each timber's own factor, and returns the least of them.
+fn Site.expect_limits(self, verdict: Verdict, axles: [Axle], impact: F64, sides: [Side]) -> F64 {
+  expect verdict.timbers.size == @lines.size
+
+  var least = F64.infinity()
+  for timber, line in @lines {
+    forces = @crossing_forces(line, axles)
+    limit = verdict.timbers[timber]
+    for side in sides[2 * timber..2 * timber + 2] {
+      worst = (1.0 + impact) * (forces.map(force => sign_of(side.sense) * force).max() else 0.0)
+      if limit is some(own) {
+        spare = side.reserve() - own.factor * worst
+        expect spare >= -crowd_rounding
+        if own.sense == side.sense { expect spare <= crowd_rounding }
+        least = min(least, own.factor)
+      } else {
+        expect worst <= 0.0
+      }
+    }
+  }
+
+  least
+}
+
+test "scaled by its factor, a vehicle overloads nothing and brings one timber to capacity" (
+  seed: u64,
+  unit: Unit,
+  origin: Origin,
+) {
+  site = draw_site(seed, unit, origin)
+  Inspection { sides, impacts, judgment } = site.inspect(seed, :crowd)
+  :open(verdicts) = judgment else panic("it isn't open")
+  expect verdicts.size == site.vehicles.size
+
+  for index, verdict in verdicts {
+    axles = site.vehicles[index].axles
+    least = site.expect_limits(verdict, axles, impacts[index], sides)
+    expect verdict.may_cross == (least >= 1.0)
+    expect (verdict.governing?.factor else F64.infinity()) == least
+    found = verdict.governing else continue
+    expect found.posted_weight == (least * axles.sum(axle => axle.weight)).floor()
+    expect found.extreme.placement?.vehicle == index
+
+    line = site.lines[found.timber]
+    side = sides[2 * found.timber + Int(found.sense)]
+    vehicle = site.placed_force(line, found.extreme) * (1.0 + impacts[index])
+    live = least * vehicle + site.stretch_force(line, found.extreme.stretches)
+    expect (side.permanent + sign_of(found.sense) * live - side.capacity).abs() <= crowd_rounding
   }
 }
