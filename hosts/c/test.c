@@ -84,14 +84,15 @@ static void add_weight(double loads[BEAM_COUNT], double position, double weight)
   for (int i = 0; i < BEAM_COUNT; i++) loads[i] += weight * fmax(0, 1 - fabs(position / PANEL_LENGTH - i));
 }
 
-// Solves the whole truss under an extreme's arrangement, with no influence lines.
-static double replay(const wagon_Extreme *extreme, int timber) {
+// Solves the whole truss under an extreme's arrangement, with no influence lines. The axles' weights
+// are multiplied by `scale`.
+static double replay(const wagon_Extreme *extreme, int timber, double scale) {
   double loads[BEAM_COUNT], forces[TIMBER_COUNT];
   for (int i = 0; i < BEAM_COUNT; i++) loads[i] = PERMANENT_WEIGHT;
 
   for (size_t i = 0; extreme->placement.is_some && i < extreme->placement.value.axles.size; i++) {
     wagon_Spot spot = extreme->placement.value.axles.data[i];
-    if (spot.is_on_bridge) add_weight(loads, (double)spot.position, axles[i].weight);
+    if (spot.is_on_bridge) add_weight(loads, (double)spot.position, scale * axles[i].weight);
   }
 
   for (size_t i = 0; i < extreme->stretches.size; i++) {
@@ -111,10 +112,78 @@ static void test_the_model_agrees_with_each_arrangement(void) {
   for (int timber = 0; timber < TIMBER_COUNT; timber++) {
     EXPECT(ratings.data[timber].kind == wagon_Rating_rated);
     const wagon_Envelope *envelope = &ratings.data[timber].rated;
-    EXPECT(is_close(replay(&envelope->tension, timber), envelope->tension.force));
-    EXPECT(is_close(replay(&envelope->compression, timber), envelope->compression.force));
+    EXPECT(is_close(replay(&envelope->tension, timber, 1), envelope->tension.force));
+    EXPECT(is_close(replay(&envelope->compression, timber, 1), envelope->compression.force));
   }
   wagon_drop_RatingList(&ratings);
+}
+
+// Judges the engine and the sidewalk, where every timber but one is far stronger than it needs to be.
+static wagon_JudgmentOrProblem judge_with(Model model, int weak_timber, wagon_Capacity capacity, double extra_force,
+                                          double impact) {
+  wagon_Capacity capacities[TIMBER_COUNT];
+  double extra_forces[TIMBER_COUNT] = {0};
+  for (int timber = 0; timber < TIMBER_COUNT; timber++) capacities[timber] = (wagon_Capacity){1e9, 1e9};
+  capacities[weak_timber] = capacity;
+  extra_forces[weak_timber] = extra_force;
+
+  wagon_Bridge bridge = build(&model);
+  wagon_JudgmentOrProblem judged = wagon_Bridge_judge(
+    &bridge, (wagon_VehicleSlice){&engine, 1}, (wagon_PatchSlice){&sidewalk, 1},
+    (wagon_CapacitySlice){capacities, TIMBER_COUNT}, (wagon_F64Slice){extra_forces, TIMBER_COUNT},
+    (wagon_F64Slice){&impact, 1});
+  wagon_drop_Bridge(&bridge);
+  EXPECT(model.questions == BEAM_COUNT);
+  return judged;
+}
+
+// The brace has 2,500 pounds of permanent compression, and the crowd can take 600 of that away.
+static void test_a_butted_brace_by_hand(void) {
+  Model model = {.bad_beam = NONE};
+  wagon_Capacity butted = {.tension = 0, .compression = 45000};
+  wagon_JudgmentOrProblem judged = judge_with(model, BRACE_L2_U3, butted, 0, 0.25);
+  EXPECT(judged.kind == wagon_JudgmentOrProblem_ok && judged.ok.kind == wagon_Judgment_open);
+  const wagon_Verdict *verdict = &judged.ok.open.data[0];
+  double force = 1.25 * (12000.0 * 12 + 13000.0 * (186 + 240)) / SPAN / 2 / 0.6;
+  EXPECT(!verdict->may_cross && verdict->governing.is_some && verdict->timbers.size == TIMBER_COUNT);
+  EXPECT(verdict->governing.value.timber == BRACE_L2_U3 && verdict->governing.value.sense == wagon_Sense_tension);
+  EXPECT(is_close(verdict->governing.value.factor, 1900 / force) && verdict->governing.value.posted_weight == 8782);
+  wagon_drop_Judgment(&judged.ok);
+
+  judged = judge_with(model, BRACE_L2_U3, butted, 2000, 0.25);
+  EXPECT(judged.kind == wagon_JudgmentOrProblem_ok && judged.ok.kind == wagon_Judgment_closed_under_crowd);
+  wagon_OverloadList overloads = judged.ok.closed_under_crowd;
+  EXPECT(overloads.size == 1 && overloads.data[0].timber == BRACE_L2_U3 && is_close(overloads.data[0].force, 100));
+  EXPECT(overloads.data[0].stretches.size == 1 && is_close(overloads.data[0].stretches.data[0].to, 288));
+  wagon_drop_Judgment(&judged.ok);
+
+  judged = judge_with(model, BRACE_L2_U3, butted, 3000, 0.25);
+  EXPECT(judged.kind == wagon_JudgmentOrProblem_ok && judged.ok.kind == wagon_Judgment_closed_under_own_weight);
+  overloads = judged.ok.closed_under_own_weight;
+  EXPECT(overloads.size == 1 && overloads.data[0].sense == wagon_Sense_tension);
+  EXPECT(is_close(overloads.data[0].force, 500) && overloads.data[0].stretches.size == 0);
+  wagon_drop_Judgment(&judged.ok);
+
+  judged = judge_with(model, BRACE_L2_U3, butted, INFINITY, 0.25);
+  EXPECT(judged.kind == wagon_JudgmentOrProblem_failed && judged.failed.kind == wagon_Problem_bad_extra_force);
+  EXPECT(judged.failed.bad_extra_force == BRACE_L2_U3);
+
+  judged = judge_with((Model){.bad_beam = 4, .skipped_timber = 9}, BRACE_L2_U3, butted, 3000, 0.25);
+  EXPECT(judged.kind == wagon_JudgmentOrProblem_ok && judged.ok.kind == wagon_Judgment_unanswered);
+  EXPECT(judged.ok.unanswered.timber == 9 && judged.ok.unanswered.beam == 4);
+}
+
+static void test_the_model_reaches_capacity_at_the_factor(int timber) {
+  wagon_Capacity capacity = {.tension = 30000, .compression = 35000};
+  wagon_JudgmentOrProblem judged = judge_with((Model){.bad_beam = NONE}, timber, capacity, -700, 0.25);
+  EXPECT(judged.kind == wagon_JudgmentOrProblem_ok && judged.ok.kind == wagon_Judgment_open);
+  EXPECT(judged.ok.open.size == 1 && judged.ok.open.data[0].governing.is_some);
+
+  const wagon_Governing *governing = &judged.ok.open.data[0].governing.value;
+  double force = replay(&governing->extreme, timber, 1.25 * governing->factor) - 700;
+  EXPECT(governing->timber == timber);
+  EXPECT(is_close(force, governing->sense == wagon_Sense_tension ? capacity.tension : -capacity.compression));
+  wagon_drop_Judgment(&judged.ok);
 }
 
 static void test_missing_answers(int beam) {
@@ -222,6 +291,21 @@ static void test_a_large_bridge(void) {
     EXPECT(rating->rated.tension.force == 7 + 20 + 300 && rating->rated.compression.force == 7);
   }
   wagon_drop_RatingList(&ratings.ok);
+
+  wagon_Capacity capacities[MANY_TIMBERS];
+  double extra_forces[MANY_TIMBERS] = {0}, impact = 0.5;
+  for (int timber = 0; timber < MANY_TIMBERS; timber++) capacities[timber] = (wagon_Capacity){7 + 300 + 60, 0};
+  extra_forces[MANY_TIMBERS - 1] = 15;
+  wagon_JudgmentOrProblem judged = wagon_Bridge_judge(
+    &bridge.ok, (wagon_VehicleSlice){&train, 1}, (wagon_PatchSlice){&deck, 1},
+    (wagon_CapacitySlice){capacities, MANY_TIMBERS}, (wagon_F64Slice){extra_forces, MANY_TIMBERS},
+    (wagon_F64Slice){&impact, 1});
+  EXPECT(judged.kind == wagon_JudgmentOrProblem_ok && judged.ok.kind == wagon_Judgment_open);
+
+  wagon_GoverningOrNone governing = judged.ok.open.data[0].governing;
+  EXPECT(governing.is_some && governing.value.timber == MANY_TIMBERS - 1);
+  EXPECT(governing.value.factor == 1.5 && governing.value.posted_weight == 180);
+  wagon_drop_Judgment(&judged.ok);
   wagon_drop_Bridge(&bridge.ok);
 }
 
@@ -231,5 +315,7 @@ int main(void) {
   for (int beam = 0; beam < BEAM_COUNT; beam++) test_missing_answers(beam);
   test_the_unit_and_origin_dont_matter();
   test_bad_input_is_refused();
+  test_a_butted_brace_by_hand();
+  for (int timber = 0; timber < TIMBER_COUNT; timber++) test_the_model_reaches_capacity_at_the_factor(timber);
   test_a_large_bridge();
 }
