@@ -219,6 +219,29 @@ export fn Bridge.judge(
   extra_forces: [F64],
   impacts: [F64],
 ) -> Judgment fails Problem {
+  claim succeeds
+    == (vehicles.all(is_valid_vehicle)
+      and patches.all(is_valid_patch)
+      and capacities.size == @timber_count
+      and extra_forces.size == @timber_count
+      and impacts.size == vehicles.size
+      and capacities.all(is_valid_capacity)
+      and extra_forces.all(force => force.is_finite())
+      and impacts.all(impact => impact.is_finite() and impact >= 0.0))
+
+  // While any answer is missing, that's all that it says. It names the first such timber and beam.
+  claim if succeeds {
+    (result is :unanswered(_)) == any timber in 0..@timber_count { not @is_answered(timber) }
+  }
+
+  claim if succeeds and result is :unanswered(gap) {
+    gap.timber < @timber_count
+      and gap.beam < @answers.size
+      and not @answers[gap.beam][gap.timber].is_finite()
+      and every beam in 0..gap.beam { @answers[beam][gap.timber].is_finite() }
+      and every timber in 0..gap.timber { @is_answered(timber) }
+  }
+
   check_loads(vehicles, patches)
   if capacities.size != @timber_count { fail :wrong_capacity_count }
   if extra_forces.size != @timber_count { fail :wrong_extra_force_count }
@@ -237,6 +260,10 @@ export fn Bridge.judge(
   }
 
   verdict.decide(timbers, vehicles)
+}
+
+spec fn Bridge.is_answered(self, timber: Int) -> Bool {
+  0 <= timber < @timber_count and every forces in @answers { forces[timber].is_finite() }
 }
 
 spec fn Bridge.is_moderate_for(self, timber: Int) -> Bool {
@@ -263,6 +290,11 @@ spec fn is_valid_vehicle(vehicle: Vehicle) -> Bool {
 
 spec fn is_valid_patch(patch: Patch) -> Bool {
   patch.from <= patch.to and patch.weight_per_length.is_finite() and patch.weight_per_length >= 0.0
+}
+
+spec fn is_valid_capacity(capacity: Capacity) -> Bool {
+  Capacity { tension, compression } = capacity
+  tension.is_finite() and tension >= 0.0 and compression.is_finite() and compression >= 0.0
 }
 
 fn Bridge.rate_timber(self, timber: Size, vehicles: [Vehicle], patches: [Patch]) -> Rating {
