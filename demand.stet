@@ -1,6 +1,9 @@
 // Works out what a timber has to carry, with each vehicle kept apart so that it can be judged
 // alone.
 
+import ./bounds
+import ./crossing { Spot, Vehicle }
+import ./crowd { Patch }
 import ./envelope { Extreme, Loads, Placement }
 import ./influence { Line, Sense }
 
@@ -52,9 +55,86 @@ pub fn Demand.extreme(self, vehicle: Size) -> Extreme {
   Extreme { ..@standing, force: @standing.force + force, from_vehicle: force, placement }
 }
 
+// The force from a vehicle whose axles are at `spots`, with its impact.
+pub spec fn force_from(spots: [Spot], vehicle: Vehicle, impact: F64, line: Line) -> F64 {
+  at_rest = crossing.force_from(spots, vehicle, line, spots.size)
+  at_rest + at_rest * impact
+}
+
+// Whether no position with an axle at a beam is worse than the pass, and its placement causes it.
+pub spec fn Pass.is_worst(
+  self,
+  sense: Sense,
+  line: Line,
+  vehicle: Vehicle,
+  index: Int,
+  impact: F64,
+) -> Bool {
+  @force.is_finite()
+    and every spots: List<Spot> {
+      if crossing.is_layout_at_beam(spots, vehicle, line) {
+        force = force_from(spots, vehicle, impact, line)
+        if sense is :tension { force <= @force } else { force >= @force }
+      }
+    }
+    and if @placement is some(placed) {
+      placed.vehicle == index
+        and crossing.is_layout_of(placed.axles, vehicle, placed.heading, line)
+        and identical(@force, force_from(placed.axles, vehicle, impact, line))
+    } else {
+      @force == 0.0
+    }
+}
+
+// Whether the standing force is the permanent force and the worst crowd's, and nothing else.
+pub spec fn Demand.stands_truly(self, line: Line, permanent: F64, patches: [Patch]) -> Bool {
+  @standing.adds_up(permanent, @sense)
+    and @standing.has_worst_crowd(line, patches, @sense)
+    and identical(@standing.force, permanent + 0.0 + @standing.from_crowd)
+}
+
+// Whether the passes are those of the first `count` vehicles.
+pub spec fn Demand.passes_truly(
+  self,
+  line: Line,
+  vehicles: [Vehicle],
+  impacts: [F64],
+  count: Int,
+) -> Bool {
+  @passes.size == count
+    and count <= vehicles.size
+    and count <= impacts.size
+    and every index, pass in @passes {
+      pass.is_worst(@sense, line, vehicles[index], index, impacts[index])
+    }
+}
+
+pub spec fn Timber.is_true(
+  self,
+  line: Line,
+  loads: Loads,
+  impacts: [F64],
+  capacity: Capacity,
+) -> Bool {
+  @tension.sense is :tension
+    and @compression.sense is :compression
+    and identical(@tension.capacity, capacity.tension)
+    and identical(@compression.capacity, capacity.compression)
+    and @tension.stands_truly(line, loads.permanent, loads.patches)
+    and @compression.stands_truly(line, loads.permanent, loads.patches)
+    and @tension.passes_truly(line, loads.vehicles, impacts, impacts.size)
+    and @compression.passes_truly(line, loads.vehicles, impacts, impacts.size)
+}
+
 // Returns none if a force is too large for a float.
 pub fn find(line: Line, loads: Loads, impacts: [F64], capacity: Capacity) -> Timber? {
   require impacts.size == loads.vehicles.size
+  proved require every impact in impacts { impact.is_finite() and impact >= 0.0 }
+  claim if line.is_moderate() and loads.is_moderate() and impacts.all(impact => impact <= 1e50) {
+    result is not none
+  }
+
+  claim if result is some(found) { found.is_true(line, loads, impacts, capacity) }
 
   standing = try envelope.find(line, Loads { ..loads, vehicles: [] })
   var tension = Demand { sense: :tension, capacity: capacity.tension, standing: standing.tension }
@@ -65,8 +145,22 @@ pub fn find(line: Line, loads: Loads, impacts: [F64], capacity: Capacity) -> Tim
   }
 
   for index, impact in impacts {
+    invariant tension.passes_truly(line, loads.vehicles, impacts, index)
+    invariant compression.passes_truly(line, loads.vehicles, impacts, index)
+
     vehicles = loads.vehicles[index..index + 1]
     alone = try envelope.find(line, Loads { permanent: 0.0, vehicles, patches: [] })
+    prove every spots: List<Spot> {
+      if crossing.is_layout_at_beam(spots, vehicles[0], line) {
+        (low, high) = (alone.compression.from_vehicle, alone.tension.from_vehicle)
+        low + low * impact <= force_from(spots, vehicles[0], impact, line) <= high + high * impact
+      }
+    } by {
+      at_rest = crossing.force_from(spots, vehicles[0], line, spots.size)
+      impact_keeps_order(alone.compression.from_vehicle, at_rest, impact)
+      impact_keeps_order(at_rest, alone.tension.from_vehicle, impact)
+    }
+
     tension.passes.push(try pass(alone.tension, index, impact, tension.standing.force))
     compression.passes.push(try pass(alone.compression, index, impact, compression.standing.force))
   }
@@ -76,8 +170,27 @@ pub fn find(line: Line, loads: Loads, impacts: [F64], capacity: Capacity) -> Tim
 
 // `alone` is an extreme of just this vehicle. Returns none if the timber's whole force overflows.
 fn pass(alone: Extreme, vehicle: Size, impact: F64, standing_force: F64) -> Pass? {
+  spec is_moderate =
+    alone.from_vehicle.abs() <= 1e230 and impact.abs() <= 1e50 and standing_force.abs() <= 1e231
+  claim if is_moderate { result is not none }
+
   // Multiplying by 1 + impact would round that first, and make 3,000 with 0.1 a hair over 3,300.
   force = alone.from_vehicle + alone.from_vehicle * impact
+  proof if is_moderate {
+    bounds.of_product(alone.from_vehicle, 1e230, impact, 1e50)
+    bounds.of_sum(alone.from_vehicle, 1e230, alone.from_vehicle * impact, 1e281)
+    bounds.of_sum(standing_force, 1e231, force, 1e282)
+  }
+
   if not (standing_force + force).is_finite() { return none }
   Pass { force, placement: alone.placement.map(placed => Placement { ..placed, vehicle }) }
+}
+
+proof fn impact_keeps_order(low: F64, high: F64, impact: F64) {
+  require low <= high and low.is_finite() and high.is_finite()
+  require impact >= 0.0 and impact.is_finite()
+  claim low + low * impact <= high + high * impact
+
+  prove low * impact <= high * impact
+  prove low + low * impact <= high + low * impact <= high + high * impact
 }

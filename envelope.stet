@@ -37,11 +37,13 @@ pub data Envelope {
 // What one timber may have to carry.
 pub data Loads { permanent: F64, vehicles: [Vehicle], patches: [Patch] }
 
-spec fn Loads.is_moderate(self) -> Bool {
+pub spec fn Loads.is_moderate(self) -> Bool {
   @permanent.abs() <= 1e230
     and every vehicle in @vehicles { vehicle.is_moderate() }
     and every patch in @patches { patch.is_moderate() }
 }
+
+spec fn Extreme.is_bounded(self) -> Bool { @force.abs() <= 1e231 and @from_vehicle.abs() <= 1e230 }
 
 // The force from one of the vehicles at one of its stops.
 data Trial { vehicle: Size, stop: Stop, force: F64 }
@@ -95,7 +97,10 @@ spec fn Trial.is_true(self, line: Line, vehicles: [Vehicle]) -> Bool {
 
 // Returns none if a force is too large for a float.
 pub fn find(line: Line, loads: Loads) -> Envelope? {
-  claim if line.is_moderate() and loads.is_moderate() { result is not none }
+  claim if line.is_moderate() and loads.is_moderate() {
+    result is some(found) and found.tension.is_bounded() and found.compression.is_bounded()
+  }
+
   claim if result is some(found) { found.covers(line, loads.vehicles) }
   claim if result is some(found) {
     found.tension.is_placed_truly(line, loads.vehicles)
@@ -167,13 +172,13 @@ fn extreme(line: Line, loads: Loads, trials: [Trial], sense: Sense) -> Extreme {
   claim result.is_placed_truly(line, loads.vehicles)
   claim result.has_worst_crowd(line, loads.patches, sense)
   claim if result.force.is_finite() { result.adds_up(loads.permanent, sense) }
-  claim if line.is_moderate() and loads.is_moderate() { result.force.is_finite() }
+  claim if line.is_moderate() and loads.is_moderate() { result.is_bounded() }
 
   trial = worst(trials, sense)
   from_vehicle = trial?.force else 0.0
   people = crowd.worst(line, loads.patches, sense)
   prove if line.is_moderate() and loads.is_moderate() {
-    (loads.permanent + from_vehicle + people.force).is_finite()
+    (loads.permanent + from_vehicle + people.force).abs() <= 1e231
   } by {
     crowd.force_is_bounded(line, loads.patches, sense, loads.patches.size)
     bounds.of_sum(loads.permanent, 1e230, from_vehicle, 1e230)
