@@ -26,6 +26,10 @@ pub data Demand {
 
 pub data Timber { tension: Demand, compression: Demand }
 
+// A factor is a timber's reserve, after permanent force and the worst crowd, divided by the
+// vehicle's worst force with impact.
+pub data Limit { factor: F64, sense: Sense }
+
 pub spec fn Timber.has_passes(self, count: Int) -> Bool {
   @tension.passes.size == count and @compression.passes.size == count
 }
@@ -34,17 +38,17 @@ pub fn Timber.demand(self, sense: Sense) -> read Demand {
   if sense is :tension { @tension } else { @compression }
 }
 
-// Returns the timber's reserve divided by the vehicle's force. That's infinite if the vehicle adds
-// no force in this sense, or if the factor is too large to hold.
-pub fn Demand.factor(self, vehicle: Size) -> F64 {
+// Returns none if the vehicle adds no force in this sense, or if the factor is too large to hold.
+pub fn Demand.limit(self, vehicle: Size) -> Limit? {
   require vehicle < @passes.size
 
   (used, force) = (@sense.measure(@standing.force), @sense.measure(@passes[vehicle].force))
-  if force <= 0.0 { return F64.infinity() }
+  if force <= 0.0 { return none }
 
   // A reserve can overflow where its factor doesn't, and the timber still sets a limit then.
   reserve = @capacity - used
-  if reserve.is_finite() { reserve / force } else { @capacity / force - used / force }
+  factor = if reserve.is_finite() { reserve / force } else { @capacity / force - used / force }
+  if factor.is_finite() { Limit { factor, sense: @sense } } else { none }
 }
 
 // Returns the timber's force with the vehicle and the crowd both at their worst.

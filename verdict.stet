@@ -2,7 +2,7 @@
 
 import ./crossing { Vehicle }
 import ./crowd { Stretch }
-import ./demand { Demand, Timber }
+import ./demand { Demand, Limit, Timber }
 import ./envelope { Extreme }
 import ./influence { Sense }
 
@@ -41,10 +41,6 @@ pub data Verdict {
   // Each timber's own least factor, or none if that timber sets no limit.
   timbers: List<Limit?>,
 }
-
-// A factor is a timber's reserve, after permanent force and the worst crowd, divided by the
-// vehicle's worst force with impact.
-pub data Limit { factor: F64, sense: Sense }
 
 // The timber that gives a vehicle its least factor. A tie goes to the earlier one, then to tension.
 pub data Governing {
@@ -115,9 +111,8 @@ fn verdict_on(vehicle: Vehicle, index: Size, timbers: [Timber]) -> Verdict {
 fn limit_of(timber: Timber, vehicle: Size) -> Limit? {
   proved require vehicle < timber.tension.passes.size and vehicle < timber.compression.passes.size
 
-  (tension, compression) = (timber.tension.factor(vehicle), timber.compression.factor(vehicle))
-  if compression < tension { return Limit { factor: compression, sense: :compression } }
-  if tension.is_finite() { Limit { factor: tension, sense: :tension } } else { none }
+  (_, lesser) = try least([timber.tension.limit(vehicle), timber.compression.limit(vehicle)])
+  lesser
 }
 
 // Returns the first of the least limits, and its index.

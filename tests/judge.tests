@@ -2,10 +2,10 @@
 
 import ../crossing { Axle, Spot, Vehicle }
 import ../crowd { Patch, Stretch }
-import ../demand { Capacity }
+import ../demand { Capacity, Limit }
 import ../envelope { Extreme, Placement }
 import ../influence { Sense }
-import ../verdict { Gap, Judgment, Limit, Overload, Verdict }
+import ../verdict { Gap, Judgment, Overload, Verdict }
 import ../wagon { Beam, Bridge }
 
 const nan = 0.0 / 0.0
