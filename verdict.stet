@@ -1,10 +1,12 @@
 // Sets each timber's forces against its capacities, and says what may cross.
 
+part proofs/verdict
+
 import ./crossing { Vehicle }
-import ./crowd { Stretch }
+import ./crowd { Patch, Stretch }
 import ./demand { Demand, Limit, Timber }
 import ./envelope { Extreme }
-import ./influence { Sense }
+import ./influence { Line, Sense }
 
 // The first of these that applies.
 pub type Judgment =
@@ -56,6 +58,19 @@ pub data Governing {
 
 pub fn decide(timbers: [Timber], vehicles: [Vehicle]) -> Judgment {
   proved require every timber in timbers { timber.has_passes(vehicles.size) }
+  proved require every timber in timbers {
+    timber.tension.sense is :tension and timber.compression.sense is :compression
+  }
+
+  claim result is not (:unanswered(_) | :overflow(_)) and result.has_cause(timbers.size)
+  claim every side: Side {
+    every impacts: List<F64> {
+      if 0 <= side.timber < timbers.size
+          and side.gives(timbers[side.timber].demand(side.sense), vehicles, impacts) {
+        result.closes_rightly_for(side)
+      }
+    }
+  }
 
   by_own_weight = overloads(timbers, :own_weight)
   if not by_own_weight.is_empty() { return :closed_under_own_weight(by_own_weight) }
@@ -69,6 +84,24 @@ pub fn decide(timbers: [Timber], vehicles: [Vehicle]) -> Judgment {
 type Loading = own_weight | with_crowd
 
 fn overloads(timbers: [Timber], loading: Loading) -> List<Overload> {
+  claim every each in result {
+    each.timber < timbers.size
+      and (identical(overload(timbers[each.timber].tension, each.timber, loading), each)
+        or identical(overload(timbers[each.timber].compression, each.timber, loading), each))
+  }
+
+  claim every index, timber in timbers {
+    if overload(timber.tension, index, loading) is some(excess) {
+      any each in result { identical(each, excess) }
+    }
+  }
+
+  claim every index, timber in timbers {
+    if overload(timber.compression, index, loading) is some(excess) {
+      any each in result { identical(each, excess) }
+    }
+  }
+
   var found = List<Overload>()
   for index, timber in timbers {
     if overload(timber.tension, index, loading) is some(excess) { found.push(excess) }

@@ -8,8 +8,8 @@ import ./crossing { Vehicle }
 import ./crowd { Patch }
 import ./demand { Capacity, Timber }
 import ./envelope { Envelope, Loads }
-import ./influence { Line, Point, is_moderate }
-import ./verdict { Gap, Judgment }
+import ./influence { Line, Point, Sense, is_moderate }
+import ./verdict { Gap, Judgment, Side }
 
 // A floor beam. Here and throughout, lengths are whole numbers of any one unit, such as inches.
 // Weights act downward, and forces come back in the same unit as the weights.
@@ -242,6 +242,26 @@ export fn Bridge.judge(
       and every timber in 0..gap.timber { @is_answered(timber) }
   }
 
+  // Nothing overflows if no answer, weight or extra force is over 1e100, and no impact over 1e50.
+  claim if succeeds
+      and vehicles.all(vehicle => vehicle.is_moderate())
+      and patches.all(patch => patch.is_moderate())
+      and extra_forces.all(is_moderate)
+      and impacts.all(impact => impact <= 1e50)
+      and result is :overflow(timber) {
+    timber < @timber_count and not @is_moderate_for(timber)
+  }
+
+  // The bridge is closed exactly when it has to be, and every timber that closes it is listed.
+  claim if succeeds { result.has_cause(@timber_count) }
+  claim if succeeds {
+    every timber, capacity in capacities {
+      every sense: Sense {
+        result.closes_rightly_for(@side(timber, sense, capacity, extra_forces[timber], patches))
+      }
+    }
+  }
+
   check_loads(vehicles, patches)
   if capacities.size != @timber_count { fail :wrong_capacity_count }
   if extra_forces.size != @timber_count { fail :wrong_extra_force_count }
@@ -254,12 +274,44 @@ export fn Bridge.judge(
 
   var timbers = List<Timber>()
   for timber, capacity in capacities {
+    invariant timbers.size == timber
+    invariant every done in 0..timber {
+      every sense: Sense {
+        @side(done, sense, capacities[done], extra_forces[done], patches)
+          .gives(timbers[done].demand(sense), vehicles, impacts)
+      }
+    }
+
+    proof if @is_moderate_for(timber) and is_moderate(extra_forces[timber]) {
+      bounds.of_total(@permanent_force(timber), extra_forces[timber])
+    }
+
     loads = Loads { permanent: @permanent_force(timber) + extra_forces[timber], vehicles, patches }
     found = demand.find(@line_of(timber), loads, impacts, capacity) else return :overflow(timber)
     timbers.push(found)
   }
 
   verdict.decide(timbers, vehicles)
+}
+
+spec fn Bridge.side(
+  self,
+  timber: Size,
+  sense: Sense,
+  capacity: Capacity,
+  extra_force: F64,
+  patches: [Patch],
+) -> Side {
+  require timber < @timber_count
+
+  Side {
+    timber,
+    sense,
+    capacity: if sense is :tension { capacity.tension } else { capacity.compression },
+    line: @line_of(timber),
+    permanent: @force_from_beams(timber, @beams.size) + extra_force,
+    patches,
+  }
 }
 
 spec fn Bridge.is_answered(self, timber: Int) -> Bool {
