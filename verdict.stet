@@ -2,7 +2,7 @@
 
 part proofs/verdict
 
-import ./crossing { Vehicle }
+import ./crossing { Spot, Vehicle }
 import ./crowd { Patch, Stretch }
 import ./demand { Demand, Limit, Timber }
 import ./envelope { Extreme }
@@ -68,7 +68,16 @@ pub fn decide(timbers: [Timber], vehicles: [Vehicle]) -> Judgment {
       if 0 <= side.timber < timbers.size
           and side.gives(timbers[side.timber].demand(side.sense), vehicles, impacts) {
         result.closes_rightly_for(side)
+          and if impacts.size == vehicles.size {
+            result.limits_rightly_for(side, vehicles, impacts)
+          }
       }
+    }
+  }
+
+  claim if result is :open(verdicts) {
+    verdicts.size == vehicles.size and every index, each in verdicts {
+      each.follows_from_limits(timbers.size) and each.posts_rightly(vehicles[index])
     }
   }
 
@@ -125,7 +134,33 @@ fn verdict_on(vehicle: Vehicle, index: Size, timbers: [Timber]) -> Verdict {
     index < timber.tension.passes.size and index < timber.compression.passes.size
   }
 
+  proved require every timber in timbers {
+    timber.tension.sense is :tension and timber.compression.sense is :compression
+  }
+
+  claim result.follows_from_limits(timbers.size) and result.posts_rightly(vehicle)
+  claim every side: Side {
+    every impact: F64 {
+      if 0 <= side.timber < timbers.size
+          and side.is_passed_by(timbers[side.timber].demand(side.sense), vehicle, index, impact) {
+        result.is_right_for(side, vehicle, index, impact)
+      }
+    }
+  }
+
   limits = timbers.map(timber => limit_of(timber, index))
+  prove every side: Side {
+    every impact: F64 {
+      if 0 <= side.timber < timbers.size
+          and side.is_passed_by(timbers[side.timber].demand(side.sense), vehicle, index, impact)
+          and side.reserve().is_finite() {
+        side.allows(limits[side.timber], vehicle, impact)
+      }
+    }
+  } by {
+    limit_is_allowed(side, timbers[side.timber].demand(side.sense), vehicle, index, impact)
+  }
+
   (timber, Limit { factor, sense }) = least(limits)
     else return Verdict { may_cross: true, governing: none, timbers: limits }
 
@@ -143,6 +178,11 @@ fn verdict_on(vehicle: Vehicle, index: Size, timbers: [Timber]) -> Verdict {
 // Returns the lesser of a timber's two factors, with a tie going to tension.
 fn limit_of(timber: Timber, vehicle: Size) -> Limit? {
   proved require vehicle < timber.tension.passes.size and vehicle < timber.compression.passes.size
+  spec tension = timber.tension.limit(vehicle)
+  spec compression = timber.compression.limit(vehicle)
+  claim identical(result, tension) or identical(result, compression)
+  claim if tension is some(limit) { result is some(lesser) and lesser.factor <= limit.factor }
+  claim if compression is some(limit) { result is some(lesser) and lesser.factor <= limit.factor }
 
   (_, lesser) = try least([timber.tension.limit(vehicle), timber.compression.limit(vehicle)])
   lesser
@@ -150,8 +190,24 @@ fn limit_of(timber: Timber, vehicle: Size) -> Limit? {
 
 // Returns the first of the least limits, and its index.
 fn least(limits: [Limit?]) -> (Size, Limit)? {
+  proved require every limit in limits {
+    if limit is some(each) { each.factor.is_finite() }
+  }
+
+  claim if result is some((index, lowest)) {
+    is_first_least(limits, index, lowest)
+  } else {
+    every limit in limits { limit is none }
+  }
+
   var found: (Size, Limit)? = none
   for index, limit in limits {
+    invariant if found is some((chosen, lowest)) {
+      is_first_least(limits[..index], chosen, lowest)
+    } else {
+      every each in limits[..index] { each is none }
+    }
+
     candidate = limit else continue
     if found is some((_, lowest)) and lowest.factor <= candidate.factor { continue }
     found = (index, candidate)
@@ -161,6 +217,12 @@ fn least(limits: [Limit?]) -> (Size, Limit)? {
 }
 
 fn posted_weight(vehicle: Vehicle, factor: F64) -> F64 {
+  spec whole = weight_of(vehicle, vehicle.axles.size)
+  claim result.is_finite()
+  claim if whole.is_finite() and (factor * whole).is_finite() {
+    identical(result, (factor * whole).floor())
+  }
+
   total = vehicle.axles.sum(axle => axle.weight)
 
   // A small factor can bring a total that overflows back into range.

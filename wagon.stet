@@ -262,6 +262,24 @@ export fn Bridge.judge(
     }
   }
 
+  // No position with an axle at a beam gives a timber a lower factor than its own, and the reported
+  // arrangement gives the governing timber just that.
+  claim if succeeds {
+    every timber, capacity in capacities {
+      every sense: Sense {
+        side = @side(timber, sense, capacity, extra_forces[timber], patches)
+        result.limits_rightly_for(side, vehicles, impacts)
+      }
+    }
+  }
+
+  // The least of those factors decides whether a vehicle may cross, and its posted weight.
+  claim if succeeds and result is :open(verdicts) {
+    verdicts.size == vehicles.size and every index, each in verdicts {
+      each.follows_from_limits(@timber_count) and each.posts_rightly(vehicles[index])
+    }
+  }
+
   check_loads(vehicles, patches)
   if capacities.size != @timber_count { fail :wrong_capacity_count }
   if extra_forces.size != @timber_count { fail :wrong_extra_force_count }

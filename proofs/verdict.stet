@@ -35,6 +35,16 @@ pub spec fn Side.gives(self, found: Demand, vehicles: [Vehicle], impacts: [F64])
     and found.passes_truly(@line, vehicles, impacts, vehicles.size)
 }
 
+// The same for one vehicle, on a bridge that's open.
+spec fn Side.is_passed_by(self, found: Demand, vehicle: Vehicle, index: Int, impact: F64) -> Bool {
+  found.sense == @sense
+    and identical(found.capacity, @capacity)
+    and found.stands_truly(@line, @permanent, @patches)
+    and @bears(@with_crowd())
+    and 0 <= index < found.passes.size
+    and found.passes[index].is_worst(@sense, @line, vehicle, index, impact)
+}
+
 // Whether the overloads have this side just if it can't bear `force`, and give that force.
 spec fn Side.is_listed_rightly(self, overloads: [Overload], force: F64) -> Bool {
   @bears(force) != (any each in overloads { each.timber == @timber and each.sense == @sense })
@@ -66,4 +76,137 @@ pub spec fn Judgment.has_cause(self, timber_count: Int) -> Bool {
   if self is (:closed_under_own_weight(overloads) | :closed_under_crowd(overloads)) {
     overloads.size > 0 and every each in overloads { each.timber < timber_count }
   }
+}
+
+spec fn Side.reserve(self) -> F64 { @capacity - @size_of(@with_crowd()) }
+
+// The reserve divided by the size of the vehicle's force with its axles at `spots`. It's infinite
+// if the vehicle adds no force this way.
+spec fn Side.factor_at(self, spots: [Spot], vehicle: Vehicle, impact: F64) -> F64 {
+  size = @size_of(demand.force_from(spots, vehicle, impact, @line))
+  if size > 0.0 { @reserve() / size } else { F64.infinity() }
+}
+
+// Whether no position with an axle at a beam gives a factor that's lower than `limit`'s.
+spec fn Side.allows(self, limit: Limit?, vehicle: Vehicle, impact: F64) -> Bool {
+  every spots: List<Spot> {
+    if crossing.is_layout_at_beam(spots, vehicle, @line) {
+      (limit?.factor else F64.infinity()) <= @factor_at(spots, vehicle, impact)
+    }
+  }
+}
+
+// Whether the factor is just what the reported axles and crowd leave room for.
+spec fn Side.governs_truly(
+  self,
+  found: Governing,
+  vehicle: Vehicle,
+  index: Int,
+  impact: F64,
+) -> Bool {
+  placed = found.extreme.placement else return false
+  placed.vehicle == index
+    and crossing.is_layout_of(placed.axles, vehicle, placed.heading, @line)
+    and @is_worst_crowd(found.extreme.stretches)
+    and identical(found.factor, @factor_at(placed.axles, vehicle, impact))
+}
+
+// Whether the verdict on the vehicle at `index` is neither too high for this side, nor, if this
+// side governs, needlessly low. A reserve that overflows is left to the tests.
+spec fn Verdict.is_right_for(self, side: Side, vehicle: Vehicle, index: Int, impact: F64) -> Bool {
+  0 <= side.timber < @timbers.size
+    and if side.reserve().is_finite() {
+      side.allows(@timbers[side.timber], vehicle, impact)
+        and if @governing is some(found)
+            and found.timber == side.timber
+            and found.sense == side.sense {
+              side.governs_truly(found, vehicle, index, impact)
+            }
+    }
+}
+
+pub spec fn Judgment.limits_rightly_for(
+  self,
+  side: Side,
+  vehicles: [Vehicle],
+  impacts: [F64],
+) -> Bool {
+  if self is :open(verdicts) {
+    verdicts.size == vehicles.size == impacts.size and every index, each in verdicts {
+      each.is_right_for(side, vehicles[index], index, impacts[index])
+    }
+  }
+}
+
+// Whether the first timber with the least factor governs, and decides what may cross.
+pub spec fn Verdict.follows_from_limits(self, timber_count: Int) -> Bool {
+  @timbers.size == timber_count
+    and if @governing is some(found) {
+      is_first_least(@timbers, found.timber, Limit { factor: found.factor, sense: found.sense })
+        and @may_cross == (found.factor >= 1.0)
+    } else {
+      @may_cross and every limit in @timbers { limit is none }
+    }
+}
+
+spec fn is_first_least(limits: [Limit?], chosen: Int, lowest: Limit) -> Bool {
+  0 <= chosen < limits.size and identical(limits[chosen], lowest) and every index, limit in limits {
+    if limit is some(other) {
+      if index < chosen { lowest.factor < other.factor } else { lowest.factor <= other.factor }
+    }
+  }
+}
+
+// Whether the posted weight is the factor times the vehicle's weight, rounded down, if that fits.
+pub spec fn Verdict.posts_rightly(self, vehicle: Vehicle) -> Bool {
+  if @governing is some(found) {
+    total = weight_of(vehicle, vehicle.axles.size)
+    found.posted_weight.is_finite()
+      and if total.is_finite() and (found.factor * total).is_finite() {
+        identical(found.posted_weight, (found.factor * total).floor())
+      }
+  }
+}
+
+// The weight of the first `count` axles.
+spec fn weight_of(vehicle: Vehicle, count: Int) -> F64 {
+  decreases count
+
+  if not 0 < count <= vehicle.axles.size { return 0.0 }
+  weight_of(vehicle, count - 1) + vehicle.axles[count - 1].weight
+}
+
+proof fn limit_is_allowed(side: Side, found: Demand, vehicle: Vehicle, index: Size, impact: F64) {
+  require side.is_passed_by(found, vehicle, index, impact) and side.reserve().is_finite()
+  claim side.allows(found.limit(index), vehicle, impact)
+
+  worst = side.size_of(found.passes[index].force)
+  prove side.reserve() >= 0.0
+  prove every spots: List<Spot> {
+    size = side.size_of(demand.force_from(spots, vehicle, impact, side.line))
+    if 0.0 < size <= worst { 0.0 <= side.reserve() / worst <= side.reserve() / size }
+  } by {
+    quotients_keep_order(
+      side.reserve(),
+      side.size_of(demand.force_from(spots, vehicle, impact, side.line)),
+      worst,
+    )
+  }
+}
+
+proof fn quotients_keep_order(reserve: F64, less: F64, more: F64) {
+  claim if reserve >= 0.0 and reserve.is_finite() and 0.0 < less <= more and more.is_finite() {
+    0.0 <= reserve / more <= reserve / less
+  }
+}
+
+// What `Side.allows` and `Side.governs_truly` mean for the timber: scaled by the factor, a force
+// uses up the reserve, and scaled by less, it stays within it. The limits only bound the rounding.
+pub proof fn factor_uses_up_reserve(reserve: F64, force: F64, scale: F64) {
+  require 0.0 <= reserve <= 1e15 and 1e-30 <= force <= 1e15
+  require 0.0 <= scale <= reserve / force
+
+  rounding = reserve * 1e-14 + 1e-30
+  claim (reserve / force * force - reserve).abs() <= rounding
+  claim scale * force - reserve <= rounding
 }
