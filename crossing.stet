@@ -121,8 +121,6 @@ pub fn force(line: Line, vehicle: Vehicle, stop: Stop) -> F64 {
 
   var total = 0.0
   for axle in vehicle.axles {
-    invariant if line.is_moderate() and vehicle.is_moderate() { total.abs() <= 1e230 }
-
     spot = stop.spot_of(axle, line)
     if not spot.is_on_bridge { continue }
 

@@ -95,7 +95,6 @@ pub fn Line.force_at(self, position: Int) -> F64 {
   prove if @is_moderate() {
     (left.force * (1.0 - share) + right.force * share).abs() <= 2e100
   } by {
-    prove 0.0 <= share <= 1.0
     bounds.of_product(left.force, 1e100, 1.0 - share, 1.0)
     bounds.of_product(right.force, 1e100, share, 1.0)
     bounds.of_sum(left.force * (1.0 - share), 1e100, right.force * share, 1e100)

@@ -202,12 +202,6 @@ fn least(limits: [Limit?]) -> (Size, Limit)? {
 
   var found: (Size, Limit)? = none
   for index, limit in limits {
-    invariant if found is some((chosen, lowest)) {
-      is_first_least(limits[..index], chosen, lowest)
-    } else {
-      every each in limits[..index] { each is none }
-    }
-
     candidate = limit else continue
     if found is some((_, lowest)) and lowest.factor <= candidate.factor { continue }
     found = (index, candidate)

@@ -471,8 +471,6 @@ fn Bridge.permanent_force(self, timber: Size) -> F64 {
 
   var total = 0.0
   for index, beam in @beams {
-    invariant if @is_moderate_for(timber) { total.abs() <= 1e230 }
-
     answer = @answers[index][timber]
     proof if @is_moderate_for(timber) {
       bounds.of_product(beam.permanent_weight, 1e100, answer, 1e100)

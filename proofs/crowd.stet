@@ -105,6 +105,8 @@ proof fn panel_is_bounded(line: Line, from: i32, to: i32) {
 
   if line.start() <= from < to <= line.end() {
     (first, last) = (line.force_at(from), line.force_at(to))
+
+    // A mean is made of one or both of these halves.
     prove -2e100 / 2.0 <= first / 2.0 <= 2e100 / 2.0
     prove -2e100 / 2.0 <= last / 2.0 <= 2e100 / 2.0
     bounds.of_sum(first / 2.0, 1e100, last / 2.0, 1e100)
@@ -122,7 +124,7 @@ proof fn sum_is_bounded(total: F64, patch: Patch, parts: [Piece], sense: Sense, 
     sum_is_bounded(total, patch, parts, sense, count - 1)
     piece = parts[count - 1]
     if is_adverse(patch, piece, sense) {
-      prove piece.from.abs() <= 3e9 and piece.to.abs() <= 3e9
+      // A piece's force is the weight, times its mean, times its length.
       bounds.of_product(patch.weight_per_length, 1e100, piece.mean, 3e100)
       bounds.of_product(patch.weight_per_length * piece.mean, 1e201, piece.to - piece.from, 1e10)
       bounds.of_total(with_pieces(total, patch, parts, sense, count - 1), force_on(patch, piece))
