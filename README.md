@@ -1,11 +1,12 @@
 # wagon
-A library for C programs that finds where a row of axles strains each timber of a bridge most.
+A library for C programs that finds where a row of axles strains each timber of a bridge most, and
+says which vehicles may cross.
 
 It asks your linear structural model one question for each floor beam: what force does a unit load
 here put in each timber? It draws straight influence lines through the answers, slides your vehicles
 across in both directions, and adds permanent weight and any crowd. For each timber, you get the
-greatest tension and compression, and where the axles and the crowd stood. Whether the timber can
-bear that is for you to judge.
+greatest tension and compression, and where the axles and the crowd stood. Give it the timbers'
+capacities too, and it gives each vehicle a verdict and a weight to post.
 
 ## Using it
 Save this as example.c.
@@ -33,7 +34,6 @@ int main(void) {
   wagon_Patch sidewalk = {.from = 0, .to = 240, .weight_per_length = 10};
   wagon_RatingListOrProblem ratings =
     wagon_Bridge_rate(&bridge.ok, (wagon_VehicleSlice){&cart, 1}, (wagon_PatchSlice){&sidewalk, 1});
-  wagon_drop_Bridge(&bridge.ok);
   if (ratings.kind != wagon_RatingListOrProblem_ok) return 1;
 
   const wagon_Rating *post = &ratings.ok.data[0];
@@ -47,6 +47,25 @@ int main(void) {
     puts("not rated");
   }
   wagon_drop_RatingList(&ratings.ok);
+
+  wagon_Capacity capacity = {.tension = 12000, .compression = 1};
+  double extra_force = 0, impact = 0.25;
+  wagon_JudgmentOrProblem judged = wagon_Bridge_judge(
+    &bridge.ok, (wagon_VehicleSlice){&cart, 1}, (wagon_PatchSlice){&sidewalk, 1},
+    (wagon_CapacitySlice){&capacity, 1}, (wagon_F64Slice){&extra_force, 1}, (wagon_F64Slice){&impact, 1});
+  wagon_drop_Bridge(&bridge.ok);
+  if (judged.kind != wagon_JudgmentOrProblem_ok) return 1;
+
+  if (judged.ok.kind == wagon_Judgment_open) {
+    const wagon_Verdict *verdict = &judged.ok.open.data[0];
+    puts(verdict->may_cross ? "may cross" : "may not cross");  // may cross
+    if (verdict->governing.is_some) {
+      printf("post %.0f pounds\n", verdict->governing.value.posted_weight);  // 9978
+    }
+  } else {
+    puts("closed, or no verdict");
+  }
+  wagon_drop_Judgment(&judged.ok);
 }
 ```
 
@@ -57,7 +76,7 @@ out/example
 ```
 
 out/wagon.h documents every type. For a fuller caller, hosts/c/compare.c compares a hay wagon, a
-school bus and a fire engine on a 60-foot truss:
+school bus and a fire engine on a 60-foot truss, and prints their verdicts:
 
 ```sh
 cc -O2 -iquote out hosts/c/compare.c hosts/c/truss.c out/wagon_rt.c out/libwagon.a -pthread -lm -o out/compare
@@ -69,14 +88,46 @@ out/compare
   with `-Wconversion`. A crowd's weight is per that unit. An axle's `offset` is from the vehicle's front.
 - **Tension is positive** in both extremes. A negative `tension.force` means that the timber never
   leaves compression.
-- **The deck runs from the first beam to the last,** so list the abutments as beams too.
-- **Permanent weight acts at the beams.** If the roof's real place matters, as it does to a post, give
-  the beams no weight, and add your model's own permanent force to both extremes.
+- **The deck runs from the first beam to the last,** so list the abutments as beams too. The library
+  can't tell that one was left out, and its ratings and verdicts are then too mild.
+- **Permanent weight acts at the beams.** If the roof's real place matters, as it does to a post, leave
+  it out of the beams' weights, and give `judge` your model's force for it as each timber's extra
+  force. `rate` takes no extra force, so add that to both of its extremes yourself.
 - **An answer is missing** if your model leaves its slot alone, writes a NaN or an infinity, or
   returns false for that beam. The timber is then `unanswered`, and has no forces.
 - **A patch is where a crowd may stand.** The crowd fills the parts that make a force worse.
 - **Vehicles cross one at a time.** Pass several to learn which is worst for each timber, or one in
   each call to compare them. The model isn't asked again.
+
+## Verdicts
+`judge` takes vehicles and patches as `rate` does, and doesn't ask the model again. It also takes:
+- For each timber, a **capacity** in tension and one in compression. Both are sizes, and may be 0. A
+  force that's exactly at capacity is allowed.
+- For each timber, an **extra force**, with tension positive, which adds to its permanent force.
+- For each vehicle, an **impact** allowance. 0.25 makes that vehicle's force a quarter greater, and
+  never applies to permanent force or the crowd.
+
+You get the first of these that applies:
+
+| Kind | What comes with it |
+|-|-|
+| `unanswered` | No verdict. The first timber that lacks an answer, and the beam |
+| `overflow` | No verdict. The first timber with a force that overflows |
+| `closed_under_own_weight` | Each timber that permanent force overloads, with its sense and force |
+| `closed_under_crowd` | Each that permanent force and the worst crowd overload, and where the crowd stands |
+| `open` | A verdict for each vehicle, crossing alone |
+
+A timber's reserve in one sense is how much more it can take that way, after permanent force and the
+worst crowd. Its factor is that reserve divided by the vehicle's worst force that way, with impact. A
+vehicle may cross if its least factor is at least 1. Its verdict names the timber that governs, with
+where the axles and the crowd stand, and has each timber's own factor, so you can see what to repair
+next. A vehicle that nothing limits may cross, and has no `governing`.
+
+- **The posted weight** is the factor times the vehicle's total axle weight, rounded down. It's for a
+  vehicle with those spacings and that share of its weight on each axle, so a shorter one may need less.
+- **Give a small capacity, such as 1 pound, instead of 0 where a timber carries next to nothing.** Your
+  model's noise counts like any force, so against a capacity of 0, an answer of 1e-17 that should be 0
+  can close the bridge or give a factor of 0.
 
 ## What's proved
 The proofs are about doubles, so a sum here is the rounded one that the library works out.
@@ -101,8 +152,23 @@ The proofs are about doubles, so a sum here is the rounded one that the library 
   part of the panel are between 1e-12 and 1,000 in size.
 - **Totals.** Each force is finite, and is the sum of its permanent, vehicle and crowd parts. Neither of
   the last two ever makes it milder.
-- **Refusals.** `new` accepts all valid bridges, and `rate` all valid vehicles and patches. They accept
-  no others, and the model isn't asked about a bridge that's refused.
+- **No verdict.** `judge` gives `unanswered`, and so clears no vehicle, exactly when an answer is
+  missing, and names the first such timber and its first such beam. It never gives `overflow` if no
+  answer, weight or extra force is over 1e100 in size, and no impact is over 1e50.
+- **Closing.** Otherwise, the bridge is closed exactly when permanent force, or else that and the worst
+  crowd, exceeds a capacity. Just those timbers and senses are listed, each with its force, and under a
+  crowd with where that stands.
+- **Factors.** No position with an axle on a beam or a hair off an end, in either direction, gives a
+  timber a lower factor than the one reported for it. A vehicle's factor is the least of the timbers',
+  and is exactly the governing timber's reserve divided by the force from the reported axles, with
+  impact. The reported crowd is that timber's worst. A reserve that overflows is left out of this proof.
+- **Verdicts.** A vehicle may cross exactly when its factor is at least 1, or no timber sets a limit.
+  Its posted weight is finite, and unless a step overflows, is its factor times its weight, rounded
+  down. A force that's multiplied by its factor uses up the reserve, and by less stays within it, give
+  or take 1e-14 of the reserve and 1e-30. That's for reserves up to 1e15, and forces from 1e-30 to 1e15.
+- **Refusals.** `new` accepts all valid bridges, `rate` all valid vehicles and patches, and `judge` those
+  with valid capacities, extra forces and impacts. They accept no others, and the model isn't asked
+  about a bridge that's refused.
 - No call panics, though running out of memory still ends the program.
 
 ## What's only tested
@@ -115,9 +181,16 @@ The proofs are about doubles, so a sum here is the rounded one that the library 
   overflows a double.
 - Which fault a refusal names, which arrangement is reported in a tie, and that a vehicle is left out
   if it makes nothing worse.
+- That a vehicle whose axles are scaled to its posted weight overloads nothing. The proofs scale its
+  force, and not each axle.
+- That a timber which doesn't govern has no lower a factor than it needs, that a tie between a timber's
+  two senses goes to tension, the forces in a governing `extreme`, and the order of overloads.
+- Which timber `judge` names for an overflow, and its verdicts where a reserve, a vehicle's total weight
+  or a posted weight is too large for a double.
 
+tests/judge.tests has verdicts that were worked by hand.
 tests/model.tests compares the library with a slow model that creeps across small bridges.
 tests/real_size.tests draws bridges with up to 24 timbers, 25 beams, 8 vehicles and 8 patches, in inches
 or millimeters, with the origin at an end, at midspan or two billion units away. hosts/c/test.c puts each
-reported arrangement back on a truss and solves it. It also rates 1,000 timbers on 200 beams under 12
-axles, which takes about a second. The time grows with the square of a vehicle's number of axles.
+reported arrangement back on a truss and solves it. It also rates and judges 1,000 timbers on 200 beams
+under 12 axles, which takes about a second each. The time grows with the square of a vehicle's number of axles.

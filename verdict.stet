@@ -226,7 +226,6 @@ fn posted_weight(vehicle: Vehicle, factor: F64) -> F64 {
     vehicle.axles.sum(axle => factor * axle.weight)
   }
 
-  // A weight that's too large to hold is rounded down too, since no bridge can take an infinite
-  // one.
+  // A weight that's too large to hold is rounded down too. No bridge can take an infinite one.
   if scaled.is_finite() { scaled.floor() } else { F64.max_value() }
 }
