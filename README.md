@@ -155,9 +155,9 @@ The proofs are about doubles, so a sum here is the rounded one that the library 
 - **No verdict.** `judge` gives `unanswered`, and so clears no vehicle, exactly when an answer is
   missing, and names the first such timber and its first such beam. It never gives `overflow` if no
   answer, weight or extra force is over 1e100 in size, and no impact is over 1e50.
-- **Closing.** Otherwise, the bridge is closed exactly when permanent force, or else that and the worst
-  crowd, exceeds a capacity. Just those timbers and senses are listed, each with its force, and under a
-  crowd with where that stands.
+- **Closing.** When `judge` gives neither of those, the bridge is closed exactly when permanent force,
+  or else that and the worst crowd, exceeds a capacity. Just those timbers and senses are listed, each
+  with its force, and under a crowd with where that stands.
 - **Factors.** No position with an axle on a beam or a hair off an end, in either direction, gives a
   timber a lower factor than the one reported for it. A vehicle's factor is the least of the timbers',
   and is exactly the governing timber's reserve divided by the force from the reported axles, with
