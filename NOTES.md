@@ -1,14 +1,16 @@
 # Notes
 
 ## Open questions about the spec
-- **Which of `judge`'s own faults comes first?** Here it's a list of the wrong length, and then a bad
-  number, whether that's negative or not finite. Each is looked for in the capacities, then the extra
-  forces, and then the impacts.
-- **What's posted if the factor fits in a double, but the weight doesn't?** Here it's rounded down to
-  the largest double, which is safe. A capacity of `DBL_MAX` can cause that.
-- **Should a posted weight allow for rounding?** Here it's the reported factor times the total weight,
-  rounded down, so a weight that's whole on paper can come out 1 lower. A lone axle of 5,500 on a post
-  with a reserve of 15,000 is posted at 14,999.
+- **What's posted where the formula for fixed axles would overload a timber?** The factor is for
+  scaling every axle, so keeping some at their weight can break rule 9. With the cart's front axle
+  fixed and a brace that takes 7,500, the factor is 0.5 and the formula gives 4,500, which puts 8,000
+  in the brace. Rule 9 wins here, so the most that's safe is posted, which is 4,250. It can also happen
+  with a factor over 1, if a fixed axle relieves a timber. Every other vehicle gets the formula.
+- **What's posted if the fixed axles alone overload a timber?** Here it's 0, since no posted weight
+  would read as no limit. That's so even if a load would relieve the timber, and the vehicle as given
+  may cross: the farmer loads "up to" the posted weight, so it has to be safe with less hay too.
+- **Does any caller fill in an axle one field at a time, in memory that it hasn't zeroed?** The mark
+  is a new last field, which any C initializer leaves false. Such a caller would have to set it.
 
 ## Rules that must always hold
 1. No position that puts an axle on a floor beam is overlooked, in either direction.
@@ -21,10 +23,13 @@
 7. A crowd loads every part of every patch where it makes a force worse, and no other.
 8. A timber with all its answers is always rated if no answer or weight exceeds 1e100 in size.
 9. A vehicle that may cross, or one that's scaled to its posted weight, overloads no timber in any
-   position or direction, with impact and any crowd, apart from rounding.
+   position or direction, with impact and any crowd, apart from rounding. Fixed axles keep their
+   weight, and the others may be loaded to anything up to the posted weight, in their present shares.
 10. A factor isn't needlessly low. Scaled by it, the vehicle's reported arrangement brings the
     governing timber to its capacity.
 11. No vehicle is cleared while any timber has a missing answer.
+12. Marking an axle as fixed changes nothing but that vehicle's posted weight.
+13. A vehicle with no fixed axle is posted at its factor times its whole weight, rounded down.
 
 ## Other rules
 - Weights have to be finite and not negative. Beams' positions and axles' offsets have to rise
@@ -32,7 +37,8 @@
   before it begins. Anything else fails the whole call, which names the first fault.
 - `judge` also needs a capacity and an extra force for each timber, and an impact for each vehicle.
   All have to be finite, and only an extra force may be negative. A fault in a vehicle or a patch is
-  named before one of these.
+  named before one of these. Then comes a list of the wrong length, and then a bad number. Each is
+  looked for in the capacities, then the extra forces, and then the impacts.
 - Each axle is also tried a hair off each end. One that's exactly on an end beam is on the bridge. One
   that's reported there as off the bridge is a hair beyond it, and the force is the limit as it comes
   up to the beam.
@@ -57,3 +63,9 @@
   and then its tension comes first.
 - A timber sets no limit in a sense if the vehicle adds no force that way, or if the factor is too
   large for a double.
+- With fixed axles, the posted weight is their weight plus the factor times the other axles' weight,
+  rounded down, unless rule 9 needs less. It's 0 if the force from just the fixed axles, or from just
+  the others, is too large for a double.
+- A posted weight that's too large for a double is rounded down to the largest one.
+- Rounding can leave a posted weight that's whole on paper 1 lower. A lone axle of 5,500 on a post with
+  a reserve of 15,000 is posted at 14,999.
