@@ -9,6 +9,9 @@ pub data Axle {
   offset: i32,
   // The load on both wheels together.
   weight: F64,
+  // Whether it keeps its weight whatever the load, as a tractor's does. That only changes the
+  // posted weight. It comes last, so that a C initializer without it leaves it false.
+  is_fixed: Bool = false,
 }
 
 pub data Vehicle {

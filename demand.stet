@@ -24,7 +24,7 @@ pub data Demand {
   passes: List<Pass> = [],
 }
 
-pub data Timber { tension: Demand, compression: Demand }
+pub data Timber { line: Line, tension: Demand, compression: Demand }
 
 // A factor is a timber's reserve, after permanent force and the worst crowd, divided by the
 // vehicle's worst force with impact.
@@ -169,7 +169,7 @@ pub fn find(line: Line, loads: Loads, impacts: [F64], capacity: Capacity) -> Tim
     compression.passes.push(try pass(alone.compression, index, impact, compression.standing.force))
   }
 
-  Timber { tension, compression }
+  Timber { line, tension, compression }
 }
 
 // `alone` is an extreme of just this vehicle. Returns none if the timber's whole force overflows.

@@ -7,6 +7,7 @@ import ./crowd { Patch, Stretch }
 import ./demand { Demand, Limit, Timber }
 import ./envelope { Extreme }
 import ./influence { Line, Sense }
+import ./rig { Rig }
 
 // The first of these that applies.
 pub type Judgment =
@@ -49,14 +50,17 @@ pub data Governing {
   timber: Size,
   sense: Sense,
   factor: F64,
-  // The factor times the vehicle's total axle weight, rounded down to a whole number.
+  // The factor times the vehicle's total axle weight, rounded down to a whole number. Fixed axles
+  // count as given, and just the others are multiplied. If that would overload a timber, it's the
+  // most that doesn't, and if the fixed axles alone would, it's 0.
   posted_weight: F64,
   // The timber's force under the vehicle as it was given, and where the axles and the crowd stand.
   // Its parts include the extra force and the impact, and it always has a placement.
   extreme: Extreme,
 }
 
-pub fn decide(timbers: [Timber], vehicles: [Vehicle]) -> Judgment {
+pub fn decide(timbers: [Timber], vehicles: [Vehicle], impacts: [F64]) -> Judgment {
+  proved require impacts.size == vehicles.size
   proved require every timber in timbers { timber.has_passes(vehicles.size) }
   proved require every timber in timbers {
     timber.tension.sense is :tension and timber.compression.sense is :compression
@@ -64,14 +68,9 @@ pub fn decide(timbers: [Timber], vehicles: [Vehicle]) -> Judgment {
 
   claim result is not (:unanswered(_) | :overflow(_)) and result.has_cause(timbers.size)
   claim every side: Side {
-    every impacts: List<F64> {
-      if 0 <= side.timber < timbers.size
-          and side.gives(timbers[side.timber].demand(side.sense), vehicles, impacts) {
-        result.closes_rightly_for(side)
-          and if impacts.size == vehicles.size {
-            result.limits_rightly_for(side, vehicles, impacts)
-          }
-      }
+    if 0 <= side.timber < timbers.size
+        and side.gives(timbers[side.timber].demand(side.sense), vehicles, impacts) {
+      result.closes_rightly_for(side) and result.limits_rightly_for(side, vehicles, impacts)
     }
   }
 
@@ -87,7 +86,9 @@ pub fn decide(timbers: [Timber], vehicles: [Vehicle]) -> Judgment {
   by_crowd = overloads(timbers, :with_crowd)
   if not by_crowd.is_empty() { return :closed_under_crowd(by_crowd) }
 
-  :open(List.filled_by(vehicles.size, index => verdict_on(vehicles[index], index, timbers)))
+  :open(List.filled_by(vehicles.size, index => {
+    verdict_on(vehicles[index], index, impacts[index], timbers)
+  }))
 }
 
 type Loading = own_weight | with_crowd
@@ -129,7 +130,7 @@ fn overload(demand: Demand, timber: Size, loading: Loading) -> Overload? {
   Overload { timber, sense, force, stretches }
 }
 
-fn verdict_on(vehicle: Vehicle, index: Size, timbers: [Timber]) -> Verdict {
+fn verdict_on(vehicle: Vehicle, index: Size, impact: F64, timbers: [Timber]) -> Verdict {
   proved require every timber in timbers {
     index < timber.tension.passes.size and index < timber.compression.passes.size
   }
@@ -140,22 +141,18 @@ fn verdict_on(vehicle: Vehicle, index: Size, timbers: [Timber]) -> Verdict {
 
   claim result.follows_from_limits(timbers.size) and result.posts_rightly(vehicle)
   claim every side: Side {
-    every impact: F64 {
-      if 0 <= side.timber < timbers.size
-          and side.is_passed_by(timbers[side.timber].demand(side.sense), vehicle, index, impact) {
-        result.is_right_for(side, vehicle, index, impact)
-      }
+    if 0 <= side.timber < timbers.size
+        and side.is_passed_by(timbers[side.timber].demand(side.sense), vehicle, index, impact) {
+      result.is_right_for(side, vehicle, index, impact)
     }
   }
 
   limits = timbers.map(timber => limit_of(timber, index))
   prove every side: Side {
-    every impact: F64 {
-      if 0 <= side.timber < timbers.size
-          and side.is_passed_by(timbers[side.timber].demand(side.sense), vehicle, index, impact)
-          and side.reserve().is_finite() {
-        side.allows(limits[side.timber], vehicle, impact)
-      }
+    if 0 <= side.timber < timbers.size
+        and side.is_passed_by(timbers[side.timber].demand(side.sense), vehicle, index, impact)
+        and side.reserve().is_finite() {
+      side.allows(limits[side.timber], vehicle, impact)
     }
   } by {
     limit_is_allowed(side, timbers[side.timber].demand(side.sense), vehicle, index, impact)
@@ -168,7 +165,7 @@ fn verdict_on(vehicle: Vehicle, index: Size, timbers: [Timber]) -> Verdict {
     timber,
     sense,
     factor,
-    posted_weight: posted_weight(vehicle, factor),
+    posted_weight: posted_weight(vehicle, impact, factor, timbers),
     extreme: timbers[timber].demand(sense).extreme(index),
   }
 
@@ -210,22 +207,30 @@ fn least(limits: [Limit?]) -> (Size, Limit)? {
   found
 }
 
-fn posted_weight(vehicle: Vehicle, factor: F64) -> F64 {
+fn posted_weight(vehicle: Vehicle, impact: F64, factor: F64, timbers: [Timber]) -> F64 {
   spec whole = weight_of(vehicle, vehicle.axles.size)
   claim result.is_finite()
-  claim if whole.is_finite() and (factor * whole).is_finite() {
+  claim if not has_fixed_axle(vehicle) and whole.is_finite() and (factor * whole).is_finite() {
     identical(result, (factor * whole).floor())
   }
 
-  total = vehicle.axles.sum(axle => axle.weight)
+  weight = if vehicle.axles.any(axle => axle.is_fixed) {
+    parts = Rig(vehicle, impact)
 
-  // A small factor can bring a total that overflows back into range.
-  scaled = if total.is_finite() {
-    factor * total
+    // No load is safe then, and a missing weight would read as no limit.
+    scale = parts.safe_scale(timbers, factor) else return 0.0
+    parts.fixed.axles.sum(axle => axle.weight) + scaled_weight(parts.load, scale)
   } else {
-    vehicle.axles.sum(axle => factor * axle.weight)
+    scaled_weight(vehicle, factor)
   }
 
   // A weight that's too large to hold is rounded down too. No bridge can take an infinite one.
-  if scaled.is_finite() { scaled.floor() } else { F64.max_value() }
+  if weight.is_finite() { weight.floor() } else { F64.max_value() }
+}
+
+fn scaled_weight(vehicle: Vehicle, scale: F64) -> F64 {
+  total = vehicle.axles.sum(axle => axle.weight)
+
+  // A small scale can bring a total that overflows back into range.
+  if total.is_finite() { scale * total } else { vehicle.axles.sum(axle => scale * axle.weight) }
 }

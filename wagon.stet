@@ -309,7 +309,7 @@ export fn Bridge.judge(
     timbers.push(found)
   }
 
-  verdict.decide(timbers, vehicles)
+  verdict.decide(timbers, vehicles, impacts)
 }
 
 spec fn Bridge.side(

@@ -157,15 +157,22 @@ spec fn is_first_least(limits: [Limit?], chosen: Int, lowest: Limit) -> Bool {
   }
 }
 
-// Whether the posted weight is the factor times the vehicle's weight, rounded down, if that fits.
+// Whether the posted weight is the factor times the vehicle's weight, rounded down, if that fits
+// and no axle is fixed.
 pub spec fn Verdict.posts_rightly(self, vehicle: Vehicle) -> Bool {
   if @governing is some(found) {
     total = weight_of(vehicle, vehicle.axles.size)
     found.posted_weight.is_finite()
-      and if total.is_finite() and (found.factor * total).is_finite() {
-        identical(found.posted_weight, (found.factor * total).floor())
-      }
+      and if not has_fixed_axle(vehicle)
+          and total.is_finite()
+          and (found.factor * total).is_finite() {
+            identical(found.posted_weight, (found.factor * total).floor())
+          }
   }
+}
+
+spec fn has_fixed_axle(vehicle: Vehicle) -> Bool {
+  any axle in vehicle.axles { axle.is_fixed }
 }
 
 // The weight of the first `count` axles.

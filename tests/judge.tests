@@ -6,7 +6,7 @@ import ../demand { Capacity, Limit }
 import ../envelope { Extreme, Placement }
 import ../influence { Sense }
 import ../verdict { Gap, Judgment, Overload, Verdict }
-import ../wagon { Beam, Bridge }
+import ../wagon { AxleIndex, Beam, Bridge }
 
 const nan = 0.0 / 0.0
 const huge = F64.max_value()
@@ -222,6 +222,148 @@ test "a posted weight is a finite whole number, however large the numbers are" {
 test "rounding can take 1 off a posted weight that's whole on paper" {
   case = Case { ..lone_post(1.0, 15_000.0, 0.0), vehicles: [vehicle_of([(0, 5500.0)])] }
   expect case.verdicts()[0].governing?.posted_weight == 14_999.0
+}
+
+// Marks the axles at these indexes as fixed.
+fn fixing(vehicle: Vehicle, indexes: [Int]) -> Vehicle {
+  var marked = vehicle
+  for index in indexes { marked.axles[index].is_fixed = true }
+  marked
+}
+
+const towed_cart = fixing(cart, [0])
+
+test "a fixed axle isn't scaled in the posted weight" {
+  verdict = Case { vehicles: [towed_cart] }.verdicts()[0]
+  expect verdict.may_cross and summary(verdict) == (brace, :compression, 1.5, 9500.0)
+  expect extreme_of(verdict).placement
+    == Placement { vehicle: 0, heading: :forward, axles: [on(210), on(120)] }
+
+  expect limit_of(verdict, post) == (2.0, :tension)
+}
+
+test "any of a vehicle's axles may be fixed" {
+  vehicles = [cart, fixing(cart, [0]), fixing(cart, [1]), fixing(cart, [0, 1])]
+  verdicts = Case { vehicles, impacts: [0.0, 0.0, 0.0, 0.0] }.verdicts()
+  expect verdicts.all(verdict => verdict.may_cross and verdict.governing?.factor == 1.5)
+  expect verdicts.map(verdict => summary(verdict).3) == [10_500.0, 9500.0, 8000.0, 7000.0]
+}
+
+test "a vehicle with a fixed axle is posted with its impact and the crowd" {
+  verdict = Case { vehicles: [towed_cart], impacts: [0.25], patches: [sidewalk] }.verdicts()[0]
+  expect verdict.may_cross and summary(verdict) == (brace, :compression, 1.02545, 7127.0)
+}
+
+test "with a fixed axle and a factor of exactly 1, a vehicle is posted at its own weight" {
+  verdict = Case { vehicles: [towed_cart], impacts: [0.5] }.verdicts()[0]
+  expect verdict.may_cross and verdict.governing?.factor == 1.0
+  expect verdict.governing?.posted_weight == 7000.0
+
+  // With these impacts, the two parts' forces may not add up to just the whole vehicle's.
+  impact = F64(each(1..100)) / 100.0
+  var case = Case { vehicles: [fixing(cart, [each(0, 1)])], impacts: [impact] }
+  case.extra_forces[brace] = 2000.0
+  case.capacities[brace].compression = 11_000.0 + 11_000.0 * impact
+  expect summary(case.verdicts()[0]) == (brace, :compression, 1.0, 7000.0)
+}
+
+test "a horse that's off the bridge before its sled is on it keeps its weight" {
+  sled = fixing(vehicle_of([(0, 1000.0), (300, 16_500.0)]), [0])
+  verdict = Case { vehicles: [sled] }.verdicts()[0]
+  expect not verdict.may_cross and summary(verdict) == (brace, :compression, 0.5, 9250.0)
+}
+
+test "a fixed axle may weigh nothing, but no less" {
+  expect Case { vehicles: [fixing(vehicle_of([(0, 0.0)]), [0])] }.verdicts()
+    == [Verdict { may_cross: true, governing: none, timbers: [none, none] }]
+
+  case = Case { vehicles: [fixing(vehicle_of([(0, -1.0)]), [0])] }
+  expect case.judge() fails :bad_axle_weight(AxleIndex { vehicle: 0, axle: 0 })
+}
+
+test "a fixed axle changes no rating or closing" {
+  var case = Case { vehicles: [towed_cart] }
+  [:rated(of_post), :rated(of_brace)] = case.bridge().rate([towed_cart], []) else panic("not rated")
+  expect of_post.tension.force == 6500.0 and of_brace.compression.force == -13_000.0
+
+  case.capacities[brace].compression = 1999.0
+  expect case.judge() == :closed_under_own_weight([
+    Overload { timber: brace, sense: :compression, force: -2000.0, stretches: [] },
+  ])
+}
+
+// The reserve is 5,500, of which the fixed axle takes 1,000. At the formula's 4,500, the rear axle
+// would add 5,000.
+test "under a factor below 1, the load gets only what a fixed axle leaves" {
+  var case = Case { vehicles: [towed_cart] }
+  case.capacities[brace].compression = 7500.0
+  expect summary(case.verdicts()[0]) == (brace, :compression, 0.5, 4250.0)
+
+  // The worst place moves. On the middle beam, the fixed axle takes 4,000 of a reserve of 4,125.
+  case.capacities[brace].compression = 6125.0
+  expect summary(case.verdicts()[0]) == (brace, :compression, 0.375, 2250.0)
+}
+
+// The post's reserve is 2,062.5, so the rear axle may weigh 250. The brace would allow it 500.
+test "a timber that doesn't govern can limit the load" {
+  var case = Case { vehicles: [towed_cart], lines: [[0.0, 1.0, 0.0], [-2.0, -2.0, -2.0]] }
+  case.capacities[post].tension = 3062.5
+  case.capacities[brace].compression = 9000.0
+  expect summary(case.verdicts()[0]) == (brace, :compression, 0.35714, 2250.0)
+}
+
+// A post that's relieved by a load on either side of it, under a light axle and a heavy one.
+fn relieved_post(tension: F64, fixed_axle: Int) -> Case {
+  Case {
+    beams: [(0, 0.0), (100, 0.0), (200, 0.0)],
+    lines: [[-0.5, 1.0, -0.5]],
+    capacities: [Capacity { tension, compression: 1e6 }],
+    extra_forces: [0.0],
+    vehicles: [fixing(vehicle_of([(0, 2000.0), (90, 5000.0)]), [fixed_axle])],
+  }
+}
+
+// The fixed axle takes off 700, so the other may weigh 9,300, and not the formula's 10,000.
+test "under a factor above 1, the load gets no more relief than a fixed axle gives" {
+  verdict = relieved_post(8600.0, 0).verdicts()[0]
+  expect verdict.may_cross and summary(verdict) == (post, :tension, 2.0, 11_300.0)
+}
+
+test "the posted weight is 0 if the fixed axles alone overload a timber" {
+  var case = Case { vehicles: [towed_cart] }
+  case.capacities[brace].compression = 6000.0
+  expect summary(case.verdicts()[0]).3 == 2000.0
+
+  case.capacities[brace].compression = 5999.0
+  expect summary(case.verdicts()[0]).3 == 0.0
+
+  case = Case { vehicles: [fixing(cart, [0, 1])] }
+  case.capacities[brace].compression = 7500.0
+  expect summary(case.verdicts()[0]) == (brace, :compression, 0.5, 0.0)
+}
+
+test "the posted weight is 0 for a vehicle that may cross loaded, but not empty" {
+  verdict = relieved_post(4730.0, 1).verdicts()[0]
+  expect verdict.may_cross and summary(verdict) == (post, :tension, 1.1, 0.0)
+}
+
+test "a fixed axle's posted weight is finite and safe, however large the numbers are" {
+  var case = lone_post(1.0, huge, 1.0)
+  case.vehicles = [fixing(vehicle_of([(0, 1.0), (2, 1.0), (4, 1.0)]), [0])]
+  expect summary(case.verdicts()[0]).3 == huge
+
+  // The reserve overflows, and is 9,500 units. The fixed axle takes off 250.
+  unit = F64(2.0).powi(1011)
+  case = Case { ..relieved_post(5500.0 * unit, 0), extra_forces: [-4000.0 * unit] }
+  case.lines = [[-0.25 * unit, unit, -0.25 * unit]]
+  case.capacities[post].compression = huge
+  expect summary(case.verdicts()[0]) == (post, :tension, 2.0, 11_750.0)
+
+  // The two fixed axles' force overflows where the one between them cancels it.
+  case = Case { ..lone_post(0.0, huge, 0.0), beams: [(0, 0.0), (1, 0.0), (2, 0.0)] }
+  case.lines = [[0.75 * huge, -0.75 * huge, 0.75 * huge]]
+  case.vehicles = [fixing(vehicle_of([(0, 1.0), (1, 1.0), (2, 1.0)]), [0, 2])]
+  expect summary(case.verdicts()[0]).3 == 0.0
 }
 
 test "an extra permanent force can close the bridge, with or without vehicles" {
