@@ -259,11 +259,11 @@ test "with a fixed axle and a factor of exactly 1, a vehicle is posted at its ow
   expect verdict.may_cross and verdict.governing?.factor == 1.0
   expect verdict.governing?.posted_weight == 7000.0
 
-  // With these impacts, the two parts' forces may not add up to just the whole vehicle's.
-  impact = F64(each(1..100)) / 100.0
-  var case = Case { vehicles: [fixing(cart, [each(0, 1)])], impacts: [impact] }
+  // At some spacings, rounding makes the two parts' forces add up to more than the whole vehicle's.
+  spaced = vehicle_of([(0, 2000.0), (i32(each(1..120)), 5000.0)])
+  var case = Case { vehicles: [fixing(spaced, [each(0, 1)])], impacts: [each(0.0, 0.1, 0.25)] }
   case.extra_forces[brace] = 2000.0
-  case.capacities[brace].compression = 11_000.0 + 11_000.0 * impact
+  case.capacities[brace].compression = -extreme_of(case.verdicts()[0]).from_vehicle
   expect summary(case.verdicts()[0]) == (brace, :compression, 1.0, 7000.0)
 }
 

@@ -245,3 +245,62 @@ test "a vehicle that may cross, or is scaled to its posted weight, never overloa
     }
   }
 }
+
+// The vehicle once `hay` is shared among the axles that aren't fixed.
+fn loaded_with(hay: F64, vehicle: Vehicle) -> Vehicle {
+  given = vehicle.axles.sum(axle => if axle.is_fixed { 0.0 } else { axle.weight })
+  if given == 0.0 { return vehicle }
+  Vehicle {
+    axles: vehicle.axles.map(axle => {
+      if axle.is_fixed { axle } else { Axle { ..axle, weight: hay * axle.weight / given } }
+    }),
+  }
+}
+
+// The bridge has no weight or crowd of its own, so each capacity is all reserve.
+test "a rig may carry any load up to its posted weight, which is the formula's if that's safe" {
+  levels = [-1.0, 0.0, 2.0]
+  var vehicle = Vehicle {
+    axles: [
+      Axle { offset: 0, weight: 20.0, is_fixed: each(true, false) },
+      Axle { offset: each(2, 3), weight: 50.0, is_fixed: each(true, false) },
+      Axle { offset: 5, weight: 10.0, is_fixed: each(true, false) },
+    ],
+  }
+
+  world = World {
+    beams: [0, 2, 5].map(position => Beam { position: i32(position), permanent_weight: 0.0 }),
+    answers: [each(levels), each(levels), each(-1.0, 1.0)],
+    vehicles: [vehicle],
+    patches: [],
+  }
+
+  reserve = each(60.0, 120.0, 300.0)
+  capacity = Capacity { tension: reserve, compression: reserve }
+  :open([verdict]) =
+    world.bridge().judge([vehicle], [], [capacity], [0.0], [0.25]) else panic("it isn't open")
+
+  found = verdict.governing else panic("nothing limits it")
+  if not world.bears(loaded_with(0.0, vehicle), reserve) {
+    expect found.posted_weight == 0.0
+    return
+  }
+
+  fixed = vehicle.axles.sum(axle => if axle.is_fixed { axle.weight } else { 0.0 })
+  formula = (fixed + found.factor * (80.0 - fixed)).floor()
+  hay = found.posted_weight - fixed
+  expect fixed <= found.posted_weight <= formula
+  for share in [0.5, 1.0] {
+    expect world.bears(loaded_with(share * hay, vehicle), reserve)
+  }
+
+  // Rounding can take 1 off a weight that's whole on paper, and just fills the reserve.
+  expect found.posted_weight == formula
+    or not world.bears(loaded_with(hay + 1.0, vehicle), reserve - 2.0 * rounding)
+}
+
+// Whether a vehicle with an impact of a quarter stays within `reserve`, in both senses.
+fn World.bears(self, vehicle: Vehicle, reserve: F64) -> Bool {
+  forces = World { ..self, vehicles: [vehicle] }.crossing_forces()
+  forces.all(force => 1.25 * force.abs() <= reserve + rounding)
+}

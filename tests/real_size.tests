@@ -9,7 +9,7 @@ import ../crowd { Patch, Stretch }
 import ../demand { Capacity }
 import ../envelope { Extreme }
 import ../influence { Sense }
-import ../verdict { Gap, Judgment, Overload, Verdict }
+import ../verdict { Gap, Governing, Judgment, Overload, Verdict }
 import ../wagon { Beam, Bridge }
 
 table Unit   | per_foot: Int {
@@ -457,5 +457,87 @@ test "scaled by its factor, a vehicle overloads nothing and brings one timber to
     vehicle = site.placed_force(line, found.extreme) * (1.0 + impacts[index])
     live = least * vehicle + site.stretch_force(line, found.extreme.stretches)
     expect (side.permanent + sign_of(found.sense) * live - side.capacity).abs() <= crowd_rounding
+  }
+}
+
+fn Site.with_fixed_axles(self, seed: u64) -> Site {
+  var rng = random.new(seed +% 1), marked = self
+  for edit vehicle in marked.vehicles {
+    for edit axle in vehicle.axles { axle.is_fixed = rng.chance(0.3) }
+  }
+
+  marked
+}
+
+test "marking axles changes nothing but those vehicles' posted weights" (
+  seed: u64,
+  unit: Unit,
+  origin: Origin,
+  condition: Condition,
+) {
+  site = draw_site(seed, unit, origin)
+  marked = site.with_fixed_axles(seed)
+  expect site.bridge().rate(marked.vehicles, site.patches)
+    == site.bridge().rate(site.vehicles, site.patches)
+
+  before = site.inspect(seed, condition).judgment
+  var after = marked.inspect(seed, condition).judgment
+  if before is :open(unmarked) and edit after is :open(verdicts) {
+    for index, vehicle in marked.vehicles {
+      if vehicle.axles.any(axle => axle.is_fixed)
+          and unmarked[index].governing is some(original)
+          and edit verdicts[index].governing is some(found) {
+        found.posted_weight = original.posted_weight
+      }
+    }
+  }
+
+  expect after == before
+}
+
+// The most by which a vehicle exceeds any reserve, once `hay` is shared among its unfixed axles.
+fn Site.excess(self, axles: [Axle], hay: F64, impact: F64, sides: [Side]) -> F64 {
+  given = axles.sum(axle => if axle.is_fixed { 0.0 } else { axle.weight })
+  loaded = axles.map(axle => {
+    if axle.is_fixed { axle } else { Axle { ..axle, weight: hay * axle.weight / given } }
+  })
+
+  var most = -F64.infinity()
+  for timber, line in @lines {
+    for force in @crossing_forces(line, loaded) {
+      for side in sides[2 * timber..2 * timber + 2] {
+        most = max(most, sign_of(side.sense) * force * (1.0 + impact) - side.reserve())
+      }
+    }
+  }
+
+  most
+}
+
+test "with fixed axles, the formula is posted if it's safe, and otherwise the most that is" (
+  seed: u64,
+  unit: Unit,
+  origin: Origin,
+) {
+  drawn = draw_site(seed, unit, origin).with_fixed_axles(seed)
+  site = Site { ..drawn, vehicles: drawn.vehicles.first_items(2) }
+  Inspection { sides, impacts, judgment } = site.inspect(seed, :crowd)
+  :open(verdicts) = judgment else panic("it isn't open")
+
+  for index, Vehicle { axles } in site.vehicles {
+    Governing { factor, posted_weight, .. } = verdicts[index].governing else continue
+    impact = impacts[index]
+    if site.excess(axles, 0.0, impact, sides) > 0.0 {
+      expect posted_weight == 0.0
+      continue
+    }
+
+    fixed = axles.filter(axle => axle.is_fixed).sum(axle => axle.weight)
+    others = axles.filter(axle => not axle.is_fixed).sum(axle => axle.weight)
+    formula = (fixed + factor * others).floor()
+    hay = posted_weight - fixed
+    expect fixed.floor() <= posted_weight <= formula and posted_weight == posted_weight.floor()
+    expect site.excess(axles, max(hay, 0.0), impact, sides) <= crowd_rounding
+    expect posted_weight == formula or site.excess(axles, hay + 1.0, impact, sides) > 0.0
   }
 }
