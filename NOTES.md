@@ -6,9 +6,12 @@
   fixed and a brace that takes 7,500, the factor is 0.5 and the formula gives 4,500, which puts 8,000
   in the brace. Rule 9 wins here, so the most that's safe is posted, which is 4,250. It can also happen
   with a factor over 1, if a fixed axle relieves a timber. Every other vehicle gets the formula.
-- **What's posted if the fixed axles alone overload a timber?** Here it's 0, since no posted weight
-  would read as no limit. That's so even if a load would relieve the timber, and the vehicle as given
-  may cross: the farmer loads "up to" the posted weight, so it has to be safe with less hay too.
+- **What's posted if no weight up to the formula's is safe?** Here it's 0, since no posted weight would
+  read as no limit. That happens if the fixed axles alone overload a timber, and the load can't relieve it.
+- **Should a posted weight also be safe with less hay?** Here it's safe at that weight, and from the
+  given weight up if the vehicle may cross. A lighter load can be worse, if it relieves a timber that
+  the fixed axles strain. The sample's tractor with no wagon may not cross (its factor is 0.995), yet
+  the ticket posts the rig at 15,576.
 - **Does any caller fill in an axle one field at a time, in memory that it hasn't zeroed?** The mark
   is a new last field, which any C initializer leaves false. Such a caller would have to set it.
 
@@ -24,7 +27,7 @@
 8. A timber with all its answers is always rated if no answer or weight exceeds 1e100 in size.
 9. A vehicle that may cross, or one that's scaled to its posted weight, overloads no timber in any
    position or direction, with impact and any crowd, apart from rounding. Fixed axles keep their
-   weight, and the others may be loaded to anything up to the posted weight, in their present shares.
+   weight, and the others are scaled to make up the rest, in their present shares.
 10. A factor isn't needlessly low. Scaled by it, the vehicle's reported arrangement brings the
     governing timber to its capacity.
 11. No vehicle is cleared while any timber has a missing answer.
@@ -64,8 +67,9 @@
 - A timber sets no limit in a sense if the vehicle adds no force that way, or if the factor is too
   large for a double.
 - With fixed axles, the posted weight is their weight plus the factor times the other axles' weight,
-  rounded down, unless rule 9 needs less. It's 0 if the force from just the fixed axles, or from just
-  the others, is too large for a double.
+  rounded down, unless rule 9 needs less. If the force from just the fixed axles, or from just the
+  others, is too large for a double, a vehicle that may cross is posted at its own weight, and any
+  other at 0.
 - A posted weight that's too large for a double is rounded down to the largest one.
 - Rounding can leave a posted weight that's whole on paper 1 lower. A lone axle of 5,500 on a post with
   a reserve of 15,000 is posted at 14,999.

@@ -21,27 +21,39 @@ fn part_of(vehicle: Vehicle, is_fixed: Bool) -> Vehicle {
   Vehicle { axles }
 }
 
-// Returns the most that the load may be multiplied by, up to the whole vehicle's factor. Any less
-// is safe too. Returns none if the fixed axles alone overload a timber, or if a force overflows.
-pub fn Rig.safe_scale(self, timbers: [Timber], factor: F64) -> F64? {
-  var scale = factor
-  for timber in timbers { scale = min(scale, try @scale_for(timber)) }
+// What the load may be multiplied by. There's a least, since a load can relieve a timber that the
+// fixed axles would overload.
+pub data Scales { least: F64, most: F64 }
 
-  // A vehicle that may cross is safe as it is, and rounding mustn't make it shed weight.
-  if factor >= 1.0 { max(scale, 1.0) } else { scale }
+const any_scale = Scales { least: 0.0, most: F64.infinity() }
+const no_scale = Scales { least: F64.infinity(), most: 0.0 }
+
+fn Scales.narrow(edit self, other: Scales) {
+  @least = max(@least, other.least)
+  @most = min(@most, other.most)
+}
+
+// Returns the scales that overload no timber, up to the whole vehicle's factor.
+pub fn Rig.safe_scales(self, timbers: [Timber], factor: F64) -> Scales {
+  var safe = Scales { least: 0.0, most: factor }
+  for timber in timbers { safe.narrow(@scales_for(timber)) }
+
+  // A vehicle that may cross is safe as it is, whatever rounding does to its two parts.
+  if factor < 1.0 { return safe }
+  Scales { least: min(safe.least, 1.0), most: max(safe.most, 1.0) }
 }
 
 // Under any load, the worst place is one of the stops, though not always the same one.
-fn Rig.scale_for(self, timber: Timber) -> F64? {
-  var scale = F64.infinity()
+fn Rig.scales_for(self, timber: Timber) -> Scales {
+  var safe = any_scale
   for stop in crossing.stops(timber.line, @fixed) {
     fixed = force(timber.line, @fixed, stop, @impact)
     load = force(timber.line, @load, stop, @impact)
-    scale = min(scale, try scale_within(timber.tension, fixed, load))
-    scale = min(scale, try scale_within(timber.compression, fixed, load))
+    safe.narrow(scales_within(timber.tension, fixed, load))
+    safe.narrow(scales_within(timber.compression, fixed, load))
   }
 
-  scale
+  safe
 }
 
 fn force(line: Line, part: Vehicle, stop: Stop, impact: F64) -> F64 {
@@ -49,23 +61,22 @@ fn force(line: Line, part: Vehicle, stop: Stop, impact: F64) -> F64 {
   at_rest + at_rest * impact
 }
 
-// Returns the scale at which the load uses up what the fixed axles leave of the reserve. It's
-// infinite if the load adds no force in this sense.
-fn scale_within(demand: Demand, fixed_force: F64, load_force: F64) -> F64? {
+// Returns the scales at which the load stays within what the fixed axles leave of the reserve.
+fn scales_within(demand: Demand, fixed_force: F64, load_force: F64) -> Scales {
   // One part's force can overflow where the whole vehicle's doesn't.
-  if not (fixed_force.is_finite() and load_force.is_finite()) { return none }
+  if not (fixed_force.is_finite() and load_force.is_finite()) { return no_scale }
 
   Demand { sense, capacity, standing, .. } = demand
   used = sense.measure(standing.force)
   (fixed, load) = (sense.measure(fixed_force), sense.measure(load_force))
   room = capacity - used - fixed
-  if room < 0.0 { return none }
-  if load <= 0.0 { return F64.infinity() }
+  if room < 0.0 {
+    return if load < 0.0 { Scales { ..any_scale, least: room / load } } else { no_scale }
+  }
+
+  if load <= 0.0 { return any_scale }
+  if room.is_finite() { return Scales { ..any_scale, most: room / load } }
 
   // The room can overflow where the scale doesn't, but a quarter of it can't.
-  if room.is_finite() {
-    room / load
-  } else {
-    (capacity / 4.0 - used / 4.0 - fixed / 4.0) / load * 4.0
-  }
+  Scales { ..any_scale, most: (capacity / 4.0 - used / 4.0 - fixed / 4.0) / load * 4.0 }
 }

@@ -7,7 +7,7 @@ import ./crowd { Patch, Stretch }
 import ./demand { Demand, Limit, Timber }
 import ./envelope { Extreme }
 import ./influence { Line, Sense }
-import ./rig { Rig }
+import ./rig { Rig, Scales }
 
 // The first of these that applies.
 pub type Judgment =
@@ -52,7 +52,7 @@ pub data Governing {
   factor: F64,
   // The factor times the vehicle's total axle weight, rounded down to a whole number. Fixed axles
   // count as given, and just the others are multiplied. If that would overload a timber, it's the
-  // most that doesn't, and if the fixed axles alone would, it's 0.
+  // greatest lower weight that doesn't, or 0 if there's none.
   posted_weight: F64,
   // The timber's force under the vehicle as it was given, and where the axles and the crowd stand.
   // Its parts include the extra force and the impact, and it always has a placement.
@@ -214,17 +214,24 @@ fn posted_weight(vehicle: Vehicle, impact: F64, factor: F64, timbers: [Timber]) 
     identical(result, (factor * whole).floor())
   }
 
-  weight = if vehicle.axles.any(axle => axle.is_fixed) {
-    parts = Rig(vehicle, impact)
-
-    // No load is safe then, and a missing weight would read as no limit.
-    scale = parts.safe_scale(timbers, factor) else return 0.0
-    parts.fixed.axles.sum(axle => axle.weight) + scaled_weight(parts.load, scale)
-  } else {
-    scaled_weight(vehicle, factor)
+  if not vehicle.axles.any(axle => axle.is_fixed) {
+    return round_down(scaled_weight(vehicle, factor))
   }
 
-  // A weight that's too large to hold is rounded down too. No bridge can take an infinite one.
+  parts = Rig(vehicle, impact)
+  Scales { least, most } = parts.safe_scales(timbers, factor)
+  fixed = parts.fixed.axles.sum(axle => axle.weight)
+  posted = round_down(fixed + scaled_weight(parts.load, most))
+
+  // Rounding down can take off load whose relief is needed.
+  is_too_light = least > 0.0 and posted < fixed + scaled_weight(parts.load, least)
+
+  // If no weight is safe, a missing one would read as no limit.
+  if most < least or is_too_light { 0.0 } else { posted }
+}
+
+// A weight that's too large to hold is rounded down too. No bridge can take an infinite one.
+fn round_down(weight: F64) -> F64 {
   if weight.is_finite() { weight.floor() } else { F64.max_value() }
 }
 

@@ -329,7 +329,7 @@ test "under a factor above 1, the load gets no more relief than a fixed axle giv
   expect verdict.may_cross and summary(verdict) == (post, :tension, 2.0, 11_300.0)
 }
 
-test "the posted weight is 0 if the fixed axles alone overload a timber" {
+test "the posted weight is 0 if the fixed axles overload a timber that no load relieves" {
   var case = Case { vehicles: [towed_cart] }
   case.capacities[brace].compression = 6000.0
   expect summary(case.verdicts()[0]).3 == 2000.0
@@ -342,9 +342,28 @@ test "the posted weight is 0 if the fixed axles alone overload a timber" {
   expect summary(case.verdicts()[0]) == (brace, :compression, 0.5, 0.0)
 }
 
-test "the posted weight is 0 for a vehicle that may cross loaded, but not empty" {
+// Alone, the fixed axle would put 5,000 in the post. The other takes off 0.35 of its own weight.
+test "the formula is posted if its load is enough to relieve a timber, and otherwise 0" {
   verdict = relieved_post(4730.0, 1).verdicts()[0]
-  expect verdict.may_cross and summary(verdict) == (post, :tension, 1.1, 0.0)
+  expect verdict.may_cross and summary(verdict) == (post, :tension, 1.1, 7200.0)
+  expect summary(relieved_post(4300.0, 1).verdicts()[0]) == (post, :tension, 1.0, 7000.0)
+
+  // This would need more load, where the factor allows less.
+  expect summary(relieved_post(4299.0, 1).verdicts()[0]) == (post, :tension, 0.99977, 0.0)
+
+  // A brace's factor of 0.9 leaves 1,800 on the front axle. The post needs 1,000, and then 1,900.
+  (tension, posted) = each((4650.0, 14_900.0), (4335.0, 0.0))
+  var case = relieved_post(tension, 1)
+  case.vehicles[0].axles.extend(vehicle_of([(1000, 3000.0), (1100, 3000.0), (1200, 3000.0)]).axles)
+  case.add_timber([-1.0, -1.0, -1.0], 0.0, 8100.0)
+  expect summary(case.verdicts()[0]) == (brace, :compression, 0.9, posted)
+}
+
+// In tons, the post needs a load of 2.11, and the formula's 2.51 would be rounded down to 2.
+test "a weight isn't posted if rounding it down takes off relief that's needed" {
+  var case = relieved_post(4.26, 1)
+  case.vehicles = [fixing(vehicle_of([(0, 2.5), (90, 5.0)]), [1])]
+  expect summary(case.verdicts()[0]) == (post, :tension, 1.00235, 0.0)
 }
 
 test "a fixed axle's posted weight is finite and safe, however large the numbers are" {
@@ -363,7 +382,10 @@ test "a fixed axle's posted weight is finite and safe, however large the numbers
   case = Case { ..lone_post(0.0, huge, 0.0), beams: [(0, 0.0), (1, 0.0), (2, 0.0)] }
   case.lines = [[0.75 * huge, -0.75 * huge, 0.75 * huge]]
   case.vehicles = [fixing(vehicle_of([(0, 1.0), (1, 1.0), (2, 1.0)]), [0, 2])]
-  expect summary(case.verdicts()[0]).3 == 0.0
+  expect case.verdicts()[0].may_cross and summary(case.verdicts()[0]).3 == 3.0
+
+  case.capacities[post].tension = 0.5 * huge
+  expect not case.verdicts()[0].may_cross and summary(case.verdicts()[0]).3 == 0.0
 }
 
 test "an extra permanent force can close the bridge, with or without vehicles" {

@@ -258,7 +258,7 @@ fn loaded_with(hay: F64, vehicle: Vehicle) -> Vehicle {
 }
 
 // The bridge has no weight or crowd of its own, so each capacity is all reserve.
-test "a rig may carry any load up to its posted weight, which is the formula's if that's safe" {
+test "a rig's posted weight is the greatest that's safe, up to the formula's" {
   levels = [-1.0, 0.0, 2.0]
   var vehicle = Vehicle {
     axles: [
@@ -281,26 +281,22 @@ test "a rig may carry any load up to its posted weight, which is the formula's i
     world.bridge().judge([vehicle], [], [capacity], [0.0], [0.25]) else panic("it isn't open")
 
   found = verdict.governing else panic("nothing limits it")
-  if not world.bears(loaded_with(0.0, vehicle), reserve) {
-    expect found.posted_weight == 0.0
-    return
-  }
-
   fixed = vehicle.axles.sum(axle => if axle.is_fixed { axle.weight } else { 0.0 })
-  formula = (fixed + found.factor * (80.0 - fixed)).floor()
-  hay = found.posted_weight - fixed
-  expect fixed <= found.posted_weight <= formula
-  for share in [0.5, 1.0] {
-    expect world.bears(loaded_with(share * hay, vehicle), reserve)
-  }
+  (posted, formula) = (found.posted_weight, (fixed + found.factor * (80.0 - fixed)).floor())
+  expect posted == 0.0 or fixed <= posted <= formula
+  expect posted == 0.0 or world.excess(loaded_with(posted - fixed, vehicle), reserve) <= rounding
 
-  // Rounding can take 1 off a weight that's whole on paper, and just fills the reserve.
-  expect found.posted_weight == formula
-    or not world.bears(loaded_with(hay + 1.0, vehicle), reserve - 2.0 * rounding)
+  // No greater weight is safe, though rounding can take 1 off one that just fills the reserve.
+  for weight in whole(max(posted + 1.0, fixed))..=whole(formula) {
+    excess = world.excess(loaded_with(F64(weight) - fixed, vehicle), reserve)
+    expect excess > if F64(weight) == posted + 1.0 { -rounding } else { rounding }
+  }
 }
 
-// Whether a vehicle with an impact of a quarter stays within `reserve`, in both senses.
-fn World.bears(self, vehicle: Vehicle, reserve: F64) -> Bool {
+fn whole(weight: F64) -> Int { weight.to_int() else panic("it's too heavy") }
+
+// The most by which a vehicle with an impact of a quarter exceeds `reserve`, in either sense.
+fn World.excess(self, vehicle: Vehicle, reserve: F64) -> F64 {
   forces = World { ..self, vehicles: [vehicle] }.crossing_forces()
-  forces.all(force => 1.25 * force.abs() <= reserve + rounding)
+  1.25 * (forces.map(force => force.abs()).max() else 0.0) - reserve
 }

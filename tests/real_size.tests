@@ -527,14 +527,17 @@ test "with fixed axles, the formula is posted if it's safe, and otherwise the mo
   for index, Vehicle { axles } in site.vehicles {
     Governing { factor, posted_weight, .. } = verdicts[index].governing else continue
     impact = impacts[index]
-    if site.excess(axles, 0.0, impact, sides) > 0.0 {
-      expect posted_weight == 0.0
-      continue
-    }
-
     fixed = axles.filter(axle => axle.is_fixed).sum(axle => axle.weight)
     others = axles.filter(axle => not axle.is_fixed).sum(axle => axle.weight)
     formula = (fixed + factor * others).floor()
+    if posted_weight == 0.0 {
+      for share in [0.0, 0.25, 0.5, 0.75, 1.0] {
+        expect site.excess(axles, share * max(formula - fixed, 0.0), impact, sides) > 0.0
+      }
+
+      continue
+    }
+
     hay = posted_weight - fixed
     expect fixed.floor() <= posted_weight <= formula and posted_weight == posted_weight.floor()
     expect site.excess(axles, max(hay, 0.0), impact, sides) <= crowd_rounding
