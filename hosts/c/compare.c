@@ -11,10 +11,15 @@ enum { VEHICLE_COUNT = 3 };
 
 static const char *const vehicle_names[VEHICLE_COUNT] = {"hay wagon", "school bus", "fire engine"};
 
-// Each axle is its distance behind the front one in inches, and then its weight in pounds.
-static wagon_Axle hay_wagon[] = {{0, 2000}, {90, 5000}, {210, 4000}, {342, 4000}};
-static wagon_Axle school_bus[] = {{0, 9000}, {276, 17000}};
-static wagon_Axle fire_engine[] = {{0, 12000}, {174, 13000}, {228, 13000}};
+// Offsets are in inches behind the front axle, and weights are in pounds. The hay wagon's first two
+// axles are its tractor's, which weighs the same however much hay there is.
+static wagon_Axle hay_wagon[] = {{.offset = 0, .weight = 2000, .is_fixed = true},
+                                 {.offset = 90, .weight = 5000, .is_fixed = true},
+                                 {.offset = 210, .weight = 4000},
+                                 {.offset = 342, .weight = 4000}};
+static wagon_Axle school_bus[] = {{.offset = 0, .weight = 9000}, {.offset = 276, .weight = 17000}};
+static wagon_Axle fire_engine[] = {
+  {.offset = 0, .weight = 12000}, {.offset = 174, .weight = 13000}, {.offset = 228, .weight = 13000}};
 
 static const wagon_Vehicle vehicles[VEHICLE_COUNT] = {
   {.axles = {.data = hay_wagon, .size = 4}},

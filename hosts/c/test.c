@@ -6,6 +6,9 @@
 #include "truss.h"
 #include "wagon.h"
 
+// Most axles here give just an offset and a weight, as a caller from before `is_fixed` does.
+#pragma GCC diagnostic ignored "-Wmissing-field-initializers"
+
 #define EXPECT(condition) expect(condition, #condition, __LINE__)
 
 static void expect(bool is_true, const char *what, int line) {
@@ -305,6 +308,19 @@ static void test_a_large_bridge(void) {
   wagon_GoverningOrNone governing = judged.ok.open.data[0].governing;
   EXPECT(governing.is_some && governing.value.timber == MANY_TIMBERS - 1);
   EXPECT(governing.value.factor == 1.5 && governing.value.posted_weight == 180);
+  wagon_drop_Judgment(&judged.ok);
+
+  // The last timber's reserve is now 22.5, and the two fixed axles leave none of it for a load.
+  many_axles[0].is_fixed = many_axles[1].is_fixed = true;
+  extra_forces[MANY_TIMBERS - 1] = 37.5;
+  judged = wagon_Bridge_judge(
+    &bridge.ok, (wagon_VehicleSlice){&train, 1}, (wagon_PatchSlice){&deck, 1},
+    (wagon_CapacitySlice){capacities, MANY_TIMBERS}, (wagon_F64Slice){extra_forces, MANY_TIMBERS},
+    (wagon_F64Slice){&impact, 1});
+  EXPECT(judged.kind == wagon_JudgmentOrProblem_ok && judged.ok.kind == wagon_Judgment_open);
+
+  governing = judged.ok.open.data[0].governing;
+  EXPECT(governing.is_some && governing.value.factor == 0.75 && governing.value.posted_weight == 20);
   wagon_drop_Judgment(&judged.ok);
   wagon_drop_Bridge(&bridge.ok);
 }
