@@ -34,6 +34,9 @@ pub spec fn Timber.has_passes(self, count: Int) -> Bool {
   @tension.passes.size == count and @compression.passes.size == count
 }
 
+pub spec fn Demand.is_finite(self) -> Bool { @capacity.is_finite() and @standing.force.is_finite() }
+pub spec fn Timber.is_finite(self) -> Bool { @tension.is_finite() and @compression.is_finite() }
+
 pub fn Timber.demand(self, sense: Sense) -> read Demand {
   if sense is :tension { @tension } else { @compression }
 }
@@ -120,7 +123,8 @@ pub spec fn Timber.is_true(
   impacts: [F64],
   capacity: Capacity,
 ) -> Bool {
-  @tension.sense is :tension
+  identical(@line, line)
+    and @tension.sense is :tension
     and @compression.sense is :compression
     and identical(@tension.capacity, capacity.tension)
     and identical(@compression.capacity, capacity.compression)

@@ -61,6 +61,7 @@ pub data Governing {
 
 pub fn decide(timbers: [Timber], vehicles: [Vehicle], impacts: [F64]) -> Judgment {
   proved require impacts.size == vehicles.size
+  proved require every timber in timbers { timber.is_finite() }
   proved require every timber in timbers { timber.has_passes(vehicles.size) }
   proved require every timber in timbers {
     timber.tension.sense is :tension and timber.compression.sense is :compression
@@ -71,6 +72,12 @@ pub fn decide(timbers: [Timber], vehicles: [Vehicle], impacts: [F64]) -> Judgmen
     if 0 <= side.timber < timbers.size
         and side.gives(timbers[side.timber].demand(side.sense), vehicles, impacts) {
       result.closes_rightly_for(side) and result.limits_rightly_for(side, vehicles, impacts)
+    }
+  }
+
+  claim every side: Side {
+    if 0 <= side.timber < timbers.size and side.is_of(timbers[side.timber]) {
+      result.posts_safely_for(side, vehicles, impacts)
     }
   }
 
@@ -131,6 +138,7 @@ fn overload(demand: Demand, timber: Size, loading: Loading) -> Overload? {
 }
 
 fn verdict_on(vehicle: Vehicle, index: Size, impact: F64, timbers: [Timber]) -> Verdict {
+  proved require every timber in timbers { timber.is_finite() }
   proved require every timber in timbers {
     index < timber.tension.passes.size and index < timber.compression.passes.size
   }
@@ -144,6 +152,12 @@ fn verdict_on(vehicle: Vehicle, index: Size, impact: F64, timbers: [Timber]) -> 
     if 0 <= side.timber < timbers.size
         and side.is_passed_by(timbers[side.timber].demand(side.sense), vehicle, index, impact) {
       result.is_right_for(side, vehicle, index, impact)
+    }
+  }
+
+  claim every side: Side {
+    if 0 <= side.timber < timbers.size and side.is_of(timbers[side.timber]) {
+      result.posts_safely_for(side, vehicle, impact)
     }
   }
 
@@ -208,10 +222,20 @@ fn least(limits: [Limit?]) -> (Size, Limit)? {
 }
 
 fn posted_weight(vehicle: Vehicle, impact: F64, factor: F64, timbers: [Timber]) -> F64 {
+  proved require factor.is_finite()
+  proved require every timber in timbers { timber.is_finite() }
   spec whole = weight_of(vehicle, vehicle.axles.size)
   claim result.is_finite()
   claim if not has_fixed_axle(vehicle) and whole.is_finite() and (factor * whole).is_finite() {
     identical(result, (factor * whole).floor())
+  }
+
+  claim every side: Side {
+    if has_fixed_axle(vehicle)
+        and 0 <= side.timber < timbers.size
+        and side.is_of(timbers[side.timber]) {
+      side.allows_posting(result, factor, Rig(vehicle, impact))
+    }
   }
 
   if not vehicle.axles.any(axle => axle.is_fixed) {
@@ -220,7 +244,7 @@ fn posted_weight(vehicle: Vehicle, impact: F64, factor: F64, timbers: [Timber]) 
 
   parts = Rig(vehicle, impact)
   Scales { least, most } = parts.safe_scales(timbers, factor)
-  fixed = parts.fixed.axles.sum(axle => axle.weight)
+  fixed = total_weight(parts.fixed)
   posted = round_down(fixed + scaled_weight(parts.load, most))
 
   // Rounding down can take off load whose relief is needed.
@@ -235,8 +259,14 @@ fn round_down(weight: F64) -> F64 {
   if weight.is_finite() { weight.floor() } else { F64.max_value() }
 }
 
+fn total_weight(vehicle: Vehicle) -> F64 {
+  claim identical(result, weight_of(vehicle, vehicle.axles.size))
+
+  vehicle.axles.sum(axle => axle.weight)
+}
+
 fn scaled_weight(vehicle: Vehicle, scale: F64) -> F64 {
-  total = vehicle.axles.sum(axle => axle.weight)
+  total = total_weight(vehicle)
 
   // A small scale can bring a total that overflows back into range.
   if total.is_finite() { scale * total } else { vehicle.axles.sum(axle => scale * axle.weight) }

@@ -280,6 +280,16 @@ export fn Bridge.judge(
     }
   }
 
+  // With fixed axles at their own weight, the posted load fits in every timber's reserve.
+  claim if succeeds {
+    every timber, capacity in capacities {
+      every sense: Sense {
+        side = @side(timber, sense, capacity, extra_forces[timber], patches)
+        result.posts_safely_for(side, vehicles, impacts)
+      }
+    }
+  }
+
   check_loads(vehicles, patches)
   if capacities.size != @timber_count { fail :wrong_capacity_count }
   if extra_forces.size != @timber_count { fail :wrong_extra_force_count }
@@ -297,6 +307,12 @@ export fn Bridge.judge(
       every sense: Sense {
         @side(done, sense, capacities[done], extra_forces[done], patches)
           .gives(timbers[done].demand(sense), vehicles, impacts)
+      }
+    }
+
+    invariant every done in 0..timber {
+      timbers[done].is_finite() and every sense: Sense {
+        @side(done, sense, capacities[done], extra_forces[done], patches).is_of(timbers[done])
       }
     }
 

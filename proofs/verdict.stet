@@ -171,6 +171,52 @@ pub spec fn Verdict.posts_rightly(self, vehicle: Vehicle) -> Bool {
   }
 }
 
+// Whether a posted weight is 0, or else is the fixed axles' weight and a load that this side allows
+// at every position with an axle at a beam. That load is scaled by no more than the factor.
+spec fn Side.allows_posting(self, posted: F64, factor: F64, parts: Rig) -> Bool {
+  posted == 0.0 or any scale: F64 {
+    0.0 <= scale <= factor and is_weight_of(posted, parts, scale) and every spots: List<Spot> {
+      if crossing.is_layout_at_beam(spots, parts.fixed, @line) {
+        parts.strain_at(spots, @line, @sense, @reserve()).allows(scale, factor)
+      }
+    }
+  }
+}
+
+// Whether `posted` is the fixed weight plus the scaled load, rounded down, if that fits.
+spec fn is_weight_of(posted: F64, parts: Rig, scale: F64) -> Bool {
+  load = weight_of(parts.load, parts.load.axles.size)
+  total = weight_of(parts.fixed, parts.fixed.axles.size) + scale * load
+  if load.is_finite() and total.is_finite() { identical(posted, total.floor()) }
+}
+
+spec fn Verdict.posts_safely_for(self, side: Side, vehicle: Vehicle, impact: F64) -> Bool {
+  if @governing is some(found) and has_fixed_axle(vehicle) {
+    side.allows_posting(found.posted_weight, found.factor, Rig(vehicle, impact))
+  }
+}
+
+pub spec fn Judgment.posts_safely_for(
+  self,
+  side: Side,
+  vehicles: [Vehicle],
+  impacts: [F64],
+) -> Bool {
+  if self is :open(verdicts) {
+    verdicts.size == vehicles.size == impacts.size and every index, each in verdicts {
+      each.posts_safely_for(side, vehicles[index], impacts[index])
+    }
+  }
+}
+
+// Whether a timber has this side's line and reserve.
+pub spec fn Side.is_of(self, timber: Timber) -> Bool {
+  found = timber.demand(@sense)
+  identical(timber.line, @line)
+    and found.sense == @sense
+    and identical(rig.reserve_of(found), @reserve())
+}
+
 spec fn has_fixed_axle(vehicle: Vehicle) -> Bool {
   any axle in vehicle.axles { axle.is_fixed }
 }
