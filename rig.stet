@@ -2,7 +2,9 @@
 // scaling every axle. Under a factor below 1, a fixed axle keeps weight that the factor takes off.
 // Under one above 1, a fixed axle that relieves a timber doesn't grow with the load.
 
-import ./crossing { Axle, Spot, Stop, Vehicle }
+part proofs/rig
+
+import ./crossing { Axle, Heading, Spot, Stop, Vehicle }
 import ./demand { Demand, Timber }
 import ./influence { Line, Sense }
 
@@ -30,69 +32,12 @@ fn part_of(vehicle: Vehicle, is_fixed: Bool) -> Vehicle {
   Vehicle { axles }
 }
 
-pub spec fn Rig.is_aligned(self) -> Bool {
-  @fixed.axles.size == @load.axles.size
-    and every i, axle in @fixed.axles { axle.offset == @load.axles[i].offset }
-}
-
-// One timber in one sense, with a rig in one position.
-pub spec data Strain {
-  // What the fixed axles leave of the reserve.
-  room: F64,
-  // How much of that the load takes, as it was given.
-  load: F64,
-}
-
-pub spec fn Rig.strain_at(self, spots: [Spot], line: Line, sense: Sense, reserve: F64) -> Strain {
-  fixed = demand.force_from(spots, @fixed, @impact, line)
-  load = demand.force_from(spots, @load, @impact, line)
-  if sense is :tension {
-    Strain { room: reserve - fixed, load }
-  } else {
-    Strain { room: reserve - -fixed, load: -load }
-  }
-}
-
-// Whether the load fits in the room when it's multiplied by `scale`. A room that overflows is left
-// to the tests.
-spec fn Strain.bears(self, scale: F64) -> Bool {
-  if @load > 0.0 {
-    @room >= 0.0 and if @room.is_finite() { scale <= @room / @load }
-  } else {
-    @room >= 0.0 or (@load < 0.0 and scale >= @room / @load)
-  }
-}
-
-// Whether the scaled load fits, or else is no worse than that of a vehicle that may cross.
-pub spec fn Strain.allows(self, scale: F64, factor: F64) -> Bool {
-  @bears(scale) or (factor >= 1.0 and (scale == 1.0 or (scale > 1.0 and @load < 0.0)))
-}
-
-pub spec fn reserve_of(found: Demand) -> F64 {
-  force = found.standing.force
-  found.capacity - (if found.sense is :tension { force } else { -force })
-}
-
 // What the load may be multiplied by. There's a least, since a load can relieve a timber that the
 // fixed axles would overload.
 pub data Scales { least: F64, most: F64 }
 
 const any_scale = Scales { least: 0.0, most: F64.infinity() }
 const no_scale = Scales { least: F64.infinity(), most: 0.0 }
-
-// Whether every scale from the least to the most is borne.
-spec fn Scales.suit(self, strain: Strain) -> Bool {
-  (@least == F64.infinity() and @most <= 0.0)
-    or if strain.load > 0.0 { strain.bears(@most) } else { strain.bears(@least) }
-}
-
-spec fn Scales.suit_everywhere(self, rig: Rig, line: Line, found: Demand) -> Bool {
-  every spots: List<Spot> {
-    if crossing.is_layout_at_beam(spots, rig.fixed, line) {
-      @suit(rig.strain_at(spots, line, found.sense, reserve_of(found)))
-    }
-  }
-}
 
 fn Scales.narrow(edit self, other: Scales) {
   @least = max(@least, other.least)
@@ -104,12 +49,15 @@ pub fn Rig.safe_scales(self, timbers: [Timber], factor: F64) -> Scales {
   proved require @is_aligned() and factor.is_finite()
   proved require every timber in timbers { timber.is_finite() }
   claim result.most <= factor and result.least >= 0.0
+  claim if timbers.all(timber => @fits_timber(timber, factor)) {
+    result.least == 0.0 and result.most == factor
+  }
+
   claim every timber in timbers {
     every sense: Sense {
       every spots: List<Spot> {
         if result.least <= result.most and crossing.is_layout_at_beam(spots, @fixed, timber.line) {
-          found = timber.demand(sense)
-          @strain_at(spots, timber.line, found.sense, reserve_of(found)).allows(result.most, factor)
+          @strain_in(timber.demand(sense), spots, timber.line).allows(result.most, factor)
         }
       }
     }
@@ -118,6 +66,10 @@ pub fn Rig.safe_scales(self, timbers: [Timber], factor: F64) -> Scales {
   var safe = Scales { least: 0.0, most: factor }
   for index, timber in timbers {
     invariant safe.most <= factor and safe.least >= 0.0
+    invariant if timbers.all(each => @fits_timber(each, factor)) {
+      safe.least == 0.0 and safe.most == factor
+    }
+
     invariant every done in timbers[..index] {
       safe.suit_everywhere(self, done.line, done.tension)
         and safe.suit_everywhere(self, done.line, done.compression)
@@ -137,25 +89,61 @@ fn Rig.scales_for(self, timber: Timber) -> Scales {
   claim result.least >= 0.0 and not result.most.is_nan()
   claim result.suit_everywhere(self, timber.line, timber.tension)
   claim result.suit_everywhere(self, timber.line, timber.compression)
+  claim every factor: F64 {
+    if factor.is_finite() and @fits_timber(timber, factor) {
+      result.least == 0.0 and result.most >= factor
+    }
+  }
 
   var safe = any_scale
   stops = crossing.stops(timber.line, @fixed)
   for index, stop in stops {
     invariant safe.least >= 0.0 and not safe.most.is_nan()
-    invariant every done in stops[..index] {
-      spots = crossing.spots(timber.line, @fixed, done)
-      safe.suit(@strain_at(spots, timber.line, timber.tension.sense, reserve_of(timber.tension)))
-        and safe.suit(
-          @strain_at(spots, timber.line, timber.compression.sense, reserve_of(timber.compression))
-        )
+    invariant every factor: F64 {
+      if factor.is_finite() and @fits_timber(timber, factor) {
+        safe.least == 0.0 and safe.most >= factor
+      }
     }
 
-    fixed = force(timber.line, @fixed, stop, @impact)
-    load = force(timber.line, @load, stop, @impact)
-    safe.narrow(scales_within(timber.tension, fixed, load))
-    safe.narrow(scales_within(timber.compression, fixed, load))
+    invariant every done in stops[..index] {
+      spots = crossing.spots(timber.line, @fixed, done)
+      safe.suit(@strain_in(timber.tension, spots, timber.line))
+        and safe.suit(@strain_in(timber.compression, spots, timber.line))
+    }
+
+    safe.narrow(@scales_at(timber, stop))
   }
 
+  safe
+}
+
+fn Rig.scales_at(self, timber: Timber, stop: Stop) -> Scales {
+  proved require @is_aligned() and timber.is_finite()
+  spec placed = crossing.spots(timber.line, @fixed, stop)
+  spec tension = @strain_in(timber.tension, placed, timber.line)
+  spec compression = @strain_in(timber.compression, placed, timber.line)
+  claim result.least >= 0.0 and not result.most.is_nan()
+  claim result.suit(tension) and result.suit(compression)
+  claim every factor: F64 {
+    if factor.is_finite() and @fits_timber(timber, factor) {
+      result.least == 0.0 and result.most >= factor
+    }
+  }
+
+  fixed = force(timber.line, @fixed, stop, @impact)
+  load = force(timber.line, @load, stop, @impact)
+  prove identical(crossing.spots(timber.line, @load, stop), placed)
+  prove identical(fixed, demand.force_from(placed, @fixed, @impact, timber.line))
+  prove identical(load, demand.force_from(placed, @load, @impact, timber.line))
+  prove identical(tension, strain_of(timber.tension, fixed, load))
+  prove identical(compression, strain_of(timber.compression, fixed, load))
+  prove crossing.is_layout_of(placed, @fixed, stop.heading, timber.line)
+  prove every factor: F64 {
+    if @fits_timber(timber, factor) { tension.is_within(factor) and compression.is_within(factor) }
+  }
+
+  var safe = scales_within(timber.tension, fixed, load)
+  safe.narrow(scales_within(timber.compression, fixed, load))
   safe
 }
 
@@ -168,10 +156,12 @@ fn force(line: Line, part: Vehicle, stop: Stop, impact: F64) -> F64 {
 fn scales_within(found: Demand, fixed_force: F64, load_force: F64) -> Scales {
   proved require found.is_finite()
   claim result.least >= 0.0 and not result.most.is_nan()
-  claim result.suit(Strain {
-    room: reserve_of(found) - found.sense.measure(fixed_force),
-    load: found.sense.measure(load_force),
-  })
+  claim result.suit(strain_of(found, fixed_force, load_force))
+  claim every factor: F64 {
+    if factor.is_finite() and strain_of(found, fixed_force, load_force).is_within(factor) {
+      result.least == 0.0 and result.most >= factor
+    }
+  }
 
   // One part's force can overflow where the whole vehicle's doesn't.
   if not (fixed_force.is_finite() and load_force.is_finite()) { return no_scale }

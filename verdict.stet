@@ -83,7 +83,9 @@ pub fn decide(timbers: [Timber], vehicles: [Vehicle], impacts: [F64]) -> Judgmen
 
   claim if result is :open(verdicts) {
     verdicts.size == vehicles.size and every index, each in verdicts {
-      each.follows_from_limits(timbers.size) and each.posts_rightly(vehicles[index])
+      each.follows_from_limits(timbers.size)
+        and each.posts_rightly(vehicles[index])
+        and each.posts_fully(vehicles[index], impacts[index], timbers)
     }
   }
 
@@ -148,6 +150,7 @@ fn verdict_on(vehicle: Vehicle, index: Size, impact: F64, timbers: [Timber]) -> 
   }
 
   claim result.follows_from_limits(timbers.size) and result.posts_rightly(vehicle)
+  claim result.posts_fully(vehicle, impact, timbers)
   claim every side: Side {
     if 0 <= side.timber < timbers.size
         and side.is_passed_by(timbers[side.timber].demand(side.sense), vehicle, index, impact) {
@@ -236,6 +239,12 @@ fn posted_weight(vehicle: Vehicle, impact: F64, factor: F64, timbers: [Timber]) 
         and side.is_of(timbers[side.timber]) {
       side.allows_posting(result, factor, Rig(vehicle, impact))
     }
+  }
+
+  claim if has_fixed_axle(vehicle)
+      and factor >= 0.0
+      and timbers.all(timber => Rig(vehicle, impact).fits_timber(timber, factor)) {
+    is_weight_of(result, Rig(vehicle, impact), factor)
   }
 
   if not vehicle.axles.any(axle => axle.is_fixed) {

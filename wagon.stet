@@ -9,6 +9,7 @@ import ./crowd { Patch }
 import ./demand { Capacity, Timber }
 import ./envelope { Envelope, Loads }
 import ./influence { Line, Point, Sense, is_moderate }
+import ./rig { Rig }
 import ./verdict { Gap, Judgment, Side }
 
 // A floor beam. Here and throughout, lengths are whole numbers of any one unit, such as inches.
@@ -286,6 +287,25 @@ export fn Bridge.judge(
       every sense: Sense {
         side = @side(timber, sense, capacity, extra_forces[timber], patches)
         result.posts_safely_for(side, vehicles, impacts)
+      }
+    }
+  }
+
+  // If they fit both alone and with the load scaled by the factor, that's the load that's posted.
+  claim if succeeds and result is :open(verdicts) {
+    every index, each in verdicts {
+      if each.governing is some(found) and verdict.has_fixed_axle(vehicles[index]) {
+        parts = Rig(vehicles[index], impacts[index])
+        has_room = every timber, capacity in capacities {
+          every sense: Sense {
+            side = @side(timber, sense, capacity, extra_forces[timber], patches)
+            side.has_room_for(parts, found.factor)
+          }
+        }
+
+        if found.factor >= 0.0 and has_room {
+          verdict.is_weight_of(found.posted_weight, parts, found.factor)
+        }
       }
     }
   }

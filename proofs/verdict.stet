@@ -184,10 +184,10 @@ spec fn Side.allows_posting(self, posted: F64, factor: F64, parts: Rig) -> Bool 
 }
 
 // Whether `posted` is the fixed weight plus the scaled load, rounded down, if that fits.
-spec fn is_weight_of(posted: F64, parts: Rig, scale: F64) -> Bool {
+pub spec fn is_weight_of(posted: F64, parts: Rig, scale: F64) -> Bool {
   load = weight_of(parts.load, parts.load.axles.size)
   total = weight_of(parts.fixed, parts.fixed.axles.size) + scale * load
-  if load.is_finite() and total.is_finite() { identical(posted, total.floor()) }
+  if load.is_finite() and total.is_finite() { posted == total.floor() }
 }
 
 spec fn Verdict.posts_safely_for(self, side: Side, vehicle: Vehicle, impact: F64) -> Bool {
@@ -209,6 +209,20 @@ pub spec fn Judgment.posts_safely_for(
   }
 }
 
+pub spec fn Side.has_room_for(self, parts: Rig, factor: F64) -> Bool {
+  parts.fits(@line, @sense, @reserve(), factor)
+}
+
+// Whether a rig that fits every timber gets the weight that its factor gives.
+pub spec fn Verdict.posts_fully(self, vehicle: Vehicle, impact: F64, timbers: [Timber]) -> Bool {
+  if @governing is some(found) and has_fixed_axle(vehicle) {
+    parts = Rig(vehicle, impact)
+    if found.factor >= 0.0 and every timber in timbers { parts.fits_timber(timber, found.factor) } {
+      is_weight_of(found.posted_weight, parts, found.factor)
+    }
+  }
+}
+
 // Whether a timber has this side's line and reserve.
 pub spec fn Side.is_of(self, timber: Timber) -> Bool {
   found = timber.demand(@sense)
@@ -217,7 +231,7 @@ pub spec fn Side.is_of(self, timber: Timber) -> Bool {
     and identical(rig.reserve_of(found), @reserve())
 }
 
-spec fn has_fixed_axle(vehicle: Vehicle) -> Bool {
+pub spec fn has_fixed_axle(vehicle: Vehicle) -> Bool {
   any axle in vehicle.axles { axle.is_fixed }
 }
 
