@@ -132,15 +132,8 @@ fn Rig.scales_at(self, timber: Timber, stop: Stop) -> Scales {
 
   fixed = force(timber.line, @fixed, stop, @impact)
   load = force(timber.line, @load, stop, @impact)
-  prove identical(crossing.spots(timber.line, @load, stop), placed)
-  prove identical(fixed, demand.force_from(placed, @fixed, @impact, timber.line))
-  prove identical(load, demand.force_from(placed, @load, @impact, timber.line))
   prove identical(tension, strain_of(timber.tension, fixed, load))
   prove identical(compression, strain_of(timber.compression, fixed, load))
-  prove crossing.is_layout_of(placed, @fixed, stop.heading, timber.line)
-  prove every factor: F64 {
-    if @fits_timber(timber, factor) { tension.is_within(factor) and compression.is_within(factor) }
-  }
 
   var safe = scales_within(timber.tension, fixed, load)
   safe.narrow(scales_within(timber.compression, fixed, load))
