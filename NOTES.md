@@ -7,7 +7,8 @@
   in the brace. Rule 9 wins here, so the most that's safe is posted, which is 4,250. It can also happen
   with a factor over 1, if a fixed axle relieves a timber. Every other vehicle gets the formula.
 - **What's posted if no weight up to the formula's is safe?** Here it's 0, since no posted weight would
-  read as no limit. That happens if the fixed axles alone overload a timber, and the load can't relieve it.
+  read as no limit. That happens if the fixed axles alone overload a timber, and no such load relieves
+  it enough.
 - **Should a posted weight also be safe with less hay?** Here it's safe at that weight, and from the
   given weight up if the vehicle may cross. A lighter load can be worse, if it relieves a timber that
   the fixed axles strain. The sample's tractor with no wagon may not cross (its factor is 0.995), yet

@@ -123,11 +123,35 @@ vehicle may cross if its least factor is at least 1. Its verdict names the timbe
 where the axles and the crowd stand, and has each timber's own factor, so you can see what to repair
 next. A vehicle that nothing limits may cross, and has no `governing`.
 
-- **The posted weight** is the factor times the vehicle's total axle weight, rounded down. It's for a
-  vehicle with those spacings and that share of its weight on each axle, so a shorter one may need less.
+- **The posted weight** is the factor times the vehicle's total axle weight, rounded down, unless an
+  axle is fixed. It's for a vehicle with those spacings and that share of its weight on each axle, so a
+  shorter one may need less.
 - **Give a small capacity, such as 1 pound, instead of 0 where a timber carries next to nothing.** Your
   model's noise counts like any force, so against a capacity of 0, an answer of 1e-17 that should be 0
   can close the bridge or give a factor of 0.
+
+## Fixed axles
+A tractor or a team of horses weighs the same however much hay is on the wagon. Set `is_fixed` on any
+axles that keep their weight whatever the load:
+
+```c
+wagon_Axle axles[] = {{.offset = 0, .weight = 2000, .is_fixed = true}, {.offset = 90, .weight = 5000}};
+```
+
+The posted weight is then the fixed axles' weight, plus the factor times the other axles' weight,
+rounded down. With a factor of 1.5, this cart is posted at 9,500 instead of 10,500. The farmer loads the
+other axles up to that, in the shares that they have now. Nothing else changes: the factor, the verdict
+and the arrangement are still those of the whole vehicle as given.
+
+- **If that weight would overload a timber, you get the greatest lower one that doesn't.** The factor
+  is for scaling every axle. Below 1, a fixed axle keeps weight that the factor takes off, and above 1,
+  one that relieves a timber doesn't grow with the load.
+- **A posted weight of 0 means that there's no such weight,** as when the tractor alone is too heavy.
+- **Judge the empty rig too, as a vehicle of its own.** A load can relieve a timber that the fixed axles
+  strain, so a lighter one isn't always safer. The sample's tractor may not cross with no wagon behind it.
+- **An initializer that leaves out `is_fixed` makes it false,** so older callers just need compiling
+  again, though `-Wextra` remarks on one like `{0, 2000}`. If you fill in an axle a field at a time, zero
+  it first.
 
 ## What's proved
 The proofs are about doubles, so a sum here is the rounded one that the library works out.
@@ -163,9 +187,15 @@ The proofs are about doubles, so a sum here is the rounded one that the library 
   and is exactly the governing timber's reserve divided by the force from the reported axles, with
   impact. The reported crowd is that timber's worst. A reserve that overflows is left out of this proof.
 - **Verdicts.** A vehicle may cross exactly when its factor is at least 1, or no timber sets a limit.
-  Its posted weight is finite, and unless a step overflows, is its factor times its weight, rounded
-  down. A force that's multiplied by its factor uses up the reserve, and by less stays within it, give
-  or take 1e-14 of the reserve and 1e-30. That's for reserves up to 1e15, and forces from 1e-30 to 1e15.
+  Its posted weight is finite. With no fixed axle, and unless a step overflows, it's the factor times the
+  vehicle's weight, rounded down. A force that's multiplied by its factor uses up the reserve, and by
+  less stays within it, give or take 1e-14 of the reserve and 1e-30. That's for reserves up to 1e15, and
+  forces from 1e-30 to 1e15.
+- **Fixed axles.** Unless a step overflows, the posted weight is 0, or else is the fixed axles' weight
+  plus the others' scaled by no more than the factor, rounded down. In every position with an axle on a
+  beam or a hair off an end, that load fits in what the fixed axles leave of each timber's reserve, or
+  is no worse there than the given load of a vehicle that may cross. It's scaled by the whole factor if
+  the rig fits everywhere both empty and with that load.
 - **Refusals.** `new` accepts all valid bridges, `rate` all valid vehicles and patches, and `judge` those
   with valid capacities, extra forces and impacts. They accept no others, and the model isn't asked
   about a bridge that's refused.
@@ -182,7 +212,10 @@ The proofs are about doubles, so a sum here is the rounded one that the library 
 - Which fault a refusal names, which arrangement is reported in a tie, and that a vehicle is left out
   if it makes nothing worse.
 - That a vehicle whose axles are scaled to its posted weight overloads nothing. The proofs scale its
-  force, and not each axle.
+  force, and not each axle, and with fixed axles they stop short of the rounding down.
+- That a rig which overloads a timber, empty or at the formula's weight, is posted no lower than it
+  needs, and gets 0 only if no weight up to the formula's is safe.
+- That marking an axle changes nothing but that vehicle's posted weight.
 - That a timber which doesn't govern has no lower a factor than it needs, that a tie between a timber's
   two senses goes to tension, the forces in a governing `extreme`, and the order of overloads.
 - Which timber `judge` names for an overflow, and its verdicts where a reserve, a vehicle's total weight
@@ -193,4 +226,5 @@ tests/model.tests compares the library with a slow model that creeps across smal
 tests/real_size.tests draws bridges with up to 24 timbers, 25 beams, 8 vehicles and 8 patches, in inches
 or millimeters, with the origin at an end, at midspan or two billion units away. hosts/c/test.c puts each
 reported arrangement back on a truss and solves it. It also rates and judges 1,000 timbers on 200 beams
-under 12 axles, which takes about a second each. The time grows with the square of a vehicle's number of axles.
+under 12 axles, which takes about a second each. The time grows with the square of a vehicle's number of
+axles, and one with fixed axles takes about three times as long to judge.
