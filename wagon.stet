@@ -422,6 +422,8 @@ fn check_beams(beams: [Beam]) fails Problem {
 }
 
 fn check_loads(vehicles: [Vehicle], patches: [Patch]) fails Problem {
+  claim succeeds == (vehicles.all(is_valid_vehicle) and patches.all(is_valid_patch))
+
   for index, vehicle in vehicles { check_vehicle(vehicle, index) }
   for index, patch in patches { check_patch(patch, index) }
 }
