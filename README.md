@@ -154,72 +154,79 @@ and the arrangement are still those of the whole vehicle as given.
   it first.
 
 ## What's proved
-The proofs are about doubles, so a sum here is the rounded one that the library works out.
+The proofs are about doubles, so a sum here is the rounded one that the library works out. A **tried
+position** is one with an axle on a floor beam, or a hair off either end, in either direction. The proofs
+about a vehicle's worst force cover just those. That nothing between them is worse is only tested.
 
-- **Missing answers.** Your model is asked about each beam once, in order, with every slot missing.
-  The stored answers are what it wrote, or are all missing for a beam where it returned false. A
-  timber is `unanswered` exactly when one of its own is missing, and names the first such beam.
-- **Getting a rating.** A timber that has all its answers is rated, however many beams, vehicles and
-  patches there are, as long as none of those answers and no weight is over 1e100 in size.
+For every call:
+- **Refusals.** `new`, `rate` and `judge` accept all the input that NOTES.md allows, and no other. Your
+  model isn't asked about a bridge that's refused.
+- **Your model's answers.** It's asked about each beam once, in order, with every slot missing. The
+  stored answers are what it wrote, or are all missing for a beam where it returned false.
 - **Influence lines.** On a beam, the line is exactly the stored answer. Between two beams, it follows
   the lever rule. For answers up to 1,000 in size, that's within 1e-10 of a straight line.
-- **Vehicles.** For a rated timber, no position that puts an axle on a floor beam, in either direction,
-  gives a vehicle force beyond the two reported. Nor does one with an axle a hair off either end.
+- **No call panics,** though running out of memory still ends the program.
+
+For `rate`:
+- **Missing answers.** A timber is `unanswered` exactly when one of its own answers is missing, and names
+  the first such beam.
+- **Getting a rating.** A timber that has all its answers is rated, as long as none of them and no weight
+  is over 1e100 in size.
+- **Vehicles.** No tried position gives a vehicle force beyond the two reported.
 - **Axles.** The reported axles are exactly as far apart as you gave them, and are never a hair off both
-  ends at once. The vehicle's reported force is the sum over those that are on the bridge, and the
-  others add nothing.
+  ends at once. Those on the bridge cause the vehicle's reported force, and the others add nothing.
 - **Permanent weight.** Its force is the sum, over every beam, of that beam's weight times its answer.
-- **Crowds.** Every patch is cut into pieces at the beams and where the line crosses zero. The crowd's
-  force is the sum over just the pieces that make things worse, and the reported stretches cover just
-  those. A stretch stays inside its patch and on the bridge, and overlaps no other of that patch. A
-  crossing is within 1e-4 of a unit of length of its true place, if the forces at the two ends of that
-  part of the panel are between 1e-12 and 1,000 in size.
+- **Crowds.** Every patch is cut into pieces at the beams and where the line crosses zero. Just the pieces
+  that make things worse count toward the crowd's force, and the reported stretches cover just those. A
+  stretch stays inside its patch and on the bridge, and overlaps no other of that patch. A cut at a zero
+  is within 1e-4 of a unit of its true place, if the line is between 1e-12 and 1,000 in size at the beam
+  or patch end on each side of it.
 - **Totals.** Each force is finite, and is the sum of its permanent, vehicle and crowd parts. Neither of
   the last two ever makes it milder.
-- **No verdict.** `judge` gives `unanswered`, and so clears no vehicle, exactly when an answer is
-  missing, and names the first such timber and its first such beam. It never gives `overflow` if no
-  answer, weight or extra force is over 1e100 in size, and no impact is over 1e50.
-- **Closing.** When `judge` gives neither of those, the bridge is closed exactly when permanent force,
-  or else that and the worst crowd, exceeds a capacity. Just those timbers and senses are listed, each
-  with its force, and under a crowd with where that stands.
-- **Factors.** No position with an axle on a beam or a hair off an end, in either direction, gives a
-  timber a lower factor than the one reported for it. A vehicle's factor is the least of the timbers',
-  and is exactly the governing timber's reserve divided by the force from the reported axles, with
-  impact. The reported crowd is that timber's worst. A reserve that overflows is left out of this proof.
-- **Verdicts.** A vehicle may cross exactly when its factor is at least 1, or no timber sets a limit.
-  Its posted weight is finite. With no fixed axle, and unless a step overflows, it's the factor times the
-  vehicle's weight, rounded down. A force that's multiplied by its factor uses up the reserve, and by
-  less stays within it, give or take 1e-14 of the reserve and 1e-30. That's for reserves up to 1e15, and
-  forces from 1e-30 to 1e15.
-- **Fixed axles.** Unless a step overflows, the posted weight is 0, or else is the fixed axles' weight
-  plus the others' scaled by no more than the factor, rounded down. In every position with an axle on a
-  beam or a hair off an end, that load fits in what the fixed axles leave of each timber's reserve, or
-  is no worse there than the given load of a vehicle that may cross. It's scaled by the whole factor if
-  the rig fits everywhere both empty and with that load.
-- **Refusals.** `new` accepts all valid bridges, `rate` all valid vehicles and patches, and `judge` those
-  with valid capacities, extra forces and impacts. They accept no others, and the model isn't asked
-  about a bridge that's refused.
-- No call panics, though running out of memory still ends the program.
+
+For `judge`:
+- **No verdict.** It gives `unanswered`, and so clears no vehicle, exactly when an answer is missing. It
+  names the first such timber, and that timber's first such beam. It never gives `overflow` if no answer,
+  weight or extra force is over 1e100 in size, and no impact is over 1e50.
+- **Closing.** If it gives neither of those, the bridge is closed exactly when permanent force, or else
+  that and the worst crowd, exceeds a capacity. Just those timbers and senses are listed, each with its
+  force, and with where the crowd stands if that's the cause.
+- **Factors.** No tried position gives a timber a lower factor than the one reported for it, and a
+  vehicle's factor is the least of the timbers'. It's exactly the governing timber's reserve divided by
+  the force from the reported axles, with impact. The reported crowd is that timber's worst.
+- **Crossing.** A vehicle may cross exactly when its factor is at least 1, or no timber sets a limit.
+- **Scaling.** Multiplied by its factor, a force just uses up the reserve, and multiplied by less, it
+  stays within it. That's give or take 1e-14 of the reserve and 1e-30, for reserves up to 1e15 and forces
+  from 1e-30 to 1e15.
+- **Posted weights.** A posted weight is finite. With no fixed axle, it's the factor times the vehicle's
+  weight, rounded down.
+- **Fixed axles.** A posted weight is never more than their weight plus the factor times the other axles'
+  weight. It's that sum, rounded down, if the rig overloads nothing both at that sum and with no load.
+- **Safety with fixed axles.** Unless the posted weight is 0, each timber can bear the rig in every tried
+  position, at some weight that rounds down to the posted one. That is, it stays within its reserve, or
+  is strained no more than by the rig as you gave it, if that may cross.
+
+The proofs about factors and posted weights leave out a reserve, a force or a weight that overflows a
+double.
 
 ## What's only tested
-- That no position of a vehicle between beams is worse, apart from rounding.
+- That no position of a vehicle between the tried ones is worse, apart from rounding.
 - That the crowd's pieces add up to the area under the line, and so that no other crowd is worse. The
   proof takes the areas of a triangle and a trapezoid as given.
+- That a vehicle whose axles are scaled to its posted weight overloads nothing. The proofs scale its
+  force, and not each axle. With fixed axles they also stop short of the rounding down, which can take
+  off load that relieves a timber.
+- That a rig with fixed axles is posted no lower than it needs, if it overloads a timber with no load or
+  at the sum above. The proofs would let such a rig get 0, and the sample's hay wagon is one.
+- That marking an axle changes nothing but that vehicle's posted weight.
+- For a timber that doesn't govern, that its factor is no lower than it needs, and names the right sense.
+- The forces in a governing `extreme`, and the order of overloads.
+- Which fault a refusal names, which arrangement or sense is reported in a tie, and that a vehicle is left
+  out if it makes nothing worse.
 - The one line that calls your model, `call_model`, and passing values to and from C. The claims about
   your model's answers start from what that line returns.
-- With an answer or a weight over 1e100, that a timber only gets `overflow` if working out a force
-  overflows a double.
-- Which fault a refusal names, which arrangement is reported in a tie, and that a vehicle is left out
-  if it makes nothing worse.
-- That a vehicle whose axles are scaled to its posted weight overloads nothing. The proofs scale its
-  force, and not each axle, and with fixed axles they stop short of the rounding down.
-- That a rig which overloads a timber, empty or at the formula's weight, is posted no lower than it
-  needs, and gets 0 only if no weight up to the formula's is safe.
-- That marking an axle changes nothing but that vehicle's posted weight.
-- That a timber which doesn't govern has no lower a factor than it needs, that a tie between a timber's
-  two senses goes to tension, the forces in a governing `extreme`, and the order of overloads.
-- Which timber `judge` names for an overflow, and its verdicts where a reserve, a vehicle's total weight
-  or a posted weight is too large for a double.
+- Numbers too large for the proofs: that a timber only gets `overflow` if working out a force overflows a
+  double, which timber `judge` then names, and its verdicts where a reserve or a weight overflows.
 
 tests/judge.tests has verdicts that were worked by hand.
 tests/model.tests compares the library with a slow model that creeps across small bridges.
