@@ -58,3 +58,55 @@ no permanent weight, impact or crowd.
    0, 90 and 120. A timber answers 0.5, -1 and 0, and can take 0 in tension and 9,500 in compression. A
    patch from 30 to 120 weighs 5 per length, and on paper only compresses it. The bridge is closed under
    the crowd, by a tension of 5e-31. README.md's advice to give a small capacity avoids this.
+
+## 2027-01-07, second review, at 355b0b5
+The code hasn't changed since the review above, so I looked where it didn't. These all came out right:
+- On 6,000 drawn bridges, against exact fractions: the reported axles and crowds, a governing extreme's
+  forces, each timber's own factor and sense, which one wins a tie, and the order of overloads.
+- In 30,000 calls, many with several faults or gaps: which fault or missing answer is named.
+- The sample's table and three verdicts, with its truss solved again by the method of sections.
+- Eight threads on one bridge, a model that calls the library, a caller with its own rounding mode,
+  floating-point traps or `-Ofast`, and using a bridge after a call ran out of memory in `wagon_TRY`.
+- Time, which grew about in step with the timbers, beams, patches or vehicles, up to 100,000 of each. The
+  slowest was judging 100,000 rigs on 45 timbers, which took 46 s and 1.4 GB.
+
+I also tried another kind of older caller, and capacities built from a known force. Each showed a bug.
+
+### Bug: an unchanged older caller can clear a cart that overloads a timber
+This is akin to the bug above, but it needs no stale memory, and it changes the ratings and the verdict.
+
+**Input.** Take the ticket's bridge and cart, with a brace that can take 7,500 in compression. The caller
+was written before `is_fixed`, and lists its axles without inner braces, as C allows:
+
+```c
+wagon_Axle axles[] = {0, 2000, 90, 5000};
+wagon_Vehicle cart = {.axles = {.data = axles, .size = 2}};
+```
+
+**Right answer.** The brace's greatest compression is -13,000, and the cart may not cross. Its factor is
+0.5, and it's posted at 3,500. This caller gets just that at 712684e, and the ticket says that "a caller
+written for today's library needs no change".
+
+**What it did.** It rated the brace at -6,000, and said that the cart **may cross**, with a factor of
+1.375 and a posted weight of 2,000. Nothing was refused, and README's `cc` command gave no warning.
+`-Wall -Wextra` does warn, though it also did with the older library. README.md says that older callers
+with an initializer "just need compiling again", and NOTES.md that "any C initializer" leaves the mark
+false. Neither is true of this one.
+
+### Bug: exactly at capacity, a vehicle can be turned away, and a rig posted at 0 instead of 26,380
+This errs on the safe side, and needs a force that equals a capacity.
+
+**Input.** Take the ticket's bridge, with a brace that can take 21,960 in compression.
+1. A vehicle has 3,400 at offset 0, 6,900 at 40 and 6,100 at 144.
+2. A rig has those three axles, all fixed, and a sled of 16,500 at offset 500.
+
+**Right answer.** With the three axles at their worst, on 160, 120 and 16, the brace carries
+2,000 + 2 × (3,400 × 80/120 + 6,900 + 6,100 × 16/120), which is exactly 21,960. README.md and NOTES.md
+both allow a force that's exactly at capacity, so the vehicle may cross. The sled is never on the bridge
+with the other axles, and may weigh 9,980. So the rig is posted at 26,380, which is the ticket's formula
+and overloads nothing.
+
+**What it did.** The vehicle may not cross, with a factor of 0.9999999999999998. The rig is posted at 0,
+which README.md explains as no safe weight. With a capacity of 21,960.000001, both answers are right.
+Every input is a whole number, and the owner accepted only "a posted weight that rounding leaves 1 lower".
+Both happened to 440 of about 38,600 drawn vehicles whose brace was given just the capacity they need.
