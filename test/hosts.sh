@@ -20,3 +20,6 @@ grep -qxF '  brace L4-U3 is too weak in tension, with a factor of 0.322' dist/co
 
 compile test
 dist/test
+
+compile older
+dist/older
