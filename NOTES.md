@@ -13,8 +13,10 @@
   given weight up if the vehicle may cross. A lighter load can be worse, if it relieves a timber that
   the fixed axles strain. The sample's tractor with no wagon may not cross (its factor is 0.995), yet
   the ticket posts the rig at 15,576.
-- **Does any caller fill in an axle one field at a time, in memory that it hasn't zeroed?** The mark
-  is a new last field, which any C initializer leaves false. Such a caller would have to set it.
+- **Does any caller mark an axle without naming `is_fixed`?** One that names it no longer compiles.
+  `{0, 2000, true}` only fails under `-Werror`, which README.md's commands have, or as C++. Otherwise gcc
+  warns and drops the mark. A flat run with three numbers for each axle can't be told from an older
+  caller's, and is misread. No layout of an axle suits both, so the older caller wins.
 
 ## Rules that must always hold
 1. No position that puts an axle on a floor beam is overlooked, in either direction.
@@ -34,6 +36,8 @@
 11. No vehicle is cleared while any timber has a missing answer.
 12. Marking an axle as fixed changes nothing but that vehicle's posted weight.
 13. A vehicle with no fixed axle is posted at its factor times its whole weight, rounded down.
+14. A caller that knows nothing of fixed axles needs no change, however it fills in its axles and
+    vehicles. So nothing that a caller fills in gains a field, and no call gains a parameter.
 
 ## Other rules
 - Weights have to be finite and not negative. Beams' positions and axles' offsets have to rise
@@ -43,6 +47,8 @@
   All have to be finite, and only an extra force may be negative. A fault in a vehicle or a patch is
   named before one of these. Then comes a list of the wrong length, and then a bad number. Each is
   looked for in the capacities, then the extra forces, and then the impacts.
+- `judge_rigs` follows the rules for `judge`. A fixed axle may be named more than once. One that isn't
+  there fails the call, and is named after any other fault.
 - Each axle is also tried a hair off each end. One that's exactly on an end beam is on the bridge. One
   that's reported there as off the bridge is a hair beyond it, and the force is the limit as it comes
   up to the beam.

@@ -71,7 +71,7 @@ int main(void) {
 
 ```sh
 stet release wagon.stet --lib c -o out
-cc -O2 -iquote out example.c out/wagon_rt.c out/libwagon.a -pthread -o out/example
+cc -O2 -Werror -iquote out example.c out/wagon_rt.c out/libwagon.a -pthread -o out/example
 out/example
 ```
 
@@ -79,7 +79,7 @@ out/wagon.h documents every type. For a fuller caller, hosts/c/compare.c compare
 school bus and a fire engine on a 60-foot truss, and prints their verdicts:
 
 ```sh
-cc -O2 -iquote out hosts/c/compare.c hosts/c/truss.c out/wagon_rt.c out/libwagon.a -pthread -lm -o out/compare
+cc -O2 -Werror -iquote out hosts/c/compare.c hosts/c/truss.c out/wagon_rt.c out/libwagon.a -pthread -lm -o out/compare
 out/compare
 ```
 
@@ -131,11 +131,16 @@ next. A vehicle that nothing limits may cross, and has no `governing`.
   can close the bridge or give a factor of 0.
 
 ## Fixed axles
-A tractor or a team of horses weighs the same however much hay is on the wagon. Set `is_fixed` on any
-axles that keep their weight whatever the load:
+A tractor or a team of horses weighs the same however much hay is on the wagon. To mark the axles that keep
+their weight whatever the load, call `judge_rigs` in place of `judge`. It takes one more list, which
+names each of them by its vehicle's index and its own. This fixes the front axle of the cart above:
 
 ```c
-wagon_Axle axles[] = {{.offset = 0, .weight = 2000, .is_fixed = true}, {.offset = 90, .weight = 5000}};
+wagon_AxleIndex fixed_axles[] = {{.vehicle = 0, .axle = 0}};
+wagon_JudgmentOrProblem judged = wagon_Bridge_judge_rigs(
+  &bridge.ok, (wagon_VehicleSlice){&cart, 1}, (wagon_PatchSlice){&sidewalk, 1},
+  (wagon_CapacitySlice){&capacity, 1}, (wagon_F64Slice){&extra_force, 1}, (wagon_F64Slice){&impact, 1},
+  (wagon_AxleIndexSlice){fixed_axles, 1});
 ```
 
 The posted weight is then the fixed axles' weight, plus the factor times the other axles' weight,
@@ -149,9 +154,9 @@ and the arrangement are still those of the whole vehicle as given.
 - **A posted weight of 0 means that there's no such weight,** as when the tractor alone is too heavy.
 - **Judge the empty rig too, as a vehicle of its own.** A load can relieve a timber that the fixed axles
   strain, so a lighter one isn't always safer. The sample's tractor may not cross with no wagon behind it.
-- **An initializer that leaves out `is_fixed` makes it false,** so older callers just need compiling
-  again, though `-Wextra` remarks on one like `{0, 2000}`. If you fill in an axle a field at a time, zero
-  it first.
+- **An axle has just an offset and a weight,** so a caller that marks none needs no change, however it
+  fills them in. One that sets `is_fixed` doesn't compile, and has to move its marks to the list. Keep
+  `-Werror`, since gcc otherwise only warns of a mark like `{0, 2000, true}`, and drops it.
 
 ## What's proved
 The proofs are about doubles, so a sum here is the rounded one that the library works out. A **tried
@@ -159,7 +164,7 @@ position** is one with an axle on a floor beam, or a hair off either end, in eit
 about a vehicle's worst force cover just those. That nothing between them is worse is only tested.
 
 For every call:
-- **Refusals.** `new`, `rate` and `judge` accept all the input that NOTES.md allows, and no other. Your
+- **Refusals.** `new`, `rate` and `judge_rigs` accept all the input that NOTES.md allows, and no other. Your
   model isn't asked about a bridge that's refused.
 - **Your model's answers.** It's asked about each beam once, in order, with every slot missing. The
   stored answers are what it wrote, or are all missing for a beam where it returned false.
@@ -184,7 +189,7 @@ For `rate`:
 - **Totals.** Each force is finite, and is the sum of its permanent, vehicle and crowd parts. Neither of
   the last two ever makes it milder.
 
-For `judge`:
+For `judge_rigs`, and so for `judge`, which just calls it with no fixed axles:
 - **No verdict.** It gives `unanswered`, and so clears no vehicle, exactly when an answer is missing. It
   names the first such timber, and that timber's first such beam. It never gives `overflow` if no answer,
   weight or extra force is over 1e100 in size, and no impact is over 1e50.

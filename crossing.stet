@@ -4,19 +4,25 @@
 import ./bounds
 import ./influence { Line, is_moderate }
 
+// Callers fill in axles and vehicles field by field, or as flat runs of numbers, so neither can
+// gain a field.
 pub data Axle {
   // The distance behind the vehicle's front, and not behind the previous axle.
   offset: i32,
   // The load on both wheels together.
   weight: F64,
-  // Whether it keeps its weight whatever the load, as a tractor's does. That only changes the
-  // posted weight. It comes last, so that a C initializer without it leaves it false.
-  is_fixed: Bool = false,
 }
 
 pub data Vehicle {
   // From front to back.
   axles: List<Axle>,
+}
+
+// One axle of one of a call's vehicles. Both count from 0.
+pub data AxleIndex { vehicle: Int, axle: Int }
+
+pub fn AxleIndex.is_in(self, vehicles: [Vehicle]) -> Bool {
+  0 <= @vehicle < vehicles.size and 0 <= @axle < vehicles[@vehicle].axles.size
 }
 
 pub spec fn Vehicle.is_moderate(self) -> Bool {

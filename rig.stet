@@ -4,29 +4,57 @@
 
 part proofs/rig
 
-import ./crossing { Axle, Heading, Spot, Stop, Vehicle }
+import ./crossing { Axle, AxleIndex, Heading, Spot, Stop, Vehicle }
 import ./demand { Demand, Timber }
 import ./influence { Line, Sense }
 
 // A vehicle in two parts. Each has all of its axles, but those of the other part weigh nothing.
 pub data Rig { fixed: Vehicle, load: Vehicle, impact: F64 }
 
-pub fn Rig.new(vehicle: Vehicle, impact: F64) -> Rig {
-  claim identical(result.impact, impact)
-  claim result.fixed.axles.size == vehicle.axles.size == result.load.axles.size
-  claim every i, axle in vehicle.axles {
-    (fixed, load) = (result.fixed.axles[i], result.load.axles[i])
-    fixed.offset == axle.offset == load.offset
-      and identical(fixed.weight, if axle.is_fixed { axle.weight } else { 0.0 })
-      and identical(load.weight, if axle.is_fixed { 0.0 } else { axle.weight })
+// Returns a rig for each vehicle that has a fixed axle, and none for each other.
+pub fn rigs_of(vehicles: [Vehicle], impacts: [F64], fixed_axles: [AxleIndex]) -> List<Rig?> {
+  require impacts.size == vehicles.size and fixed_axles.all(mark => mark.is_in(vehicles))
+  claim result.size == vehicles.size
+  claim every index, each in result {
+    (each is not none) == any mark in fixed_axles { mark.vehicle == index }
   }
 
-  Rig { fixed: part_of(vehicle, true), load: part_of(vehicle, false), impact }
+  claim every index, each in result {
+    if each is some(parts) {
+      identical(parts.impact, impacts[index]) and parts.splits(vehicles[index], index, fixed_axles)
+    }
+  }
+
+  var is_fixed = vehicles.map(vehicle => List.filled(vehicle.axles.size, false))
+  for done, mark in fixed_axles {
+    invariant is_fixed.size == vehicles.size
+    invariant every index, flags in is_fixed { flags.size == vehicles[index].axles.size }
+    invariant every index, flags in is_fixed {
+      every axle, flag in flags { flag == is_marked(fixed_axles[..done], index, axle) }
+    }
+
+    is_fixed[mark.vehicle][mark.axle] = true
+  }
+
+  prove every mark in fixed_axles { is_fixed[mark.vehicle][mark.axle] }
+  List.filled_by(vehicles.size, index => split(vehicles[index], is_fixed[index], impacts[index]))
 }
 
-fn part_of(vehicle: Vehicle, is_fixed: Bool) -> Vehicle {
-  axles = vehicle.axles.map(axle => {
-    Axle { ..axle, weight: if axle.is_fixed == is_fixed { axle.weight } else { 0.0 } }
+fn split(vehicle: Vehicle, is_fixed: [Bool], impact: F64) -> Rig? {
+  require is_fixed.size == vehicle.axles.size
+
+  if not is_fixed.has(true) { return none }
+  Rig {
+    fixed: part_of(vehicle, axle => is_fixed[axle]),
+    load: part_of(vehicle, axle => not is_fixed[axle]),
+    impact,
+  }
+}
+
+fn part_of(vehicle: Vehicle, is_in_part: fn(Size) -> Bool) -> Vehicle {
+  axles = List.filled_by(vehicle.axles.size, index => {
+    axle = vehicle.axles[index]
+    Axle { ..axle, weight: if is_in_part(index) { axle.weight } else { 0.0 } }
   })
 
   Vehicle { axles }

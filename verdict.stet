@@ -59,8 +59,12 @@ pub data Governing {
   extreme: Extreme,
 }
 
-pub fn decide(timbers: [Timber], vehicles: [Vehicle], impacts: [F64]) -> Judgment {
-  proved require impacts.size == vehicles.size
+pub fn decide(timbers: [Timber], vehicles: [Vehicle], impacts: [F64], rigs: [Rig?]) -> Judgment {
+  proved require impacts.size == vehicles.size == rigs.size
+  proved require every each in rigs {
+    if each is some(parts) { parts.is_aligned() }
+  }
+
   proved require every timber in timbers { timber.is_finite() }
   proved require every timber in timbers { timber.has_passes(vehicles.size) }
   proved require every timber in timbers {
@@ -77,15 +81,15 @@ pub fn decide(timbers: [Timber], vehicles: [Vehicle], impacts: [F64]) -> Judgmen
 
   claim every side: Side {
     if 0 <= side.timber < timbers.size and side.is_of(timbers[side.timber]) {
-      result.posts_safely_for(side, vehicles, impacts)
+      result.posts_safely_for(side, rigs)
     }
   }
 
   claim if result is :open(verdicts) {
     verdicts.size == vehicles.size and every index, each in verdicts {
       each.follows_from_limits(timbers.size)
-        and each.posts_rightly(vehicles[index])
-        and each.posts_fully(vehicles[index], impacts[index], timbers)
+        and each.posts_rightly(vehicles[index], rigs[index])
+        and each.posts_fully(rigs[index], timbers)
     }
   }
 
@@ -96,7 +100,7 @@ pub fn decide(timbers: [Timber], vehicles: [Vehicle], impacts: [F64]) -> Judgmen
   if not by_crowd.is_empty() { return :closed_under_crowd(by_crowd) }
 
   :open(List.filled_by(vehicles.size, index => {
-    verdict_on(vehicles[index], index, impacts[index], timbers)
+    verdict_on(vehicles[index], index, impacts[index], rigs[index], timbers)
   }))
 }
 
@@ -139,7 +143,14 @@ fn overload(demand: Demand, timber: Size, loading: Loading) -> Overload? {
   Overload { timber, sense, force, stretches }
 }
 
-fn verdict_on(vehicle: Vehicle, index: Size, impact: F64, timbers: [Timber]) -> Verdict {
+fn verdict_on(
+  vehicle: Vehicle,
+  index: Size,
+  impact: F64,
+  as_rig: Rig?,
+  timbers: [Timber],
+) -> Verdict {
+  proved require if as_rig is some(parts) { parts.is_aligned() }
   proved require every timber in timbers { timber.is_finite() }
   proved require every timber in timbers {
     index < timber.tension.passes.size and index < timber.compression.passes.size
@@ -149,8 +160,8 @@ fn verdict_on(vehicle: Vehicle, index: Size, impact: F64, timbers: [Timber]) -> 
     timber.tension.sense is :tension and timber.compression.sense is :compression
   }
 
-  claim result.follows_from_limits(timbers.size) and result.posts_rightly(vehicle)
-  claim result.posts_fully(vehicle, impact, timbers)
+  claim result.follows_from_limits(timbers.size) and result.posts_rightly(vehicle, as_rig)
+  claim result.posts_fully(as_rig, timbers)
   claim every side: Side {
     if 0 <= side.timber < timbers.size
         and side.is_passed_by(timbers[side.timber].demand(side.sense), vehicle, index, impact) {
@@ -160,7 +171,7 @@ fn verdict_on(vehicle: Vehicle, index: Size, impact: F64, timbers: [Timber]) -> 
 
   claim every side: Side {
     if 0 <= side.timber < timbers.size and side.is_of(timbers[side.timber]) {
-      result.posts_safely_for(side, vehicle, impact)
+      result.posts_safely_for(side, as_rig)
     }
   }
 
@@ -182,7 +193,7 @@ fn verdict_on(vehicle: Vehicle, index: Size, impact: F64, timbers: [Timber]) -> 
     timber,
     sense,
     factor,
-    posted_weight: posted_weight(vehicle, impact, factor, timbers),
+    posted_weight: posted_weight(vehicle, as_rig, factor, timbers),
     extreme: timbers[timber].demand(sense).extreme(index),
   }
 
@@ -224,34 +235,31 @@ fn least(limits: [Limit?]) -> (Size, Limit)? {
   found
 }
 
-fn posted_weight(vehicle: Vehicle, impact: F64, factor: F64, timbers: [Timber]) -> F64 {
+fn posted_weight(vehicle: Vehicle, as_rig: Rig?, factor: F64, timbers: [Timber]) -> F64 {
+  proved require if as_rig is some(parts) { parts.is_aligned() }
   proved require factor.is_finite()
   proved require every timber in timbers { timber.is_finite() }
   spec whole = weight_of(vehicle, vehicle.axles.size)
   claim result.is_finite()
-  claim if not has_fixed_axle(vehicle) and whole.is_finite() and (factor * whole).is_finite() {
+  claim if as_rig is none and whole.is_finite() and (factor * whole).is_finite() {
     identical(result, (factor * whole).floor())
   }
 
   claim every side: Side {
-    if has_fixed_axle(vehicle)
+    if as_rig is some(parts)
         and 0 <= side.timber < timbers.size
         and side.is_of(timbers[side.timber]) {
-      side.allows_posting(result, factor, Rig(vehicle, impact))
+      side.allows_posting(result, factor, parts)
     }
   }
 
-  claim if has_fixed_axle(vehicle)
+  claim if as_rig is some(parts)
       and factor >= 0.0
-      and timbers.all(timber => Rig(vehicle, impact).fits_timber(timber, factor)) {
-    is_weight_of(result, Rig(vehicle, impact), factor)
+      and timbers.all(timber => parts.fits_timber(timber, factor)) {
+    is_weight_of(result, parts, factor)
   }
 
-  if not vehicle.axles.any(axle => axle.is_fixed) {
-    return round_down(scaled_weight(vehicle, factor))
-  }
-
-  parts = Rig(vehicle, impact)
+  parts = as_rig else return round_down(scaled_weight(vehicle, factor))
   Scales { least, most } = parts.safe_scales(timbers, factor)
   fixed = total_weight(parts.fixed)
   posted = round_down(fixed + scaled_weight(parts.load, most))

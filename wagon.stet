@@ -4,12 +4,12 @@
 must not panic
 
 import ./bounds
-import ./crossing { Vehicle }
+import ./crossing { AxleIndex, Vehicle }
 import ./crowd { Patch }
 import ./demand { Capacity, Timber }
 import ./envelope { Envelope, Loads }
 import ./influence { Line, Point, Sense, is_moderate }
-import ./rig { Rig }
+import ./rig { rigs_of }
 import ./verdict { Gap, Judgment, Side }
 
 // A floor beam. Here and throughout, lengths are whole numbers of any one unit, such as inches.
@@ -51,8 +51,8 @@ pub type Problem =
   | bad_extra_force(Size)
   // This vehicle's impact is negative or isn't finite.
   | bad_impact(Size)
-
-pub data AxleIndex { vehicle: Size, axle: Size }
+  // This item of `fixed_axles` names a vehicle or an axle that isn't there.
+  | no_such_axle(Size)
 
 pub type Rating =
   | rated(Envelope)
@@ -220,6 +220,20 @@ export fn Bridge.judge(
   extra_forces: [F64],
   impacts: [F64],
 ) -> Judgment fails Problem {
+  @judge_rigs(vehicles, patches, capacities, extra_forces, impacts, [])
+}
+
+// Does what `judge` does, where some axles keep their weight whatever the load, as a tractor's do.
+// `fixed_axles` names those, in any order. They only change their own vehicle's posted weight.
+export fn Bridge.judge_rigs(
+  self,
+  vehicles: [Vehicle],
+  patches: [Patch],
+  capacities: [Capacity],
+  extra_forces: [F64],
+  impacts: [F64],
+  fixed_axles: [AxleIndex],
+) -> Judgment fails Problem {
   claim succeeds
     == (vehicles.all(is_valid_vehicle)
       and patches.all(is_valid_patch)
@@ -228,7 +242,8 @@ export fn Bridge.judge(
       and impacts.size == vehicles.size
       and capacities.all(is_valid_capacity)
       and extra_forces.all(force => force.is_finite())
-      and impacts.all(impact => impact.is_finite() and impact >= 0.0))
+      and impacts.all(impact => impact.is_finite() and impact >= 0.0)
+      and fixed_axles.all(mark => mark.is_in(vehicles)))
 
   // While any answer is missing, that's all that it says. It names the first such timber and beam.
   claim if succeeds {
@@ -276,8 +291,9 @@ export fn Bridge.judge(
 
   // The least of those factors decides whether a vehicle may cross, and its posted weight.
   claim if succeeds and result is :open(verdicts) {
+    rigs = rigs_of(vehicles, impacts, fixed_axles)
     verdicts.size == vehicles.size and every index, each in verdicts {
-      each.follows_from_limits(@timber_count) and each.posts_rightly(vehicles[index])
+      each.follows_from_limits(@timber_count) and each.posts_rightly(vehicles[index], rigs[index])
     }
   }
 
@@ -286,16 +302,16 @@ export fn Bridge.judge(
     every timber, capacity in capacities {
       every sense: Sense {
         side = @side(timber, sense, capacity, extra_forces[timber], patches)
-        result.posts_safely_for(side, vehicles, impacts)
+        result.posts_safely_for(side, rigs_of(vehicles, impacts, fixed_axles))
       }
     }
   }
 
   // If they fit both alone and with the load scaled by the factor, that's the load that's posted.
   claim if succeeds and result is :open(verdicts) {
+    rigs = rigs_of(vehicles, impacts, fixed_axles)
     every index, each in verdicts {
-      if each.governing is some(found) and verdict.has_fixed_axle(vehicles[index]) {
-        parts = Rig(vehicles[index], impacts[index])
+      if each.governing is some(found) and rigs[index] is some(parts) {
         has_room = every timber, capacity in capacities {
           every sense: Sense {
             side = @side(timber, sense, capacity, extra_forces[timber], patches)
@@ -315,6 +331,9 @@ export fn Bridge.judge(
   if extra_forces.size != @timber_count { fail :wrong_extra_force_count }
   if impacts.size != vehicles.size { fail :wrong_impact_count }
   check_numbers(capacities, extra_forces, impacts)
+  if fixed_axles.find_where(mark => not mark.is_in(vehicles)) is some(index) {
+    fail :no_such_axle(index)
+  }
 
   for timber in 0..@timber_count {
     if @first_gap(timber) is some(beam) { return :unanswered(Gap { timber, beam }) }
@@ -345,7 +364,7 @@ export fn Bridge.judge(
     timbers.push(found)
   }
 
-  verdict.decide(timbers, vehicles, impacts)
+  verdict.decide(timbers, vehicles, impacts, rigs_of(vehicles, impacts, fixed_axles))
 }
 
 spec fn Bridge.side(

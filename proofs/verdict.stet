@@ -159,15 +159,13 @@ spec fn is_first_least(limits: [Limit?], chosen: Int, lowest: Limit) -> Bool {
 
 // Whether the posted weight is the factor times the vehicle's weight, rounded down, if that fits
 // and no axle is fixed.
-pub spec fn Verdict.posts_rightly(self, vehicle: Vehicle) -> Bool {
+pub spec fn Verdict.posts_rightly(self, vehicle: Vehicle, as_rig: Rig?) -> Bool {
   if @governing is some(found) {
     total = weight_of(vehicle, vehicle.axles.size)
     found.posted_weight.is_finite()
-      and if not has_fixed_axle(vehicle)
-          and total.is_finite()
-          and (found.factor * total).is_finite() {
-            identical(found.posted_weight, (found.factor * total).floor())
-          }
+      and if as_rig is none and total.is_finite() and (found.factor * total).is_finite() {
+        identical(found.posted_weight, (found.factor * total).floor())
+      }
   }
 }
 
@@ -190,22 +188,16 @@ pub spec fn is_weight_of(posted: F64, parts: Rig, scale: F64) -> Bool {
   if load.is_finite() and total.is_finite() { posted == total.floor() }
 }
 
-spec fn Verdict.posts_safely_for(self, side: Side, vehicle: Vehicle, impact: F64) -> Bool {
-  if @governing is some(found) and has_fixed_axle(vehicle) {
-    side.allows_posting(found.posted_weight, found.factor, Rig(vehicle, impact))
+spec fn Verdict.posts_safely_for(self, side: Side, as_rig: Rig?) -> Bool {
+  if @governing is some(found) and as_rig is some(parts) {
+    side.allows_posting(found.posted_weight, found.factor, parts)
   }
 }
 
-pub spec fn Judgment.posts_safely_for(
-  self,
-  side: Side,
-  vehicles: [Vehicle],
-  impacts: [F64],
-) -> Bool {
+pub spec fn Judgment.posts_safely_for(self, side: Side, rigs: [Rig?]) -> Bool {
   if self is :open(verdicts) {
-    verdicts.size == vehicles.size == impacts.size and every index, each in verdicts {
-      each.posts_safely_for(side, vehicles[index], impacts[index])
-    }
+    verdicts.size == rigs.size
+      and every index, each in verdicts { each.posts_safely_for(side, rigs[index]) }
   }
 }
 
@@ -214,9 +206,8 @@ pub spec fn Side.has_room_for(self, parts: Rig, factor: F64) -> Bool {
 }
 
 // Whether a rig that fits every timber gets the weight that its factor gives.
-pub spec fn Verdict.posts_fully(self, vehicle: Vehicle, impact: F64, timbers: [Timber]) -> Bool {
-  if @governing is some(found) and has_fixed_axle(vehicle) {
-    parts = Rig(vehicle, impact)
+pub spec fn Verdict.posts_fully(self, as_rig: Rig?, timbers: [Timber]) -> Bool {
+  if @governing is some(found) and as_rig is some(parts) {
     if found.factor >= 0.0 and every timber in timbers { parts.fits_timber(timber, found.factor) } {
       is_weight_of(found.posted_weight, parts, found.factor)
     }
@@ -229,10 +220,6 @@ pub spec fn Side.is_of(self, timber: Timber) -> Bool {
   identical(timber.line, @line)
     and found.sense == @sense
     and identical(rig.reserve_of(found), @reserve())
-}
-
-pub spec fn has_fixed_axle(vehicle: Vehicle) -> Bool {
-  any axle in vehicle.axles { axle.is_fixed }
 }
 
 // The weight of the first `count` axles.

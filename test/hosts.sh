@@ -23,3 +23,15 @@ dist/test
 
 compile older
 dist/older
+
+# A caller that still marks the axle itself mustn't compile, since it would lose its mark. The flags
+# are README.md's.
+compiles() {
+  printf '#include "wagon.h"\nwagon_Axle axle = %s;\n' "$1" |
+    cc -O2 -Werror -iquote dist/c -fsyntax-only -x c - 2> /dev/null
+}
+
+compiles '{0, 2000}'
+for marked in '{.offset = 0, .weight = 2000, .is_fixed = true}' '{0, 2000, true}'; do
+  if compiles "$marked"; then echo "This compiled: $marked"; exit 1; fi
+done

@@ -1,12 +1,12 @@
 // Examples of judging a bridge, worked by hand.
 
-import ../crossing { Axle, Spot, Vehicle }
+import ../crossing { Axle, AxleIndex, Spot, Vehicle }
 import ../crowd { Patch, Stretch }
 import ../demand { Capacity, Limit }
 import ../envelope { Extreme, Placement }
 import ../influence { Sense }
 import ../verdict { Gap, Judgment, Overload, Verdict }
-import ../wagon { AxleIndex, Beam, Bridge }
+import ../wagon { Beam, Bridge }
 
 const nan = 0.0 / 0.0
 const huge = F64.max_value()
@@ -35,6 +35,7 @@ data Case {
   vehicles: List<Vehicle> = [cart],
   impacts: List<F64> = [0.0],
   patches: List<Patch> = [],
+  fixed_axles: List<AxleIndex> = [],
 }
 
 fn Case.bridge(self) -> Bridge {
@@ -46,7 +47,11 @@ fn Case.bridge(self) -> Bridge {
 }
 
 fn Case.judge(self) -> Judgment {
-  @bridge().judge(@vehicles, @patches, @capacities, @extra_forces, @impacts)
+  if @fixed_axles.is_empty() {
+    @bridge().judge(@vehicles, @patches, @capacities, @extra_forces, @impacts)
+  } else {
+    @bridge().judge_rigs(@vehicles, @patches, @capacities, @extra_forces, @impacts, @fixed_axles)
+  }
 }
 
 fn Case.add_timber(edit self, line: [F64], tension: F64, compression: F64) {
@@ -224,17 +229,22 @@ test "rounding can take 1 off a posted weight that's whole on paper" {
   expect case.verdicts()[0].governing?.posted_weight == 14_999.0
 }
 
-// Marks the axles at these indexes as fixed.
-fn fixing(vehicle: Vehicle, indexes: [Int]) -> Vehicle {
-  var marked = vehicle
-  for index in indexes { marked.axles[index].is_fixed = true }
-  marked
+// Names the axles at these indexes.
+fn fixing(axles: [Int], vehicle: Int = 0) -> List<AxleIndex> {
+  axles.map(axle => AxleIndex { vehicle, axle })
 }
 
-const towed_cart = fixing(cart, [0])
+const towed_cart = Case { fixed_axles: fixing([0]) }
+
+// The cart with no axle fixed, with the front one, with the rear one, and with both.
+const four_carts = Case {
+  vehicles: List.filled(4, cart),
+  impacts: List.filled(4, 0.0),
+  fixed_axles: fixing([0], 1) + fixing([1], 2) + fixing([0, 1], 3),
+}
 
 test "a fixed axle isn't scaled in the posted weight" {
-  verdict = Case { vehicles: [towed_cart] }.verdicts()[0]
+  verdict = towed_cart.verdicts()[0]
   expect verdict.may_cross and summary(verdict) == (brace, :compression, 1.5, 9500.0)
   expect extreme_of(verdict).placement
     == Placement { vehicle: 0, heading: :forward, axles: [on(210), on(120)] }
@@ -243,47 +253,63 @@ test "a fixed axle isn't scaled in the posted weight" {
 }
 
 test "any of a vehicle's axles may be fixed" {
-  vehicles = [cart, fixing(cart, [0]), fixing(cart, [1]), fixing(cart, [0, 1])]
-  verdicts = Case { vehicles, impacts: [0.0, 0.0, 0.0, 0.0] }.verdicts()
+  verdicts = four_carts.verdicts()
   expect verdicts.all(verdict => verdict.may_cross and verdict.governing?.factor == 1.5)
   expect verdicts.map(verdict => summary(verdict).3) == [10_500.0, 9500.0, 8000.0, 7000.0]
 }
 
+test "fixed axles may be named in any order, and more than once" {
+  fixed_axles = four_carts.fixed_axles.reversed() + four_carts.fixed_axles
+  expect Case { ..four_carts, fixed_axles }.judge() == four_carts.judge()
+}
+
+test "a fixed axle that isn't there is refused, after any other fault" {
+  (vehicle, axle) = each((0, 2), (0, -1), (1, 0), (-1, 0), (Int.max_value(), Int.min_value()))
+  case = Case { fixed_axles: fixing([0]) + fixing([axle, 9], vehicle) }
+  expect case.judge() fails :no_such_axle(1)
+  expect Case { ..case, impacts: [-0.1] }.judge() fails :bad_impact(0)
+}
+
 test "a vehicle with a fixed axle is posted with its impact and the crowd" {
-  verdict = Case { vehicles: [towed_cart], impacts: [0.25], patches: [sidewalk] }.verdicts()[0]
+  verdict = Case { ..towed_cart, impacts: [0.25], patches: [sidewalk] }.verdicts()[0]
   expect verdict.may_cross and summary(verdict) == (brace, :compression, 1.02545, 7127.0)
 }
 
 test "with a fixed axle and a factor of exactly 1, a vehicle is posted at its own weight" {
-  verdict = Case { vehicles: [towed_cart], impacts: [0.5] }.verdicts()[0]
+  verdict = Case { ..towed_cart, impacts: [0.5] }.verdicts()[0]
   expect verdict.may_cross and verdict.governing?.factor == 1.0
   expect verdict.governing?.posted_weight == 7000.0
 
   // At some spacings, rounding makes the two parts' forces add up to more than the whole vehicle's.
   spaced = vehicle_of([(0, 2000.0), (i32(each(1..120)), 5000.0)])
-  var case = Case { vehicles: [fixing(spaced, [each(0, 1)])], impacts: [each(0.0, 0.1, 0.25)] }
+  var case = Case {
+    vehicles: [spaced],
+    fixed_axles: fixing([each(0, 1)]),
+    impacts: [each(0.0, 0.1, 0.25)],
+  }
+
   case.extra_forces[brace] = 2000.0
   case.capacities[brace].compression = -extreme_of(case.verdicts()[0]).from_vehicle
   expect summary(case.verdicts()[0]) == (brace, :compression, 1.0, 7000.0)
 }
 
 test "a horse that's off the bridge before its sled is on it keeps its weight" {
-  sled = fixing(vehicle_of([(0, 1000.0), (300, 16_500.0)]), [0])
-  verdict = Case { vehicles: [sled] }.verdicts()[0]
+  sled = vehicle_of([(0, 1000.0), (300, 16_500.0)])
+  verdict = Case { vehicles: [sled], fixed_axles: fixing([0]) }.verdicts()[0]
   expect not verdict.may_cross and summary(verdict) == (brace, :compression, 0.5, 9250.0)
 }
 
 test "a fixed axle may weigh nothing, but no less" {
-  expect Case { vehicles: [fixing(vehicle_of([(0, 0.0)]), [0])] }.verdicts()
+  expect Case { vehicles: [vehicle_of([(0, 0.0)])], fixed_axles: fixing([0]) }.verdicts()
     == [Verdict { may_cross: true, governing: none, timbers: [none, none] }]
 
-  case = Case { vehicles: [fixing(vehicle_of([(0, -1.0)]), [0])] }
+  case = Case { vehicles: [vehicle_of([(0, -1.0)])], fixed_axles: fixing([0]) }
   expect case.judge() fails :bad_axle_weight(AxleIndex { vehicle: 0, axle: 0 })
 }
 
 test "a fixed axle changes no rating or closing" {
-  var case = Case { vehicles: [towed_cart] }
-  [:rated(of_post), :rated(of_brace)] = case.bridge().rate([towed_cart], []) else panic("not rated")
+  var case = towed_cart
+  [:rated(of_post), :rated(of_brace)] = case.bridge().rate([cart], []) else panic("not rated")
   expect of_post.tension.force == 6500.0 and of_brace.compression.force == -13_000.0
 
   case.capacities[brace].compression = 1999.0
@@ -295,7 +321,7 @@ test "a fixed axle changes no rating or closing" {
 // The reserve is 5,500, of which the fixed axle takes 1,000. At the formula's 4,500, the rear axle
 // would add 5,000.
 test "under a factor below 1, the load gets only what a fixed axle leaves" {
-  var case = Case { vehicles: [towed_cart] }
+  var case = towed_cart
   case.capacities[brace].compression = 7500.0
   expect summary(case.verdicts()[0]) == (brace, :compression, 0.5, 4250.0)
 
@@ -306,7 +332,7 @@ test "under a factor below 1, the load gets only what a fixed axle leaves" {
 
 // The post's reserve is 2,062.5, so the rear axle may weigh 250. The brace would allow it 500.
 test "a timber that doesn't govern can limit the load" {
-  var case = Case { vehicles: [towed_cart], lines: [[0.0, 1.0, 0.0], [-2.0, -2.0, -2.0]] }
+  var case = Case { ..towed_cart, lines: [[0.0, 1.0, 0.0], [-2.0, -2.0, -2.0]] }
   case.capacities[post].tension = 3062.5
   case.capacities[brace].compression = 9000.0
   expect summary(case.verdicts()[0]) == (brace, :compression, 0.35714, 2250.0)
@@ -319,7 +345,7 @@ fn relieved_post(tension: F64, fixed_axle: Int) -> Case {
     lines: [[-0.5, 1.0, -0.5]],
     capacities: [Capacity { tension, compression: 1e6 }],
     extra_forces: [0.0],
-    vehicles: [fixing(vehicle_of([(0, 2000.0), (90, 5000.0)]), [fixed_axle])],
+    fixed_axles: fixing([fixed_axle]),
   }
 }
 
@@ -330,14 +356,14 @@ test "under a factor above 1, the load gets no more relief than a fixed axle giv
 }
 
 test "the posted weight is 0 if the fixed axles overload a timber that no load relieves" {
-  var case = Case { vehicles: [towed_cart] }
+  var case = towed_cart
   case.capacities[brace].compression = 6000.0
   expect summary(case.verdicts()[0]).3 == 2000.0
 
   case.capacities[brace].compression = 5999.0
   expect summary(case.verdicts()[0]).3 == 0.0
 
-  case = Case { vehicles: [fixing(cart, [0, 1])] }
+  case = Case { fixed_axles: fixing([0, 1]) }
   case.capacities[brace].compression = 7500.0
   expect summary(case.verdicts()[0]) == (brace, :compression, 0.5, 0.0)
 }
@@ -362,13 +388,14 @@ test "the formula is posted if its load is enough to relieve a timber, and other
 // In tons, the post needs a load of 2.11, and the formula's 2.51 would be rounded down to 2.
 test "a weight isn't posted if rounding it down takes off relief that's needed" {
   var case = relieved_post(4.26, 1)
-  case.vehicles = [fixing(vehicle_of([(0, 2.5), (90, 5.0)]), [1])]
+  case.vehicles = [vehicle_of([(0, 2.5), (90, 5.0)])]
   expect summary(case.verdicts()[0]) == (post, :tension, 1.00235, 0.0)
 }
 
 test "a fixed axle's posted weight is finite and safe, however large the numbers are" {
   var case = lone_post(1.0, huge, 1.0)
-  case.vehicles = [fixing(vehicle_of([(0, 1.0), (2, 1.0), (4, 1.0)]), [0])]
+  case.vehicles = [vehicle_of([(0, 1.0), (2, 1.0), (4, 1.0)])]
+  case.fixed_axles = fixing([0])
   expect summary(case.verdicts()[0]).3 == huge
 
   // The reserve overflows, and is 9,500 units. The fixed axle takes off 250.
@@ -381,7 +408,8 @@ test "a fixed axle's posted weight is finite and safe, however large the numbers
   // The two fixed axles' force overflows where the one between them cancels it.
   case = Case { ..lone_post(0.0, huge, 0.0), beams: [(0, 0.0), (1, 0.0), (2, 0.0)] }
   case.lines = [[0.75 * huge, -0.75 * huge, 0.75 * huge]]
-  case.vehicles = [fixing(vehicle_of([(0, 1.0), (1, 1.0), (2, 1.0)]), [0, 2])]
+  case.vehicles = [vehicle_of([(0, 1.0), (1, 1.0), (2, 1.0)])]
+  case.fixed_axles = fixing([0, 2])
   expect case.verdicts()[0].may_cross and summary(case.verdicts()[0]).3 == 3.0
 
   case.capacities[post].tension = 0.5 * huge

@@ -1,7 +1,7 @@
 // Compares ratings and verdicts with a slow model, which creeps each vehicle across in small steps
 // and knows nothing of where the worst places are.
 
-import ../crossing { Axle, Vehicle }
+import ../crossing { Axle, AxleIndex, Vehicle }
 import ../crowd { Patch }
 import ../demand { Capacity }
 import ../envelope { Extreme }
@@ -247,24 +247,37 @@ test "a vehicle that may cross, or is scaled to its posted weight, never overloa
 }
 
 // The vehicle once `hay` is shared among the axles that aren't fixed.
-fn loaded_with(hay: F64, vehicle: Vehicle) -> Vehicle {
-  given = vehicle.axles.sum(axle => if axle.is_fixed { 0.0 } else { axle.weight })
-  if given == 0.0 { return vehicle }
-  Vehicle {
-    axles: vehicle.axles.map(axle => {
-      if axle.is_fixed { axle } else { Axle { ..axle, weight: hay * axle.weight / given } }
-    }),
+fn loaded_with(hay: F64, vehicle: Vehicle, is_fixed: [Bool]) -> Vehicle {
+  var given = 0.0, loaded = vehicle
+  for i, axle in vehicle.axles {
+    if not is_fixed[i] { given += axle.weight }
   }
+
+  for i, axle in vehicle.axles {
+    if not is_fixed[i] and given > 0.0 { loaded.axles[i].weight = hay * axle.weight / given }
+  }
+
+  loaded
+}
+
+fn total_weight(vehicle: Vehicle) -> F64 { vehicle.axles.sum(axle => axle.weight) }
+
+// Names the first vehicle's fixed axles.
+fn marks_of(is_fixed: [Bool]) -> List<AxleIndex> {
+  List
+    .filled_by(is_fixed.size, axle => AxleIndex { vehicle: 0, axle })
+    .filter(mark => is_fixed[mark.axle])
 }
 
 // The bridge has no weight or crowd of its own, so each capacity is all reserve.
 test "a rig's posted weight is the greatest that's safe, up to the formula's" {
   levels = [-1.0, 0.0, 2.0]
-  var vehicle = Vehicle {
+  is_fixed = [each(true, false), each(true, false), each(true, false)]
+  vehicle = Vehicle {
     axles: [
-      Axle { offset: 0, weight: 20.0, is_fixed: each(true, false) },
-      Axle { offset: each(2, 3), weight: 50.0, is_fixed: each(true, false) },
-      Axle { offset: 5, weight: 10.0, is_fixed: each(true, false) },
+      Axle { offset: 0, weight: 20.0 },
+      Axle { offset: each(2, 3), weight: 50.0 },
+      Axle { offset: 5, weight: 10.0 },
     ],
   }
 
@@ -277,18 +290,20 @@ test "a rig's posted weight is the greatest that's safe, up to the formula's" {
 
   reserve = each(60.0, 120.0, 300.0)
   capacity = Capacity { tension: reserve, compression: reserve }
-  :open([verdict]) =
-    world.bridge().judge([vehicle], [], [capacity], [0.0], [0.25]) else panic("it isn't open")
+  :open([verdict]) = world.bridge()
+      .judge_rigs([vehicle], [], [capacity], [0.0], [0.25], marks_of(is_fixed))
+    else panic("it isn't open")
 
   found = verdict.governing else panic("nothing limits it")
-  fixed = vehicle.axles.sum(axle => if axle.is_fixed { axle.weight } else { 0.0 })
+  fixed = total_weight(loaded_with(0.0, vehicle, is_fixed))
   (posted, formula) = (found.posted_weight, (fixed + found.factor * (80.0 - fixed)).floor())
   expect posted == 0.0 or fixed <= posted <= formula
-  expect posted == 0.0 or world.excess(loaded_with(posted - fixed, vehicle), reserve) <= rounding
+  expect posted == 0.0
+    or world.excess(loaded_with(posted - fixed, vehicle, is_fixed), reserve) <= rounding
 
   // No greater weight is safe, though rounding can take 1 off one that just fills the reserve.
   for weight in whole(max(posted + 1.0, fixed))..=whole(formula) {
-    excess = world.excess(loaded_with(F64(weight) - fixed, vehicle), reserve)
+    excess = world.excess(loaded_with(F64(weight) - fixed, vehicle, is_fixed), reserve)
     expect excess > if F64(weight) == posted + 1.0 { -rounding } else { rounding }
   }
 }

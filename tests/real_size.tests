@@ -4,7 +4,7 @@
 // often.
 
 import random { Rng }
-import ../crossing { Axle, Vehicle }
+import ../crossing { Axle, AxleIndex, Vehicle }
 import ../crowd { Patch, Stretch }
 import ../demand { Capacity }
 import ../envelope { Extreme }
@@ -26,6 +26,7 @@ data Site {
   lines: List<List<F64>>,
   vehicles: List<Vehicle>,
   patches: List<Patch>,
+  fixed_axles: List<AxleIndex> = [],
 }
 
 fn draw_site(seed: u64, unit: Unit, origin: Origin) -> Site {
@@ -364,7 +365,8 @@ fn Site.inspect(self, seed: u64, condition: Condition) -> Inspection {
   })
 
   impacts = @vehicles.map(_ => 0.5 * rng.float())
-  judgment = @bridge().judge(@vehicles, @patches, capacities, extra_forces, impacts)
+  judgment =
+    @bridge().judge_rigs(@vehicles, @patches, capacities, extra_forces, impacts, @fixed_axles)
   Inspection { sides, impacts, judgment }
 }
 
@@ -462,11 +464,27 @@ test "scaled by its factor, a vehicle overloads nothing and brings one timber to
 
 fn Site.with_fixed_axles(self, seed: u64) -> Site {
   var rng = random.new(seed +% 1), marked = self
-  for edit vehicle in marked.vehicles {
-    for edit axle in vehicle.axles { axle.is_fixed = rng.chance(0.3) }
+  for vehicle, Vehicle { axles } in @vehicles {
+    for axle in 0..axles.size {
+      if rng.chance(0.3) { marked.fixed_axles.push(AxleIndex { vehicle, axle }) }
+    }
   }
 
   marked
+}
+
+fn Site.is_fixed(self, vehicle: Int, axle: Int) -> Bool {
+  @fixed_axles.has(AxleIndex { vehicle, axle })
+}
+
+// The weight of a vehicle's fixed axles, and that of its others.
+fn Site.weights_of(self, vehicle: Size) -> (F64, F64) {
+  var fixed = 0.0, others = 0.0
+  for i, axle in @vehicles[vehicle].axles {
+    if @is_fixed(vehicle, i) { fixed += axle.weight } else { others += axle.weight }
+  }
+
+  (fixed, others)
 }
 
 test "marking axles changes nothing but those vehicles' posted weights" (
@@ -477,14 +495,11 @@ test "marking axles changes nothing but those vehicles' posted weights" (
 ) {
   site = draw_site(seed, unit, origin)
   marked = site.with_fixed_axles(seed)
-  expect site.bridge().rate(marked.vehicles, site.patches)
-    == site.bridge().rate(site.vehicles, site.patches)
-
   before = site.inspect(seed, condition).judgment
   var after = marked.inspect(seed, condition).judgment
   if before is :open(unmarked) and edit after is :open(verdicts) {
-    for index, vehicle in marked.vehicles {
-      if vehicle.axles.any(axle => axle.is_fixed)
+    for index in 0..marked.vehicles.size {
+      if marked.fixed_axles.any(mark => mark.vehicle == index)
           and unmarked[index].governing is some(original)
           and edit verdicts[index].governing is some(found) {
         found.posted_weight = original.posted_weight
@@ -496,10 +511,12 @@ test "marking axles changes nothing but those vehicles' posted weights" (
 }
 
 // The most by which a vehicle exceeds any reserve, once `hay` is shared among its unfixed axles.
-fn Site.excess(self, axles: [Axle], hay: F64, impact: F64, sides: [Side]) -> F64 {
-  given = axles.sum(axle => if axle.is_fixed { 0.0 } else { axle.weight })
-  loaded = axles.map(axle => {
-    if axle.is_fixed { axle } else { Axle { ..axle, weight: hay * axle.weight / given } }
+fn Site.excess(self, vehicle: Size, hay: F64, impact: F64, sides: [Side]) -> F64 {
+  (_, given) = @weights_of(vehicle)
+  axles = @vehicles[vehicle].axles
+  loaded = List.filled_by(axles.size, i => {
+    axle = axles[i]
+    if @is_fixed(vehicle, i) { axle } else { Axle { ..axle, weight: hay * axle.weight / given } }
   })
 
   var most = -F64.infinity()
@@ -519,20 +536,19 @@ test "with fixed axles, the formula is posted if it's safe, and otherwise the mo
   unit: Unit,
   origin: Origin,
 ) {
-  drawn = draw_site(seed, unit, origin).with_fixed_axles(seed)
-  site = Site { ..drawn, vehicles: drawn.vehicles.first_items(2) }
+  drawn = draw_site(seed, unit, origin)
+  site = Site { ..drawn, vehicles: drawn.vehicles.first_items(2) }.with_fixed_axles(seed)
   Inspection { sides, impacts, judgment } = site.inspect(seed, :crowd)
   :open(verdicts) = judgment else panic("it isn't open")
 
-  for index, Vehicle { axles } in site.vehicles {
+  for index in 0..site.vehicles.size {
     Governing { factor, posted_weight, .. } = verdicts[index].governing else continue
     impact = impacts[index]
-    fixed = axles.filter(axle => axle.is_fixed).sum(axle => axle.weight)
-    others = axles.filter(axle => not axle.is_fixed).sum(axle => axle.weight)
+    (fixed, others) = site.weights_of(index)
     formula = (fixed + factor * others).floor()
     if posted_weight == 0.0 {
       for share in [0.0, 0.25, 0.5, 0.75, 1.0] {
-        expect site.excess(axles, share * max(formula - fixed, 0.0), impact, sides) > 0.0
+        expect site.excess(index, share * max(formula - fixed, 0.0), impact, sides) > 0.0
       }
 
       continue
@@ -540,7 +556,7 @@ test "with fixed axles, the formula is posted if it's safe, and otherwise the mo
 
     hay = posted_weight - fixed
     expect fixed.floor() <= posted_weight <= formula and posted_weight == posted_weight.floor()
-    expect site.excess(axles, max(hay, 0.0), impact, sides) <= crowd_rounding
-    expect posted_weight == formula or site.excess(axles, hay + 1.0, impact, sides) > 0.0
+    expect site.excess(index, max(hay, 0.0), impact, sides) <= crowd_rounding
+    expect posted_weight == formula or site.excess(index, hay + 1.0, impact, sides) > 0.0
   }
 }

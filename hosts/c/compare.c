@@ -11,10 +11,9 @@ enum { VEHICLE_COUNT = 3 };
 
 static const char *const vehicle_names[VEHICLE_COUNT] = {"hay wagon", "school bus", "fire engine"};
 
-// Offsets are in inches behind the front axle, and weights are in pounds. The hay wagon's first two
-// axles are its tractor's, which weighs the same however much hay there is.
-static wagon_Axle hay_wagon[] = {{.offset = 0, .weight = 2000, .is_fixed = true},
-                                 {.offset = 90, .weight = 5000, .is_fixed = true},
+// Offsets are in inches behind the front axle, and weights are in pounds.
+static wagon_Axle hay_wagon[] = {{.offset = 0, .weight = 2000},
+                                 {.offset = 90, .weight = 5000},
                                  {.offset = 210, .weight = 4000},
                                  {.offset = 342, .weight = 4000}};
 static wagon_Axle school_bus[] = {{.offset = 0, .weight = 9000}, {.offset = 276, .weight = 17000}};
@@ -26,6 +25,9 @@ static const wagon_Vehicle vehicles[VEHICLE_COUNT] = {
   {.axles = {.data = school_bus, .size = 2}},
   {.axles = {.data = fire_engine, .size = 3}},
 };
+
+// The hay wagon's first two axles are its tractor's, which weighs the same however much hay there is.
+static const wagon_AxleIndex fixed_axles[] = {{.vehicle = 0, .axle = 0}, {.vehicle = 0, .axle = 1}};
 
 static const double impacts[VEHICLE_COUNT] = {0.1, 0.25, 0.25};
 
@@ -170,10 +172,10 @@ static void print_judgment(const wagon_Bridge *bridge) {
     extra_forces[timber] = extra_force_of(timber);
   }
 
-  wagon_JudgmentOrProblem judged = wagon_Bridge_judge(
+  wagon_JudgmentOrProblem judged = wagon_Bridge_judge_rigs(
     bridge, (wagon_VehicleSlice){vehicles, VEHICLE_COUNT}, (wagon_PatchSlice){&sidewalk, 1},
     (wagon_CapacitySlice){capacities, TIMBER_COUNT}, (wagon_F64Slice){extra_forces, TIMBER_COUNT},
-    (wagon_F64Slice){impacts, VEHICLE_COUNT});
+    (wagon_F64Slice){impacts, VEHICLE_COUNT}, (wagon_AxleIndexSlice){fixed_axles, 2});
   if (judged.kind != wagon_JudgmentOrProblem_ok) {
     fprintf(stderr, "The call for verdicts was refused, with problem %d.\n", judged.failed.kind);
     exit(1);

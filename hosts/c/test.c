@@ -6,9 +6,6 @@
 #include "truss.h"
 #include "wagon.h"
 
-// Most axles here give just an offset and a weight, as a caller from before `is_fixed` does.
-#pragma GCC diagnostic ignored "-Wmissing-field-initializers"
-
 #define EXPECT(condition) expect(condition, #condition, __LINE__)
 
 static void expect(bool is_true, const char *what, int line) {
@@ -258,6 +255,15 @@ static void test_bad_input_is_refused(void) {
     wagon_Bridge_rate(&bridge, (wagon_VehicleSlice){&unweighed, 1}, (wagon_PatchSlice){NULL, 0});
   EXPECT(refused.kind == wagon_RatingListOrProblem_failed);
   EXPECT(refused.failed.kind == wagon_Problem_bad_axle_weight && refused.failed.bad_axle_weight.axle == 1);
+
+  wagon_Capacity capacities[TIMBER_COUNT] = {0};
+  double zeros[TIMBER_COUNT] = {0};
+  wagon_AxleIndex stray = {.vehicle = 0, .axle = -1};
+  wagon_JudgmentOrProblem judged = wagon_Bridge_judge_rigs(
+    &bridge, (wagon_VehicleSlice){&engine, 1}, (wagon_PatchSlice){NULL, 0},
+    (wagon_CapacitySlice){capacities, TIMBER_COUNT}, (wagon_F64Slice){zeros, TIMBER_COUNT},
+    (wagon_F64Slice){zeros, 1}, (wagon_AxleIndexSlice){&stray, 1});
+  EXPECT(judged.kind == wagon_JudgmentOrProblem_failed && judged.failed.kind == wagon_Problem_no_such_axle);
   wagon_drop_Bridge(&bridge);
 }
 
@@ -311,12 +317,12 @@ static void test_a_large_bridge(void) {
   wagon_drop_Judgment(&judged.ok);
 
   // The last timber's reserve is now 22.5, and the two fixed axles leave none of it for a load.
-  many_axles[0].is_fixed = many_axles[1].is_fixed = true;
+  wagon_AxleIndex fixed_axles[] = {{.vehicle = 0, .axle = 0}, {.vehicle = 0, .axle = 1}};
   extra_forces[MANY_TIMBERS - 1] = 37.5;
-  judged = wagon_Bridge_judge(
+  judged = wagon_Bridge_judge_rigs(
     &bridge.ok, (wagon_VehicleSlice){&train, 1}, (wagon_PatchSlice){&deck, 1},
     (wagon_CapacitySlice){capacities, MANY_TIMBERS}, (wagon_F64Slice){extra_forces, MANY_TIMBERS},
-    (wagon_F64Slice){&impact, 1});
+    (wagon_F64Slice){&impact, 1}, (wagon_AxleIndexSlice){fixed_axles, 2});
   EXPECT(judged.kind == wagon_JudgmentOrProblem_ok && judged.ok.kind == wagon_Judgment_open);
 
   governing = judged.ok.open.data[0].governing;
