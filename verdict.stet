@@ -57,6 +57,10 @@ pub data Governing {
   // The timber's force under the vehicle as it was given, and where the axles and the crowd stand.
   // Its parts include the extra force and the impact, and it always has a placement.
   extreme: Extreme,
+  // The least whole weight that's safe, for a rig that's posted above 0 but would overload a timber
+  // with only its fixed axles' weight. It's never above the posted weight. No other vehicle has
+  // one.
+  least_weight: F64? = none,
 }
 
 pub fn decide(timbers: [Timber], vehicles: [Vehicle], impacts: [F64], rigs: [Rig?]) -> Judgment {

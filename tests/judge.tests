@@ -392,6 +392,42 @@ test "a weight isn't posted if rounding it down takes off relief that's needed" 
   expect summary(case.verdicts()[0]) == (post, :tension, 1.00235, 0.0)
 }
 
+// The rig's load relieves this timber, when its fixed axle is on the middle beam.
+const long_bridge = Case {
+  beams: [(0, 0.0), (100, 0.0), (200, 0.0), (300, 0.0), (400, 0.0)],
+  lines: [[0.0, -1.0, 1.0, -1.0, 0.0]],
+  capacities: [Capacity { tension: 5000.0, compression: 20_000.0 }],
+  extra_forces: [0.0],
+  vehicles: [vehicle_of([(0, 8000.0), (100, 4000.0)])],
+  fixed_axles: fixing([0]),
+}
+
+// The least weight and the posted one.
+fn weights_of(verdict: Verdict) -> (F64?, F64) {
+  found = verdict.governing else panic("nothing limits it")
+  (found.least_weight, found.posted_weight)
+}
+
+test "a rig that would overload a timber when it's empty has a least weight" {
+  verdict = long_bridge.verdicts()[0]
+  expect verdict.may_cross and summary(verdict) == (0, :tension, 1.25, 13_000.0)
+  expect verdict.governing?.least_weight == 11_000.0
+
+  jolted = Case { ..long_bridge, impacts: [0.1] }.verdicts()[0]
+  expect jolted.may_cross and summary(jolted) == (0, :tension, 1.13636, 12_545.0)
+  expect jolted.governing?.least_weight == 11_455.0
+}
+
+test "a rig has no least weight if it's safe when empty, or is posted at 0" {
+  expect weights_of(Case { ..long_bridge, fixed_axles: [] }.verdicts()[0]) == (none, 15_000.0)
+
+  var case = four_carts
+  case.capacities[brace].compression = 7500.0
+  verdicts = case.verdicts()
+  expect verdicts.all(verdict => not verdict.may_cross and verdict.governing?.factor == 0.5)
+  expect verdicts.map(weights_of) == [(none, 3500.0), (none, 4250.0), (none, 0.0), (none, 0.0)]
+}
+
 test "a fixed axle's posted weight is finite and safe, however large the numbers are" {
   var case = lone_post(1.0, huge, 1.0)
   case.vehicles = [vehicle_of([(0, 1.0), (2, 1.0), (4, 1.0)])]
