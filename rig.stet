@@ -85,7 +85,7 @@ pub fn Rig.safe_scales(self, timbers: [Timber], factor: F64) -> Scales {
     every sense: Sense {
       every spots: List<Spot> {
         if result.least <= result.most and crossing.is_layout_at_beam(spots, @fixed, timber.line) {
-          @strain_in(timber.demand(sense), spots, timber.line).allows(result.most, factor)
+          @strain_in(timber.demand(sense), spots, timber.line).allows_all(result, factor)
         }
       }
     }

@@ -253,7 +253,7 @@ fn posted_weight(vehicle: Vehicle, as_rig: Rig?, factor: F64, timbers: [Timber])
     if as_rig is some(parts)
         and 0 <= side.timber < timbers.size
         and side.is_of(timbers[side.timber]) {
-      side.allows_posting(result, factor, parts)
+      side.allows_posting(result, none, factor, parts)
     }
   }
 

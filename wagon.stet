@@ -297,7 +297,8 @@ export fn Bridge.judge_rigs(
     }
   }
 
-  // With fixed axles at their own weight, the posted load fits in every timber's reserve.
+  // With fixed axles at their own weight, each load from the least weight's, or from none, up to
+  // the posted one fits in every timber's reserve.
   claim if succeeds {
     every timber, capacity in capacities {
       every sense: Sense {

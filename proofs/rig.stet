@@ -52,8 +52,15 @@ spec fn Strain.bears(self, scale: F64) -> Bool {
 }
 
 // Whether the scaled load fits, or else is no worse than that of a vehicle that may cross.
-pub spec fn Strain.allows(self, scale: F64, factor: F64) -> Bool {
-  @bears(scale) or (factor >= 1.0 and (scale == 1.0 or (scale > 1.0 and @load < 0.0)))
+spec fn Strain.allows(self, scale: F64, factor: F64) -> Bool {
+  is_no_worse = scale == 1.0 or (scale > 1.0 and @load < 0.0) or (scale < 1.0 and @load > 0.0)
+  @bears(scale) or (factor >= 1.0 and is_no_worse)
+}
+
+pub spec fn Strain.allows_all(self, scales: Scales, factor: F64) -> Bool {
+  every scale: F64 {
+    if scales.least <= scale <= scales.most { @allows(scale, factor) }
+  }
 }
 
 // Whether the rig fits in the reserve wherever it stands, empty or with its load scaled by

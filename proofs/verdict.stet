@@ -169,16 +169,35 @@ pub spec fn Verdict.posts_rightly(self, vehicle: Vehicle, as_rig: Rig?) -> Bool 
   }
 }
 
-// Whether a posted weight is 0, or else is the fixed axles' weight and a load that this side allows
-// at every position with an axle at a beam. That load is scaled by no more than the factor.
-spec fn Side.allows_posting(self, posted: F64, factor: F64, parts: Rig) -> Bool {
-  posted == 0.0 or any scale: F64 {
-    0.0 <= scale <= factor and is_weight_of(posted, parts, scale) and every spots: List<Spot> {
-      if crossing.is_layout_at_beam(spots, parts.fixed, @line) {
-        parts.strain_at(spots, @line, @sense, @reserve()).allows(scale, factor)
+// Whether the posted weight is 0, or else this side allows the rig at every position with an axle
+// at a beam, and with any load from that of its least weight, or from none, up to the posted one.
+// That load is scaled by no more than the factor.
+spec fn Side.allows_posting(
+  self,
+  posted: F64,
+  least_weight: F64?,
+  factor: F64,
+  parts: Rig,
+) -> Bool {
+  posted == 0.0 or any safe: Scales {
+    0.0 <= safe.least <= safe.most <= factor
+      and is_weight_of(posted, parts, safe.most)
+      and is_least_weight_of(least_weight, parts, safe.least)
+      and every spots: List<Spot> {
+        if crossing.is_layout_at_beam(spots, parts.fixed, @line) {
+          parts.strain_at(spots, @line, @sense, @reserve()).allows_all(safe, factor)
+        }
       }
-    }
   }
+}
+
+// Whether there's a least weight just if some load is needed, and it's then the fixed weight plus
+// the scaled load, rounded up, if that fits.
+spec fn is_least_weight_of(least_weight: F64?, parts: Rig, scale: F64) -> Bool {
+  least = least_weight else return scale == 0.0
+  load = weight_of(parts.load, parts.load.axles.size)
+  total = weight_of(parts.fixed, parts.fixed.axles.size) + scale * load
+  scale > 0.0 and if load.is_finite() and total.is_finite() { least == total.ceil() }
 }
 
 // Whether `posted` is the fixed weight plus the scaled load, rounded down, if that fits.
@@ -190,7 +209,7 @@ pub spec fn is_weight_of(posted: F64, parts: Rig, scale: F64) -> Bool {
 
 spec fn Verdict.posts_safely_for(self, side: Side, as_rig: Rig?) -> Bool {
   if @governing is some(found) and as_rig is some(parts) {
-    side.allows_posting(found.posted_weight, found.factor, parts)
+    side.allows_posting(found.posted_weight, found.least_weight, found.factor, parts)
   }
 }
 

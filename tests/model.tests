@@ -5,6 +5,7 @@ import ../crossing { Axle, AxleIndex, Vehicle }
 import ../crowd { Patch }
 import ../demand { Capacity }
 import ../envelope { Extreme }
+import ../verdict { Governing }
 import ../wagon { Beam, Bridge }
 
 // The numbers are small, so that axles often meet beams and ends together.
@@ -314,4 +315,67 @@ fn whole(weight: F64) -> Int { weight.to_int() else panic("it's too heavy") }
 fn World.excess(self, vehicle: Vehicle, reserve: F64) -> F64 {
   forces = World { ..self, vehicles: [vehicle] }.crossing_forces()
   1.25 * (forces.map(force => force.abs()).max() else 0.0) - reserve
+}
+
+// A rig with an impact of a quarter, on a bridge with no weight or crowd of its own.
+data Haul { world: World, is_fixed: List<Bool> }
+
+// Many of these need their load, to relieve a timber that their fixed axles strain.
+fn each_haul() -> Haul {
+  levels = [-1.0, 0.0, 1.0]
+  axles = [
+    Axle { offset: 0, weight: 24.0 },
+    Axle { offset: each(2, 3), weight: 36.0 },
+    Axle { offset: 5, weight: 12.0 },
+  ]
+
+  Haul {
+    world: World {
+      beams: [0, 3, 6, 8].map(position => Beam { position: i32(position), permanent_weight: 0.0 }),
+      answers: [each(levels), each(levels), each(1.0, 2.0), each(-1.0, 0.0)],
+      vehicles: [Vehicle { axles }],
+      patches: [],
+    },
+    is_fixed: [each(true, false), each(true, false), each(true, false)],
+  }
+}
+
+fn Haul.empty_weight(self) -> F64 {
+  total_weight(loaded_with(0.0, @world.vehicles[0], @is_fixed))
+}
+
+// The capacity that the rig needs when it's loaded to `weight`.
+fn Haul.need(self, weight: F64) -> Capacity {
+  loaded = loaded_with(weight - @empty_weight(), @world.vehicles[0], @is_fixed)
+  forces = World { ..@world, vehicles: [loaded] }.crossing_forces()
+  Capacity { tension: 1.25 * (forces.max() else 0.0), compression: -1.25 * (forces.min() else 0.0) }
+}
+
+fn Haul.is_safe(self, weight: F64, capacity: Capacity) -> Bool {
+  Capacity { tension, compression } = @need(weight)
+  tension <= capacity.tension + rounding and compression <= capacity.compression + rounding
+}
+
+fn Haul.governing(self, capacity: Capacity) -> Governing {
+  :open([verdict]) = @world.bridge()
+      .judge_rigs(@world.vehicles, [], [capacity], [0.0], [0.25], marks_of(@is_fixed))
+    else panic("it isn't open")
+
+  verdict.governing else panic("nothing limits it")
+}
+
+test "a rig is safe from its least weight, or else from empty, up to its posted weight" {
+  haul = each_haul()
+  capacity = Capacity { tension: each(0.93, 1.07) * haul.need(72.0).tension, compression: 101.0 }
+  Governing { least_weight, posted_weight, .. } = haul.governing(capacity)
+  empty = haul.empty_weight()
+  expect (least_weight is not none) == (posted_weight > 0.0 and not haul.is_safe(empty, capacity))
+  for weight in whole(least_weight else empty)..=whole(posted_weight) {
+    expect haul.is_safe(F64(weight), capacity)
+  }
+
+  if least_weight is some(least) {
+    expect least == least.floor() and least <= posted_weight
+    expect not haul.is_safe(least - 1.0, capacity)
+  }
 }

@@ -487,7 +487,7 @@ fn Site.weights_of(self, vehicle: Size) -> (F64, F64) {
   (fixed, others)
 }
 
-test "marking axles changes nothing but those vehicles' posted weights" (
+test "marking axles changes nothing but those vehicles' posted and least weights" (
   seed: u64,
   unit: Unit,
   origin: Origin,
@@ -503,6 +503,7 @@ test "marking axles changes nothing but those vehicles' posted weights" (
           and unmarked[index].governing is some(original)
           and edit verdicts[index].governing is some(found) {
         found.posted_weight = original.posted_weight
+        found.least_weight = none
       }
     }
   }
@@ -542,7 +543,7 @@ test "with fixed axles, the formula is posted if it's safe, and otherwise the mo
   :open(verdicts) = judgment else panic("it isn't open")
 
   for index in 0..site.vehicles.size {
-    Governing { factor, posted_weight, .. } = verdicts[index].governing else continue
+    Governing { factor, posted_weight, least_weight, .. } = verdicts[index].governing else continue
     impact = impacts[index]
     (fixed, others) = site.weights_of(index)
     formula = (fixed + factor * others).floor()
@@ -551,6 +552,7 @@ test "with fixed axles, the formula is posted if it's safe, and otherwise the mo
         expect site.excess(index, share * max(formula - fixed, 0.0), impact, sides) > 0.0
       }
 
+      expect least_weight is none
       continue
     }
 
@@ -558,5 +560,12 @@ test "with fixed axles, the formula is posted if it's safe, and otherwise the mo
     expect fixed.floor() <= posted_weight <= formula and posted_weight == posted_weight.floor()
     expect site.excess(index, max(hay, 0.0), impact, sides) <= crowd_rounding
     expect posted_weight == formula or site.excess(index, hay + 1.0, impact, sides) > 0.0
+
+    // It's safe from its least weight up, or from empty if it has none.
+    least_hay = (least_weight else fixed) - fixed
+    expect site.excess(index, least_hay, impact, sides) <= crowd_rounding
+    if least_weight is some(least) {
+      expect least <= posted_weight and site.excess(index, least_hay - 1.0, impact, sides) > 0.0
+    }
   }
 }
