@@ -1,18 +1,6 @@
 # Notes
 
 ## Open questions about the spec
-- **What's posted where the formula for fixed axles would overload a timber?** The factor is for
-  scaling every axle, so keeping some at their weight can break rule 9. With the cart's front axle
-  fixed and a brace that takes 7,500, the factor is 0.5 and the formula gives 4,500, which puts 8,000
-  in the brace. Rule 9 wins here, so the most that's safe is posted, which is 4,250. It can also happen
-  with a factor over 1, if a fixed axle relieves a timber. Every other vehicle gets the formula.
-- **What's posted if no weight up to the formula's is safe?** Here it's 0, since no posted weight would
-  read as no limit. That happens if the fixed axles alone overload a timber, and no such load relieves
-  it enough.
-- **Should a posted weight also be safe with less hay?** Here it's safe at that weight, and from the
-  given weight up if the vehicle may cross. A lighter load can be worse, if it relieves a timber that
-  the fixed axles strain. The sample's tractor with no wagon may not cross (its factor is 0.995), yet
-  the ticket posts the rig at 15,576.
 - **Does any caller mark an axle without naming `is_fixed`?** One that names it no longer compiles.
   `{0, 2000, true}` only fails under `-Werror`, which README.md's commands have, or as C++. Otherwise gcc
   warns and drops the mark. A flat run with three numbers for each axle can't be told from an older
@@ -34,10 +22,12 @@
 10. A factor isn't needlessly low. Scaled by it, the vehicle's reported arrangement brings the
     governing timber to its capacity.
 11. No vehicle is cleared while any timber has a missing answer.
-12. Marking an axle as fixed changes nothing but that vehicle's posted weight.
+12. Marking an axle as fixed changes nothing but that vehicle's posted weight and least weight.
 13. A vehicle with no fixed axle is posted at its factor times its whole weight, rounded down.
 14. A caller that knows nothing of fixed axles needs no change, however it fills in its axles and
     vehicles. So nothing that a caller fills in gains a field, and no call gains a parameter.
+15. A rig that's posted above 0 overloads no timber at any weight from its least weight, or from empty
+    if it has none, up to its posted weight, apart from rounding.
 
 ## Other rules
 - Weights have to be finite and not negative. Beams' positions and axles' offsets have to rise
@@ -74,9 +64,9 @@
 - A timber sets no limit in a sense if the vehicle adds no force that way, or if the factor is too
   large for a double.
 - With fixed axles, the posted weight is their weight plus the factor times the other axles' weight,
-  rounded down, unless rule 9 needs less. If the force from just the fixed axles, or from just the
-  others, is too large for a double, a vehicle that may cross is posted at its own weight, and any
-  other at 0.
+  rounded down, unless rule 9 needs less. It's 0 if no whole weight up to that is safe. If the force
+  from just the fixed axles, or from just the others, is too large for a double, a vehicle that may
+  cross has its own weight as both its least and its posted weight, and any other is posted at 0.
 - A posted weight that's too large for a double is rounded down to the largest one.
 - Rounding can leave a posted weight that's whole on paper 1 lower. A lone axle of 5,500 on a post with
   a reserve of 15,000 is posted at 14,999.

@@ -145,15 +145,18 @@ wagon_JudgmentOrProblem judged = wagon_Bridge_judge_rigs(
 
 The posted weight is then the fixed axles' weight, plus the factor times the other axles' weight,
 rounded down. With a factor of 1.5, this cart is posted at 9,500 instead of 10,500. The farmer loads the
-other axles up to that, in the shares that they have now. Nothing else changes: the factor, the verdict
-and the arrangement are still those of the whole vehicle as given.
+other axles up to that, in the shares that they have now. The factor, whether it may cross and
+the arrangement are still those of the whole vehicle as given.
 
 - **If that weight would overload a timber, you get the greatest lower one that doesn't.** The factor
   is for scaling every axle. Below 1, a fixed axle keeps weight that the factor takes off, and above 1,
   one that relieves a timber doesn't grow with the load.
 - **A posted weight of 0 means that there's no such weight,** as when the tractor alone is too heavy.
-- **Judge the empty rig too, as a vehicle of its own.** A load can relieve a timber that the fixed axles
-  strain, so a lighter one isn't always safer. The sample's tractor may not cross with no wagon behind it.
+- **Post the least weight too, if there is one.** A load can relieve a timber that the fixed axles strain,
+  so a lighter rig isn't always safer. If a rig is posted above 0 but would overload a timber when empty,
+  its `governing` has a `least_weight`, which is the least whole weight that's safe. Rounding may leave it
+  1 higher, but never above the posted weight. The sample's hay wagon may weigh from 7,026 to 15,576. A
+  rig with no least weight is safe from empty up to its posted weight.
 - **An axle has just an offset and a weight,** so a caller that marks none needs no change, however it
   fills them in. One that sets `is_fixed` doesn't compile, and has to move its marks to the list. Keep
   `-Werror`, since gcc otherwise only warns of a mark like `{0, 2000, true}`, and drops it.

@@ -60,7 +60,7 @@ pub data Governing {
   // The least whole weight that's safe, for a rig that's posted above 0 but would overload a timber
   // with only its fixed axles' weight. It's never above the posted weight. No other vehicle has
   // one.
-  least_weight: F64? = none,
+  least_weight: F64?,
 }
 
 pub fn decide(timbers: [Timber], vehicles: [Vehicle], impacts: [F64], rigs: [Rig?]) -> Judgment {
@@ -193,12 +193,14 @@ fn verdict_on(
   (timber, Limit { factor, sense }) = least(limits)
     else return Verdict { may_cross: true, governing: none, timbers: limits }
 
+  Posting { posted_weight, least_weight } = posting(vehicle, as_rig, factor, timbers)
   governing = Governing {
     timber,
     sense,
     factor,
-    posted_weight: posted_weight(vehicle, as_rig, factor, timbers),
+    posted_weight,
     extreme: timbers[timber].demand(sense).extreme(index),
+    least_weight,
   }
 
   Verdict { may_cross: factor >= 1.0, governing, timbers: limits }
@@ -239,40 +241,62 @@ fn least(limits: [Limit?]) -> (Size, Limit)? {
   found
 }
 
-fn posted_weight(vehicle: Vehicle, as_rig: Rig?, factor: F64, timbers: [Timber]) -> F64 {
+data Posting { posted_weight: F64, least_weight: F64? = none }
+
+fn posting(vehicle: Vehicle, as_rig: Rig?, factor: F64, timbers: [Timber]) -> Posting {
   proved require if as_rig is some(parts) { parts.is_aligned() }
   proved require factor.is_finite()
   proved require every timber in timbers { timber.is_finite() }
   spec whole = weight_of(vehicle, vehicle.axles.size)
-  claim result.is_finite()
+  claim result.posted_weight.is_finite()
+  claim if result.least_weight is some(least) {
+    as_rig is not none and least <= result.posted_weight
+  }
+
   claim if as_rig is none and whole.is_finite() and (factor * whole).is_finite() {
-    identical(result, (factor * whole).floor())
+    identical(result.posted_weight, (factor * whole).floor())
   }
 
   claim every side: Side {
     if as_rig is some(parts)
         and 0 <= side.timber < timbers.size
         and side.is_of(timbers[side.timber]) {
-      side.allows_posting(result, none, factor, parts)
+      side.allows_posting(result, factor, parts)
     }
   }
 
   claim if as_rig is some(parts)
       and factor >= 0.0
       and timbers.all(timber => parts.fits_timber(timber, factor)) {
-    is_weight_of(result, parts, factor)
+    is_weight_of(result.posted_weight, parts, factor) and result.least_weight is none
   }
 
-  parts = as_rig else return round_down(scaled_weight(vehicle, factor))
-  Scales { least, most } = parts.safe_scales(timbers, factor)
-  fixed = total_weight(parts.fixed)
-  posted = round_down(fixed + scaled_weight(parts.load, most))
-
-  // Rounding down can take off load whose relief is needed.
-  is_too_light = least > 0.0 and posted < fixed + scaled_weight(parts.load, least)
+  parts = as_rig else return Posting { posted_weight: round_down(scaled_weight(vehicle, factor)) }
 
   // If no weight is safe, a missing one would read as no limit.
-  if most < least or is_too_light { 0.0 } else { posted }
+  whole_weights(parts, parts.safe_scales(timbers, factor)) else Posting { posted_weight: 0.0 }
+}
+
+// Returns the whole weights that a rig can have with its load in `scales`, if there are any.
+fn whole_weights(parts: Rig, scales: Scales) -> Posting? {
+  claim if scales.least == 0.0 and scales.most >= 0.0 { result is not none }
+  claim if result is some(found) and scales.least >= 0.0 {
+    found.posted_weight.is_finite() and found.is_of(parts, scales)
+  }
+
+  claim if result is some(found) and found.least_weight is some(least) {
+    least <= found.posted_weight
+  }
+
+  if not scales.least <= scales.most { return none }
+
+  fixed = total_weight(parts.fixed)
+  posted_weight = round_down(fixed + scaled_weight(parts.load, scales.most))
+  if scales.least == 0.0 { return Posting { posted_weight } }
+
+  // Rounding down can take off load whose relief is needed.
+  least_weight = (fixed + scaled_weight(parts.load, scales.least)).ceil()
+  if least_weight <= posted_weight { Posting { posted_weight, least_weight } } else { none }
 }
 
 // A weight that's too large to hold is rounded down too. No bridge can take an infinite one.

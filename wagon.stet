@@ -224,7 +224,8 @@ export fn Bridge.judge(
 }
 
 // Does what `judge` does, where some axles keep their weight whatever the load, as a tractor's do.
-// `fixed_axles` names those, in any order. They only change their own vehicle's posted weight.
+// `fixed_axles` names those, in any order. They only change their own vehicle's posted weight, and
+// may give it a least weight.
 export fn Bridge.judge_rigs(
   self,
   vehicles: [Vehicle],
@@ -308,7 +309,8 @@ export fn Bridge.judge_rigs(
     }
   }
 
-  // If they fit both alone and with the load scaled by the factor, that's the load that's posted.
+  // If they fit both alone and with the load scaled by the factor, that's the load that's posted,
+  // and there's no least weight.
   claim if succeeds and result is :open(verdicts) {
     rigs = rigs_of(vehicles, impacts, fixed_axles)
     every index, each in verdicts {
@@ -322,6 +324,7 @@ export fn Bridge.judge_rigs(
 
         if found.factor >= 0.0 and has_room {
           verdict.is_weight_of(found.posted_weight, parts, found.factor)
+            and found.least_weight is none
         }
       }
     }

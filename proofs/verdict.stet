@@ -158,11 +158,14 @@ spec fn is_first_least(limits: [Limit?], chosen: Int, lowest: Limit) -> Bool {
 }
 
 // Whether the posted weight is the factor times the vehicle's weight, rounded down, if that fits
-// and no axle is fixed.
+// and no axle is fixed. Only a rig has a least weight, which is never above the posted one.
 pub spec fn Verdict.posts_rightly(self, vehicle: Vehicle, as_rig: Rig?) -> Bool {
   if @governing is some(found) {
     total = weight_of(vehicle, vehicle.axles.size)
     found.posted_weight.is_finite()
+      and if found.least_weight is some(least) {
+        as_rig is not none and least <= found.posted_weight
+      }
       and if as_rig is none and total.is_finite() and (found.factor * total).is_finite() {
         identical(found.posted_weight, (found.factor * total).floor())
       }
@@ -172,23 +175,21 @@ pub spec fn Verdict.posts_rightly(self, vehicle: Vehicle, as_rig: Rig?) -> Bool 
 // Whether the posted weight is 0, or else this side allows the rig at every position with an axle
 // at a beam, and with any load from that of its least weight, or from none, up to the posted one.
 // That load is scaled by no more than the factor.
-spec fn Side.allows_posting(
-  self,
-  posted: F64,
-  least_weight: F64?,
-  factor: F64,
-  parts: Rig,
-) -> Bool {
-  posted == 0.0 or any safe: Scales {
-    0.0 <= safe.least <= safe.most <= factor
-      and is_weight_of(posted, parts, safe.most)
-      and is_least_weight_of(least_weight, parts, safe.least)
-      and every spots: List<Spot> {
-        if crossing.is_layout_at_beam(spots, parts.fixed, @line) {
-          parts.strain_at(spots, @line, @sense, @reserve()).allows_all(safe, factor)
-        }
+spec fn Side.allows_posting(self, found: Posting, factor: F64, parts: Rig) -> Bool {
+  found.posted_weight == 0.0 or any safe: Scales {
+    found.is_of(parts, safe) and safe.most <= factor and every spots: List<Spot> {
+      if crossing.is_layout_at_beam(spots, parts.fixed, @line) {
+        parts.strain_at(spots, @line, @sense, @reserve()).allows_all(safe, factor)
       }
+    }
   }
+}
+
+// Whether the two weights are the rig's, with its load at the two ends of `scales`.
+spec fn Posting.is_of(self, parts: Rig, scales: Scales) -> Bool {
+  0.0 <= scales.least <= scales.most
+    and is_weight_of(@posted_weight, parts, scales.most)
+    and is_least_weight_of(@least_weight, parts, scales.least)
 }
 
 // Whether there's a least weight just if some load is needed, and it's then the fixed weight plus
@@ -209,7 +210,8 @@ pub spec fn is_weight_of(posted: F64, parts: Rig, scale: F64) -> Bool {
 
 spec fn Verdict.posts_safely_for(self, side: Side, as_rig: Rig?) -> Bool {
   if @governing is some(found) and as_rig is some(parts) {
-    side.allows_posting(found.posted_weight, found.least_weight, found.factor, parts)
+    Governing { posted_weight, least_weight, .. } = found
+    side.allows_posting(Posting { posted_weight, least_weight }, found.factor, parts)
   }
 }
 
@@ -224,11 +226,11 @@ pub spec fn Side.has_room_for(self, parts: Rig, factor: F64) -> Bool {
   parts.fits(@line, @sense, @reserve(), factor)
 }
 
-// Whether a rig that fits every timber gets the weight that its factor gives.
+// Whether a rig that fits every timber gets the weight that its factor gives, and no least weight.
 pub spec fn Verdict.posts_fully(self, as_rig: Rig?, timbers: [Timber]) -> Bool {
   if @governing is some(found) and as_rig is some(parts) {
     if found.factor >= 0.0 and every timber in timbers { parts.fits_timber(timber, found.factor) } {
-      is_weight_of(found.posted_weight, parts, found.factor)
+      is_weight_of(found.posted_weight, parts, found.factor) and found.least_weight is none
     }
   }
 }

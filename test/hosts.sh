@@ -14,6 +14,8 @@ dist/compare > dist/compare.txt
 grep -qxF 'brace L2-U3       -889   -5986      +2222  -10458      +4076  -14354' dist/compare.txt
 grep -qF '+4676  permanent weight, fire engine heading to L0 on 12 186 240, crowd 0 to 288' dist/compare.txt
 grep -qxF 'The hay wagon may cross. Its factor is 1.072, so post 15576 pounds.' dist/compare.txt
+grep -A1 '^The hay wagon' dist/compare.txt | grep -qxF '  It needs its load, so its least weight is 7026 pounds.'
+test "$(grep -c 'least weight' dist/compare.txt)" = 1
 grep -qxF 'The school bus may not cross. Its factor is 0.322, so post 8368 pounds.' dist/compare.txt
 grep -qxF 'The fire engine may not cross. Its factor is 0.231, so post 8782 pounds.' dist/compare.txt
 grep -qxF '  brace L4-U3 is too weak in tension, with a factor of 0.322' dist/compare.txt

@@ -153,6 +153,9 @@ static void print_verdict(const char *vehicle, const wagon_Verdict *verdict) {
 
   const wagon_Governing *governing = &verdict->governing.value;
   printf("Its factor is %.3f, so post %.0f pounds.\n", governing->factor, governing->posted_weight);
+  if (governing->least_weight.is_some) {
+    printf("  It needs its load, so its least weight is %.0f pounds.\n", governing->least_weight.value);
+  }
   printf("  %s governs, in %s:\n", truss_timber_name(governing->timber), name_of(governing->sense));
   print_extreme(&governing->extreme);
 
