@@ -498,6 +498,20 @@ test "a crowd's overloads go by timber, and then have tension before compression
   ])
 }
 
+// The line crosses zero a third of the way along, so the crowd's force is 100 in tension.
+test "a crowd's slight overload closes the bridge, wherever the origin is" {
+  start: i32 = each(0, 2_000_000_000)
+  case = Case {
+    beams: [(start, 0.0), (start + 10, 0.0)],
+    lines: [[1.0, -2.0]],
+    capacities: [Capacity { tension: 99.999_999, compression: 1000.0 }],
+    extra_forces: [0.0],
+    patches: [Patch { from: start, to: start + 10, weight_per_length: 60.0 }],
+  }
+
+  expect case.judge() is :closed_under_crowd([_])
+}
+
 test "a missing answer leaves no verdict, even on a bridge that would be closed" {
   var case = Case {}
   case.add_timber([0.0, nan, 0.0], 1e9, 1e9)
