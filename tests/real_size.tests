@@ -276,6 +276,25 @@ test "each patch's crowd is the worst that it can hold, and stands as reported" 
   }
 }
 
+test "no force depends on where the origin is" (seed: u64, unit: Unit, shift: i32) {
+  site = draw_site(seed, unit, :first_beam)
+
+  // This leaves room for the longest bridge and its approaches.
+  distance = shift - shift / 100
+  moved = Site {
+    ..site,
+    beams: site.beams.map(beam => Beam { ..beam, position: beam.position + distance }),
+    patches: site.patches.map(patch => Patch {
+      ..patch,
+      from: patch.from + distance,
+      to: patch.to + distance,
+    }),
+  }
+
+  expect moved.outcomes().map(found => found.extreme.force)
+    == site.outcomes().map(found => found.extreme.force)
+}
+
 type Lapse = gives_up | leaves_slot | writes_nan | writes_infinity
 
 test "a missing answer at any beam costs just its own timbers their ratings, and leaves no verdict" (
