@@ -48,6 +48,8 @@
   that tie on paper, and then either may be reported.
 - Patches that overlap add up, and the parts beyond the end beams are ignored. A crowd may stand where
   the vehicle is.
+- Moving the origin changes no force, unless the line crosses zero so near a beam or a patch's end that
+  a double can't tell the two apart. The sliver between them then has no crowd.
 - The model's answers are used as given, so its rounding noise, such as 1e-17 for 0, can attract a
   vehicle or a crowd whose force is as small. The library's own rounding can likewise leave a sliver
   of crowd where a patch ends just as the line crosses zero.

@@ -27,8 +27,9 @@ pub data Stretch {
 
 pub data Crowd { force: F64 = 0.0, stretches: List<Stretch> = [] }
 
-// A straight piece of an influence line, with its mean force for a unit load.
-data Piece { from: F64, to: F64, mean: F64 }
+// A straight piece of an influence line, with its mean force for a unit load. Far from the origin,
+// a double holds its length much more finely than its ends.
+data Piece { from: F64, to: F64, length: F64, mean: F64 }
 
 // The force from the first `count` patches, when each has a crowd on just its pieces that make
 // things worse.
@@ -52,11 +53,12 @@ spec fn with_pieces(total: F64, patch: Patch, parts: [Piece], sense: Sense, coun
 }
 
 spec fn force_on(patch: Patch, piece: Piece) -> F64 {
-  patch.weight_per_length * piece.mean * (piece.to - piece.from)
+  patch.weight_per_length * piece.mean * piece.length
 }
 
 spec fn is_adverse(patch: Patch, piece: Piece, sense: Sense) -> Bool {
-  if sense is :tension { force_on(patch, piece) > 0.0 } else { force_on(patch, piece) < 0.0 }
+  force = force_on(patch, piece)
+  piece.from < piece.to and if sense is :tension { force > 0.0 } else { force < 0.0 }
 }
 
 // The pieces of the line that lie under a patch, as far as the first `beam_count` beams reach.
@@ -73,14 +75,15 @@ spec fn pieces_under(line: Line, patch: Patch, beam_count: Int) -> [Piece] {
 spec fn pieces_between(line: Line, from: i32, to: i32) -> [Piece] {
   if not line.start() <= from < to <= line.end() { return [] }
   (first, last) = (line.force_at(from), line.force_at(to))
+  length = F64(to - from)
   if not have_opposite_signs(first, last) {
-    return [Piece { from: F64(from), to: F64(to), mean: first / 2.0 + last / 2.0 }]
+    return [Piece { from: F64(from), to: F64(to), length, mean: first / 2.0 + last / 2.0 }]
   }
 
-  zero = zero_of(from, first, to, last)
+  (run, zero) = (run_to_zero(from, first, to, last), zero_of(from, first, to, last))
   [
-    Piece { from: F64(from), to: zero, mean: first / 2.0 },
-    Piece { from: zero, to: F64(to), mean: last / 2.0 },
+    Piece { from: F64(from), to: zero, length: run, mean: first / 2.0 },
+    Piece { from: zero, to: F64(to), length: length - run, mean: last / 2.0 },
   ]
 }
 
@@ -88,8 +91,12 @@ spec fn have_opposite_signs(a: F64, b: F64) -> Bool {
   (a < 0.0 and b > 0.0) or (a > 0.0 and b < 0.0)
 }
 
+spec fn run_to_zero(from: i32, first: F64, to: i32, last: F64) -> F64 {
+  1.0 / (1.0 - last / first) * F64(to - from)
+}
+
 spec fn zero_of(from: i32, first: F64, to: i32, last: F64) -> F64 {
-  F64(from) + 1.0 / (1.0 - last / first) * F64(to - from)
+  F64(from) + run_to_zero(from, first, to, last)
 }
 
 // The line does cross zero there, to within a ten-thousandth of a unit of length. The limits on the
@@ -187,9 +194,10 @@ pub fn worst(line: Line, patches: [Patch], sense: Sense) -> Crowd {
         stands_at(crowd.stretches, index, at) == is_adverse_at(patch, parts[..done], sense, at)
       }
 
-      force = patch.weight_per_length * piece.mean * (piece.to - piece.from)
-      if sense.is_worse(force, 0.0) {
-        prove piece.from < piece.to
+      force = patch.weight_per_length * piece.mean * piece.length
+      if piece.from < piece.to and sense.is_worse(force, 0.0) {
+        // This saves a long search.
+        prove is_inside(piece.from, piece.to, line, patch)
         crowd.add(Stretch { patch: index, from: piece.from, to: piece.to }, force)
       }
     }
@@ -232,22 +240,25 @@ fn pieces(line: Line, patch: Patch) -> List<Piece> {
 
     left = Point { position: from, force: line.force_at(from) }
     right = Point { position: to, force: line.force_at(to) }
-    if zero_between(left, right) is some(zero) {
-      found.push(Piece { from: F64(from), to: zero, mean: left.force / 2.0 })
-      found.push(Piece { from: zero, to: F64(to), mean: right.force / 2.0 })
+    length = F64(Int(to) - from)
+    if distance_to_zero(left, right) is some(run) {
+      zero = F64(from) + run
+      found.push(Piece { from: F64(from), to: zero, length: run, mean: left.force / 2.0 })
+      found.push(Piece { from: zero, to: F64(to), length: length - run, mean: right.force / 2.0 })
     } else {
-      found.push(Piece { from: F64(from), to: F64(to), mean: left.force / 2.0 + right.force / 2.0 })
+      mean = left.force / 2.0 + right.force / 2.0
+      found.push(Piece { from: F64(from), to: F64(to), length, mean })
     }
   }
 
   found
 }
 
-// Returns where a straight line changes sign, if it does.
-fn zero_between(left: Point, right: Point) -> F64? {
+// Returns how far beyond `left` a straight line changes sign, if it does.
+fn distance_to_zero(left: Point, right: Point) -> F64? {
   if not (left.force < 0.0 < right.force or right.force < 0.0 < left.force) { return none }
 
   // The usual left / (left - right) would go wrong if the difference overflowed.
   share = 1.0 / (1.0 - right.force / left.force)
-  F64(left.position) + share * F64(Int(right.position) - left.position)
+  share * F64(Int(right.position) - left.position)
 }

@@ -48,5 +48,5 @@ test "a patch can hold several stretches" {
 
 test "a zero is found between the largest forces, and between the smallest" {
   force = each(F64.max_value(), F64.from_bits(1))
-  expect zero_between(Point { position: 0, force }, Point { position: 8, force: -force }) == 4.0
+  expect distance_to_zero(Point { position: 0, force }, Point { position: 8, force: -force }) == 4.0
 }

@@ -59,6 +59,7 @@ proof fn zero_is_between(from: i32, first: F64, to: i32, last: F64) {
 
   zero = zero_of(from, first, to, last)
   claim zero.is_nan() or F64(from) <= zero <= F64(to)
+  claim zero.is_nan() or 0.0 <= run_to_zero(from, first, to, last) <= F64(to - from)
 
   if not (last / first).is_nan() {
     prove last / first <= 0.0
@@ -80,19 +81,22 @@ pub proof fn force_is_bounded(line: Line, patches: [Patch], sense: Sense, count:
     force_is_bounded(line, patches, sense, count - 1)
     patch = patches[count - 1]
     parts = pieces_under(line, patch, line.points.size)
-    pieces_are_in_a_row(line, patch, line.points.size)
-    means_are_bounded(line, patch, line.points.size)
+    pieces_are_bounded(line, patch, line.points.size)
     sum_is_bounded(worst_force(line, patches, sense, count - 1), patch, parts, sense, parts.size)
   }
 }
 
-proof fn means_are_bounded(line: Line, patch: Patch, beam_count: Int) {
+spec fn Piece.is_bounded(self) -> Bool {
+  @mean.abs() <= 3e100 and if @from < @to { @length.abs() <= 1e10 }
+}
+
+proof fn pieces_are_bounded(line: Line, patch: Patch, beam_count: Int) {
   require line.is_moderate()
   decreases beam_count
-  claim every piece in pieces_under(line, patch, beam_count) { piece.mean.abs() <= 3e100 }
+  claim every piece in pieces_under(line, patch, beam_count) { piece.is_bounded() }
 
   if 2 <= beam_count <= line.points.size {
-    means_are_bounded(line, patch, beam_count - 1)
+    pieces_are_bounded(line, patch, beam_count - 1)
     from = max(patch.from, line.points[beam_count - 2].position)
     to = min(patch.to, line.points[beam_count - 1].position)
     panel_is_bounded(line, from, to)
@@ -101,7 +105,7 @@ proof fn means_are_bounded(line: Line, patch: Patch, beam_count: Int) {
 
 proof fn panel_is_bounded(line: Line, from: i32, to: i32) {
   require line.is_moderate()
-  claim every piece in pieces_between(line, from, to) { piece.mean.abs() <= 3e100 }
+  claim every piece in pieces_between(line, from, to) { piece.is_bounded() }
 
   if line.start() <= from < to <= line.end() {
     (first, last) = (line.force_at(from), line.force_at(to))
@@ -110,13 +114,13 @@ proof fn panel_is_bounded(line: Line, from: i32, to: i32) {
     prove -2e100 / 2.0 <= first / 2.0 <= 2e100 / 2.0
     prove -2e100 / 2.0 <= last / 2.0 <= 2e100 / 2.0
     bounds.of_sum(first / 2.0, 1e100, last / 2.0, 1e100)
+    if have_opposite_signs(first, last) { zero_is_between(from, first, to, last) }
   }
 }
 
 proof fn sum_is_bounded(total: F64, patch: Patch, parts: [Piece], sense: Sense, count: Int) {
   require total.abs() <= 1e230 and patch.is_moderate()
-  require is_row(parts, i32.min_value(), i32.max_value())
-  require every piece in parts { piece.mean.abs() <= 3e100 }
+  require every piece in parts { piece.is_bounded() }
   decreases count
   claim with_pieces(total, patch, parts, sense, count).abs() <= 1e230
 
@@ -126,7 +130,7 @@ proof fn sum_is_bounded(total: F64, patch: Patch, parts: [Piece], sense: Sense, 
     if is_adverse(patch, piece, sense) {
       // A piece's force is the weight, times its mean, times its length.
       bounds.of_product(patch.weight_per_length, 1e100, piece.mean, 3e100)
-      bounds.of_product(patch.weight_per_length * piece.mean, 1e201, piece.to - piece.from, 1e10)
+      bounds.of_product(patch.weight_per_length * piece.mean, 1e201, piece.length, 1e10)
       bounds.of_total(with_pieces(total, patch, parts, sense, count - 1), force_on(patch, piece))
     }
   }
