@@ -428,6 +428,62 @@ test "a rig has no least weight if it's safe when empty, or is posted at 0" {
   expect verdicts.map(weights_of) == [(none, 3500.0), (none, 4250.0), (none, 0.0), (none, 0.0)]
 }
 
+const truck = vehicle_of([(0, 3400.0), (40, 6900.0), (144, 6100.0)])
+
+// The truck, and the same with its axles fixed and a sled behind. On paper, the truck and permanent
+// weight put 21,960 in the brace.
+fn truck_and_sled(brace_capacity: F64, sled_weight: F64 = 16_500.0) -> List<Verdict> {
+  with_sled = Vehicle { axles: truck.axles + [Axle { offset: 500, weight: sled_weight }] }
+  var case = Case { vehicles: [truck, with_sled], impacts: [0.0, 0.0] }
+  case.fixed_axles = fixing([0, 1, 2], 1)
+  case.capacities[brace].compression = brace_capacity
+  case.verdicts()
+}
+
+test "a vehicle that's exactly at capacity on paper may cross" {
+  verdict = truck_and_sled(21_960.0)[0]
+  expect verdict.may_cross and verdict.governing?.factor == 1.0
+  expect weights_of(verdict) == (none, 16_400.0)
+}
+
+test "fixed axles that are exactly at capacity on paper may pull a load" {
+  verdict = truck_and_sled(21_960.0)[1]
+  expect not verdict.may_cross and summary(verdict) == (brace, :compression, 0.60485, 26_380.0)
+  expect verdict.governing?.least_weight is none
+}
+
+test "a thousandth of a pound too much isn't put down to rounding, however heavy the sled is" {
+  [alone, with_sled] =
+    truck_and_sled(21_959.999, each(16_500.0, 1e15)) else panic("there aren't two")
+  expect not alone.may_cross and weights_of(alone) == (none, 16_399.0)
+  expect weights_of(with_sled) == (none, 0.0)
+}
+
+// This timber's line crosses zero at 30.
+fn uneven_bridge(crowd_from: i32, compression: F64) -> Case {
+  Case {
+    beams: [(0, 0.0), (90, 0.0), (120, 0.0)],
+    lines: [[0.5, -1.0, 0.0]],
+    capacities: [Capacity { tension: 0.0, compression }],
+    extra_forces: [0.0],
+    vehicles: [],
+    impacts: [],
+    patches: [Patch { from: crowd_from, to: 120, weight_per_length: 5.0 }],
+  }
+}
+
+test "a crowd that only compresses a timber doesn't close the bridge in tension" {
+  expect uneven_bridge(30, 9500.0).judge() == :open([])
+}
+
+test "a crowd that pulls a little closes it, however much compression the timber can take" {
+  :closed_under_crowd([found]) =
+    uneven_bridge(29, each(9500.0, 1e30)).judge() else panic("the crowd didn't close it")
+
+  expect found.sense is :tension and found.force.round_to(5) == 0.04167
+  expect found.stretches.map(part => (part.from, part.to.round_to(5))) == [(29.0, 30.0)]
+}
+
 test "a fixed axle's posted weight is finite and safe, however large the numbers are" {
   var case = lone_post(1.0, huge, 1.0)
   case.vehicles = [vehicle_of([(0, 1.0), (2, 1.0), (4, 1.0)])]
