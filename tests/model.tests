@@ -379,3 +379,54 @@ test "a rig is safe from its least weight, or else from empty, up to its posted 
     expect not haul.is_safe(least - 1.0, capacity)
   }
 }
+
+// The model rounds too, and would otherwise ask for 1e-12 where nothing is needed.
+fn on_paper(force: F64) -> F64 {
+  if is_close(force, force.round()) { force.round() } else { force }
+}
+
+test "a rig that's exactly at capacity at some weight gets the answers that it would on paper" {
+  haul = each_haul()
+  (empty, given) = (haul.empty_weight(), haul.need(72.0))
+  tied = haul.need(each(empty, (empty + 72.0) / 2.0, 72.0))
+  tension = on_paper(tied.tension)
+  capacity = Capacity { tension, compression: each(on_paper(tied.compression), 99.0) }
+  Governing { factor, least_weight, posted_weight, .. } = haul.governing(capacity)
+
+  factors = [(tension, given.tension), (capacity.compression, given.compression)].filter_map(
+    ((reserve, force)) => if force > rounding { reserve / force } else { none }
+  )
+
+  expect is_close(factor, factors.min() else panic("nothing limits it"))
+  expect (factor >= 1.0) == haul.is_safe(72.0, capacity)
+
+  // Rounding may take 1 off the greatest safe weight, or add 1 to the least, if that's safe too.
+  formula = on_paper(empty + factor * (72.0 - empty))
+  safe = List
+    .filled_by(whole(formula.floor() - empty) + 1, hay => empty + F64(hay))
+    .filter(weight => haul.is_safe(weight, capacity))
+
+  expect safe.last_items(2).has(posted_weight) or (safe.is_empty() and posted_weight == 0.0)
+  expect (least_weight is none) == (safe.is_empty() or safe[0] == empty)
+  if least_weight is some(least) {
+    expect safe.first_items(2).has(least) and least <= posted_weight
+  }
+}
+
+test "a crowd that stops where the line crosses zero needs no capacity the other way" {
+  (rise, fall, step) = (i32(each(1..=7)), i32(each(1..=7)), i32(each(1, 3, 10)))
+  sign = each(1.0, -1.0)
+  (zero, end) = (rise * step, (rise + fall) * step)
+  world = World {
+    beams: [0, end].map(position => Beam { position, permanent_weight: 0.0 }),
+    answers: [sign * F64(rise), -sign * F64(fall)],
+    vehicles: [],
+    patches: [],
+  }
+
+  capacity = Capacity { tension: max(-sign * 1e30, 0.0), compression: max(sign * 1e30, 0.0) }
+  patch = Patch { from: zero, to: end, weight_per_length: 5.0 }
+  expect world.bridge().judge([], [patch], [capacity], [0.0], []) == :open([])
+  expect world.bridge().judge([], [Patch { ..patch, from: zero - 1 }], [capacity], [0.0], [])
+    is :closed_under_crowd([_])
+}

@@ -352,7 +352,12 @@ fn Side.reserve(self) -> F64 { @capacity - @permanent - @crowd }
 type Condition = nothing | own_weight | crowd
 
 // A judgment, with the model's view of each timber in tension and then in compression.
-data Inspection { sides: List<Side>, impacts: List<F64>, judgment: Judgment }
+data Inspection {
+  sides: List<Side>,
+  extra_forces: List<F64>,
+  impacts: List<F64>,
+  judgment: Judgment,
+}
 
 fn Site.inspect(self, seed: u64, condition: Condition) -> Inspection {
   var rng = random.new(~seed), sides = List<Side>()
@@ -379,14 +384,16 @@ fn Site.inspect(self, seed: u64, condition: Condition) -> Inspection {
     }
   }
 
+  impacts = @vehicles.map(_ => 0.5 * rng.float())
+  Inspection { sides, extra_forces, impacts, judgment: @judge(sides, extra_forces, impacts) }
+}
+
+fn Site.judge(self, sides: [Side], extra_forces: [F64], impacts: [F64]) -> Judgment {
   capacities = sides.chunks(2).map(both => {
     Capacity { tension: both[0].capacity, compression: both[1].capacity }
   })
 
-  impacts = @vehicles.map(_ => 0.5 * rng.float())
-  judgment =
-    @bridge().judge_rigs(@vehicles, @patches, capacities, extra_forces, impacts, @fixed_axles)
-  Inspection { sides, impacts, judgment }
+  @bridge().judge_rigs(@vehicles, @patches, capacities, extra_forces, impacts, @fixed_axles)
 }
 
 // The force from a crowd that stands on `stretches`.
@@ -460,7 +467,7 @@ test "scaled by its factor, a vehicle overloads nothing and brings one timber to
   origin: Origin,
 ) {
   site = draw_site(seed, unit, origin)
-  Inspection { sides, impacts, judgment } = site.inspect(seed, :crowd)
+  Inspection { sides, impacts, judgment, .. } = site.inspect(seed, :crowd)
   :open(verdicts) = judgment else panic("it isn't open")
   expect verdicts.size == site.vehicles.size
 
@@ -478,6 +485,53 @@ test "scaled by its factor, a vehicle overloads nothing and brings one timber to
     vehicle = site.placed_force(line, found.extreme) * (1.0 + impacts[index])
     live = least * vehicle + site.stretch_force(line, found.extreme.stretches)
     expect (side.permanent + sign_of(found.sense) * live - side.capacity).abs() <= crowd_rounding
+  }
+}
+
+// The most that the first vehicle adds to a side's force, if there is one.
+fn Site.vehicle_force_on(self, side: Side, impacts: [F64]) -> F64 {
+  vehicle = @vehicles.first() else return 0.0
+  forces = @crossing_forces(@lines[side.timber], vehicle.axles)
+  (1.0 + impacts[0]) * (forces.map(force => sign_of(side.sense) * force).max() else 0.0)
+}
+
+// Gives each side just the capacity that it needs, with the first vehicle if there is one.
+fn Site.just_enough(self, sides: [Side], impacts: [F64]) -> List<Side> {
+  sides.map(side => {
+    need = side.permanent + side.crowd + @vehicle_force_on(side, impacts)
+    Side { ..side, capacity: max(need, 0.0) }
+  })
+}
+
+fn is_clear(judgment: Judgment) -> Bool {
+  judgment is :open(verdicts) and verdicts.all(verdict => verdict.may_cross)
+}
+
+test "just enough capacity is enough, and a shortfall is forgiven only within the allowance" (
+  seed: u64,
+  unit: Unit,
+  origin: Origin,
+  has_vehicle: Bool,
+) {
+  drawn = draw_site(seed, unit, origin)
+  site = Site { ..drawn, vehicles: drawn.vehicles.first_items(if has_vehicle { 1 } else { 0 }) }
+  Inspection { sides, extra_forces, impacts, .. } = site.inspect(seed, :crowd)
+  enough = site.just_enough(sides, impacts)
+  expect is_clear(site.judge(enough, extra_forces, impacts))
+
+  weak = Int(seed % u64(sides.size))
+  both = sides.filter(side => side.timber == sides[weak].timber)
+  standing = both.map(side => (side.permanent + side.crowd).abs()).max() else 0.0
+  vehicle = both.map(side => site.vehicle_force_on(side, impacts)).max() else 0.0
+  if enough[weak].capacity == 0.0 { return }
+
+  // A side that no vehicle strains gets only the allowance for closing.
+  is_strained = site.vehicle_force_on(sides[weak], impacts) > 0.0
+  allowance = 1e-11 * (standing + if is_strained { vehicle } else { 0.0 })
+  for share in [0.9, 1.1] {
+    var short = copy enough
+    short[weak].capacity -= share * allowance
+    expect is_clear(site.judge(short, extra_forces, impacts)) == (share < 1.0)
   }
 }
 
@@ -558,7 +612,7 @@ test "with fixed axles, the formula is posted if it's safe, and otherwise the mo
 ) {
   drawn = draw_site(seed, unit, origin)
   site = Site { ..drawn, vehicles: drawn.vehicles.first_items(2) }.with_fixed_axles(seed)
-  Inspection { sides, impacts, judgment } = site.inspect(seed, :crowd)
+  Inspection { sides, impacts, judgment, .. } = site.inspect(seed, :crowd)
   :open(verdicts) = judgment else panic("it isn't open")
 
   for index in 0..site.vehicles.size {
@@ -581,10 +635,30 @@ test "with fixed axles, the formula is posted if it's safe, and otherwise the mo
     expect posted_weight == formula or site.excess(index, hay + 1.0, impact, sides) > 0.0
 
     // It's safe from its least weight up, or from empty if it has none.
-    least_hay = (least_weight else fixed) - fixed
-    expect site.excess(index, least_hay, impact, sides) <= crowd_rounding
-    if least_weight is some(least) {
-      expect least <= posted_weight and site.excess(index, least_hay - 1.0, impact, sides) > 0.0
-    }
+    expect site.excess(index, (least_weight else fixed) - fixed, impact, sides) <= crowd_rounding
+  }
+}
+
+// With so little to spare, many of these need their load.
+test "a rig with 9 pounds to spare is safe from its least weight, and not below it" (
+  seed: u64,
+  unit: Unit,
+  origin: Origin,
+) {
+  drawn = draw_site(seed, unit, origin)
+  site = Site { ..drawn, vehicles: drawn.vehicles.first_items(1) }.with_fixed_axles(seed)
+  Inspection { sides, extra_forces, impacts, .. } = site.inspect(seed, :crowd)
+  enough =
+    site.just_enough(sides, impacts).map(side => Side { ..side, capacity: side.capacity + 9.0 })
+  :open([verdict]) = site.judge(enough, extra_forces, impacts) else return
+  Governing { posted_weight, least_weight, .. } = verdict.governing else return
+  (fixed, others) = site.weights_of(0)
+  expect verdict.may_cross and posted_weight >= (fixed + others).floor()
+
+  least_hay = (least_weight else fixed) - fixed
+  expect site.excess(0, least_hay, impacts[0], enough) <= rounding
+  if least_weight is some(least) {
+    expect least <= posted_weight and site.excess(0, least_hay - 1.0, impacts[0], enough) > 0.0
+    expect site.excess(0, 0.0, impacts[0], enough) > 0.0
   }
 }
