@@ -20,7 +20,7 @@
    position or direction, with impact and any crowd, apart from rounding. Fixed axles keep their
    weight, and the others are scaled to make up the rest, in their present shares.
 10. A factor isn't needlessly low. Scaled by it, the vehicle's reported arrangement brings the
-    governing timber to its capacity.
+    governing timber to its capacity, apart from rounding.
 11. No vehicle is cleared while any timber has a missing answer.
 12. Marking an axle as fixed changes nothing but that vehicle's posted weight and least weight.
 13. A vehicle with no fixed axle is posted at its factor times its whole weight, rounded down.
@@ -28,6 +28,9 @@
     vehicles. So nothing that a caller fills in gains a field, and no call gains a parameter.
 15. A rig that's posted above 0 overloads no timber at any weight from its least weight, or from empty
     if it has none, up to its posted weight, apart from rounding.
+16. No overload beyond README.md's allowance for rounding is ever cleared. That allowance is at most a
+    billionth of the largest force that permanent weight, the crowd and the vehicle put in the timber.
+17. A vehicle may cross exactly when its factor is at least 1, or nothing limits it.
 
 ## Other rules
 - Weights have to be finite and not negative. Beams' positions and axles' offsets have to rise
@@ -56,8 +59,8 @@
 - With an answer or a weight over 1e100, a timber gets `overflow`, and no rating, if a force or a step
   in working it out is too large for a double, even where the whole force would fit.
 - `judge` gives the first of these that applies: no verdict for a missing answer, no verdict for an
-  overflow, closed under its own weight, closed under the crowd, and a verdict for each vehicle. A
-  force that's exactly at capacity is allowed.
+  overflow, closed under its own weight, closed under the crowd, and a verdict for each vehicle. Both
+  kinds of closing use the same allowance for rounding, which counts the crowd.
 - For `judge`, a timber's forces include its extra force and each vehicle's impact, and it's an
   overflow if their sum is too large for a double. A reserve that's too large for one is no overflow,
   and still gives its true factor.
@@ -69,6 +72,8 @@
   rounded down, unless rule 9 needs less. It's 0 if no whole weight up to that is safe. If the force
   from just the fixed axles, or from just the others, is too large for a double, a vehicle that may
   cross has its own weight as both its least and its posted weight, and any other is posted at 0.
+- If rounding in the factor would leave a rig 1 short of the only whole weight that's safe, it's posted
+  at that weight, and not at 0.
 - A posted weight that's too large for a double is rounded down to the largest one.
 - Rounding can leave a posted weight that's whole on paper 1 lower. A lone axle of 5,500 on a post with
   a reserve of 15,000 is posted at 14,999.

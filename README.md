@@ -102,7 +102,7 @@ out/compare
 ## Verdicts
 `judge` takes vehicles and patches as `rate` does, and doesn't ask the model again. It also takes:
 - For each timber, a **capacity** in tension and one in compression. Both are sizes, and may be 0. A
-  force that's exactly at capacity is allowed.
+  force that's exactly at capacity is allowed, give or take the allowance for rounding below.
 - For each timber, an **extra force**, with tension positive, which adds to its permanent force.
 - For each vehicle, an **impact** allowance. 0.25 makes that vehicle's force a quarter greater, and
   never applies to permanent force or the crowd.
@@ -128,7 +128,21 @@ next. A vehicle that nothing limits may cross, and has no `governing`.
   shorter one may need less.
 - **Give a small capacity, such as 1 pound, instead of 0 where a timber carries next to nothing.** Your
   model's noise counts like any force, so against a capacity of 0, an answer of 1e-17 that should be 0
-  can close the bridge or give a factor of 0.
+  can close the bridge or give a factor of 0. The allowance is only for the library's own rounding.
+
+## The allowance for rounding
+**A force that exceeds a capacity by no more than the timber's allowance counts as exactly at capacity.**
+The allowance is 1e-11 times the sum of two forces in that timber, each the largest in either sense: the
+one from permanent force and the crowd, and the one from the vehicle being judged, with impact. For 20,000
+pounds, that's 0.0000002 of a pound. It's never more than 3e-11 of the largest force that they put in the
+timber together, and the capacity plays no part. No greater overload is forgiven.
+
+- Closing the bridge counts no vehicle.
+- A vehicle that's forgiven gets a factor of exactly 1 from that timber, so it still may cross just when
+  its factor is at least 1. If the reserve is within the allowance, and the vehicle's force that way is
+  within its own part of it, then both count as 0 and set no limit.
+- Posted and least weights with fixed axles get the allowance too. There, a vehicle that may not cross
+  counts as scaled down by its factor.
 
 ## Fixed axles
 A tractor or a team of horses weighs the same however much hay is on the wagon. To mark the axles that keep
@@ -197,22 +211,29 @@ For `judge_rigs`, and so for `judge`, which just calls it with no fixed axles:
   names the first such timber, and that timber's first such beam. It never gives `overflow` if no answer,
   weight or extra force is over 1e100 in size, and no impact is over 1e50.
 - **Closing.** If it gives neither of those, the bridge is closed exactly when permanent force, or else
-  that and the worst crowd, exceeds a capacity. Just those timbers and senses are listed, each with its
-  force, and with where the crowd stands if that's the cause.
+  that and the worst crowd, exceeds a capacity by more than the allowance. Just those timbers and senses
+  are listed, each with its force, and with where the crowd stands if that's the cause.
 - **Factors.** No tried position gives a timber a lower factor than the one reported for it, and a
   vehicle's factor is the least of the timbers'. It's exactly the governing timber's reserve divided by
-  the force from the reported axles, with impact. The reported crowd is that timber's worst.
+  the force from the reported axles, with impact, unless the allowance raises it to 0 or to 1. The
+  reported crowd is that timber's worst.
 - **Crossing.** A vehicle may cross exactly when its factor is at least 1, or no timber sets a limit.
-- **Scaling.** Multiplied by its factor, a force just uses up the reserve, and multiplied by less, it
-  stays within it. That's give or take 1e-14 of the reserve and 1e-30, for reserves up to 1e15 and forces
-  from 1e-30 to 1e15.
+  A force has such a factor exactly when it exceeds the reserve by no more than the allowance, for
+  reserves and allowances up to 1e15, and forces from 1e-30 to 1e15.
+- **Scaling.** Multiplied by a factor that wasn't raised, a force just uses up the reserve, and multiplied
+  by less, it stays within it. That's give or take 1e-14 of the reserve and 1e-30, within the same limits.
 - **Posted weights.** A posted weight is finite. With no fixed axle, it's the factor times the vehicle's
   weight, rounded down.
-- **Fixed axles.** A posted weight is never more than their weight plus the factor times the other axles'
-  weight. It's that sum, rounded down, if the rig overloads nothing both at that sum and with no load.
+- **Fixed axles.** Just the axles that you name are fixed. A posted weight is never more than their weight
+  plus the factor times the other axles' weight, though with a least weight, that factor may be 1e-11 of
+  itself greater. It's that sum, rounded down, and there's no least weight, if the rig overloads nothing
+  beyond the allowance both at that sum and with no load.
 - **Safety with fixed axles.** Unless the posted weight is 0, each timber can bear the rig in every tried
-  position, at some weight that rounds down to the posted one. That is, it stays within its reserve, or
-  is strained no more than by the rig as you gave it, if that may cross.
+  position, with every load in a range. The range begins at no load, or at a weight that rounds up to the
+  least weight if there is one, and ends at a weight that rounds down to the posted one. That is, the
+  timber stays within its reserve and the allowance, or is strained no more than by the rig as you gave
+  it, if that may cross.
+- **Least weights.** Only a vehicle with a fixed axle has one, and it's never above the posted weight.
 
 The proofs about factors and posted weights leave out a reserve, a force or a weight that overflows a
 double.
@@ -222,11 +243,16 @@ double.
 - That the crowd's pieces add up to the area under the line, and so that no other crowd is worse. The
   proof takes the areas of a triangle and a trapezoid as given.
 - That a vehicle whose axles are scaled to its posted weight overloads nothing. The proofs scale its
-  force, and not each axle. With fixed axles they also stop short of the rounding down, which can take
-  off load that relieves a timber.
+  force, and not each axle. The same goes for a rig between its least and posted weights.
 - That a rig with fixed axles is posted no lower than it needs, if it overloads a timber with no load or
   at the sum above. The proofs would let such a rig get 0, and the sample's hay wagon is one.
-- That marking an axle changes nothing but that vehicle's posted weight.
+- That a least weight is no higher than it needs to be, and is only given to a rig that needs one.
+- That marking an axle changes nothing but that vehicle's posted and least weights.
+- That the allowance is enough, so that a force which is exactly at capacity on paper is allowed. It can
+  fall short if the terms of a force cancel to about a ten-thousandth of their size, and the timber
+  carries nothing larger.
+- That a caller which marks no axle needs no change. hosts/c/older.c fills in each struct as a flat run
+  of numbers, and a field at a time in used memory.
 - For a timber that doesn't govern, that its factor is no lower than it needs, and names the right sense.
 - The forces in a governing `extreme`, and the order of overloads.
 - Which fault a refusal names, which arrangement or sense is reported in a tie, and that a vehicle is left
@@ -237,7 +263,8 @@ double.
   double, which timber `judge` then names, and its verdicts where a reserve or a weight overflows.
 
 tests/judge.tests has verdicts that were worked by hand.
-tests/model.tests compares the library with a slow model that creeps across small bridges.
+tests/model.tests compares the library with a slow model that creeps across small bridges, many of them
+exactly at capacity.
 tests/real_size.tests draws bridges with up to 24 timbers, 25 beams, 8 vehicles and 8 patches, in inches
 or millimeters, with the origin at an end, at midspan or two billion units away. hosts/c/test.c puts each
 reported arrangement back on a truss and solves it. It also rates and judges 1,000 timbers on 200 beams

@@ -26,15 +26,67 @@ pub data Demand {
 
 pub data Timber { line: Line, tension: Demand, compression: Demand }
 
+// The share of a timber's largest forces that's put down to rounding. A capacity is no guide to
+// that, since it may be 0 or 1e30.
+pub const tolerance = 1e-11
+
+// How far a timber's force may exceed a capacity, and still count as exactly at it. One part is for
+// permanent force and the crowd, and the other is for a vehicle.
+pub data Allowance { standing: F64, vehicle: F64 }
+
+// The whole allowance, with the vehicle's weight multiplied by `scale`.
+pub fn Allowance.total(self, scale: F64 = 1.0) -> F64 {
+  claim if @is_bounded() and 0.0 <= scale <= 1.0 { result.is_finite() }
+
+  proof if @is_bounded() and 0.0 <= scale <= 1.0 {
+    bounds.of_product(scale, 1.0, @vehicle, 1e298)
+    bounds.of_sum(@standing, 1e298, scale * @vehicle, 1e298)
+  }
+
+  @standing + scale * @vehicle
+}
+
+spec fn Allowance.is_bounded(self) -> Bool { @standing.abs() <= 1e298 and @vehicle.abs() <= 1e298 }
+
+pub fn Timber.standing_allowance(self) -> F64 {
+  rounding_in(@tension.standing.force, @compression.standing.force)
+}
+
+pub fn Timber.allowance(self, vehicle: Size) -> Allowance {
+  require vehicle < @tension.passes.size and vehicle < @compression.passes.size
+
+  Allowance {
+    standing: @standing_allowance(),
+    vehicle: rounding_in(@tension.passes[vehicle].force, @compression.passes[vehicle].force),
+  }
+}
+
+fn rounding_in(highest: F64, lowest: F64) -> F64 {
+  claim if highest.is_finite() and lowest.is_finite() { result.abs() <= 1e298 }
+
+  largest = max(highest.abs(), lowest.abs())
+  proof if largest.is_finite() {
+    bounds.of_product(tolerance, tolerance, largest, F64.max_value())
+  }
+
+  tolerance * largest
+}
+
 // A factor is a timber's reserve, after permanent force and the worst crowd, divided by the
-// vehicle's worst force with impact.
+// vehicle's worst force with impact. It's at least 1 if that force is within rounding of the
+// reserve.
 pub data Limit { factor: F64, sense: Sense }
 
 pub spec fn Timber.has_passes(self, count: Int) -> Bool {
   @tension.passes.size == count and @compression.passes.size == count
 }
 
-pub spec fn Demand.is_finite(self) -> Bool { @capacity.is_finite() and @standing.force.is_finite() }
+pub spec fn Demand.is_finite(self) -> Bool {
+  @capacity.is_finite()
+    and @standing.force.is_finite()
+    and every pass in @passes { pass.force.is_finite() }
+}
+
 pub spec fn Timber.is_finite(self) -> Bool { @tension.is_finite() and @compression.is_finite() }
 
 pub fn Timber.demand(self, sense: Sense) -> read Demand {
@@ -42,15 +94,19 @@ pub fn Timber.demand(self, sense: Sense) -> read Demand {
 }
 
 // Returns none if the vehicle adds no force in this sense, or if the factor is too large to hold.
-pub fn Demand.limit(self, vehicle: Size) -> Limit? {
+pub fn Demand.limit(self, vehicle: Size, allowance: Allowance) -> Limit? {
   require vehicle < @passes.size
 
   (used, force) = (@sense.measure(@standing.force), @sense.measure(@passes[vehicle].force))
   if force <= 0.0 { return none }
 
-  // A reserve can overflow where its factor doesn't, and the timber still sets a limit then.
+  // Axles that cancel on paper can leave a trace, which means nothing against a reserve of 0.
   reserve = @capacity - used
-  factor = if reserve.is_finite() { reserve / force } else { @capacity / force - used / force }
+  if force <= allowance.vehicle and reserve <= allowance.total() { return none }
+
+  // A reserve can overflow where its factor doesn't, and the timber still sets a limit then.
+  share = if reserve.is_finite() { reserve / force } else { @capacity / force - used / force }
+  factor = max(share, if force - reserve <= allowance.total() { 1.0 } else { 0.0 })
   if factor.is_finite() { Limit { factor, sense: @sense } } else { none }
 }
 
@@ -91,6 +147,20 @@ pub spec fn Pass.is_worst(
     } else {
       @force == 0.0
     }
+}
+
+// Whether `size` is that of the vehicle's largest force, either way.
+pub spec fn is_largest(size: F64, line: Line, vehicle: Vehicle, impact: F64) -> Bool {
+  is_reached = size == 0.0 or any placed: Placement {
+    crossing.is_layout_of(placed.axles, vehicle, placed.heading, line)
+      and force_from(placed.axles, vehicle, impact, line).abs() == size
+  }
+
+  is_reached and every spots: List<Spot> {
+    if crossing.is_layout_at_beam(spots, vehicle, line) {
+      force_from(spots, vehicle, impact, line).abs() <= size
+    }
+  }
 }
 
 // Whether the standing force is the permanent force and the worst crowd's, and nothing else.

@@ -67,43 +67,44 @@ pub data Scales { least: F64, most: F64 }
 const any_scale = Scales { least: 0.0, most: F64.infinity() }
 const no_scale = Scales { least: F64.infinity(), most: 0.0 }
 
+pub fn Scales.up_to(self, limit: F64) -> Scales { Scales { ..self, most: min(@most, limit) } }
+
 fn Scales.narrow(edit self, other: Scales) {
   @least = max(@least, other.least)
   @most = min(@most, other.most)
 }
 
-// Returns the scales that overload no timber, up to the whole vehicle's factor.
-pub fn Rig.safe_scales(self, timbers: [Timber], factor: F64) -> Scales {
-  proved require @is_aligned() and factor.is_finite()
+// Returns the scales that overload no timber by more than its allowance for rounding.
+pub fn Rig.safe_scales(self, timbers: [Timber], allowances: [F64], factor: F64) -> Scales {
+  proved require @is_aligned() and factor.is_finite() and allowances.size == timbers.size
   proved require every timber in timbers { timber.is_finite() }
-  claim result.most <= factor and result.least >= 0.0
-  claim if timbers.all(timber => @fits_timber(timber, factor)) {
-    result.least == 0.0 and result.most == factor
-  }
-
-  claim every timber in timbers {
+  proved require every allowance in allowances { allowance.is_finite() }
+  claim result.least >= 0.0 and not result.most.is_nan()
+  claim if @fits_all(timbers, allowances, factor) { result.least == 0.0 and result.most >= factor }
+  claim every index, timber in timbers {
     every sense: Sense {
       every spots: List<Spot> {
         if result.least <= result.most and crossing.is_layout_at_beam(spots, @fixed, timber.line) {
-          @strain_in(timber.demand(sense), spots, timber.line).allows_all(result, factor)
+          @strain_in(timber.demand(sense), allowances[index], spots, timber.line)
+            .allows_all(result, factor)
         }
       }
     }
   }
 
-  var safe = Scales { least: 0.0, most: factor }
+  var safe = any_scale
   for index, timber in timbers {
-    invariant safe.most <= factor and safe.least >= 0.0
-    invariant if timbers.all(each => @fits_timber(each, factor)) {
-      safe.least == 0.0 and safe.most == factor
+    invariant safe.least >= 0.0 and not safe.most.is_nan()
+    invariant if @fits_all(timbers, allowances, factor) {
+      safe.least == 0.0 and safe.most >= factor
     }
 
-    invariant every done in timbers[..index] {
-      safe.suit_everywhere(self, done.line, done.tension)
-        and safe.suit_everywhere(self, done.line, done.compression)
+    invariant every i, done in timbers[..index] {
+      safe.suit_everywhere(self, done.line, done.tension, allowances[i])
+        and safe.suit_everywhere(self, done.line, done.compression, allowances[i])
     }
 
-    safe.narrow(@scales_for(timber))
+    safe.narrow(@scales_for(timber, allowances[index]))
   }
 
   // A vehicle that may cross is safe as it is, whatever rounding does to its two parts.
@@ -112,13 +113,13 @@ pub fn Rig.safe_scales(self, timbers: [Timber], factor: F64) -> Scales {
 }
 
 // Under any load, the worst place is one of the stops, though not always the same one.
-fn Rig.scales_for(self, timber: Timber) -> Scales {
-  proved require @is_aligned() and timber.is_finite()
+fn Rig.scales_for(self, timber: Timber, allowance: F64) -> Scales {
+  proved require @is_aligned() and timber.is_finite() and allowance.is_finite()
   claim result.least >= 0.0 and not result.most.is_nan()
-  claim result.suit_everywhere(self, timber.line, timber.tension)
-  claim result.suit_everywhere(self, timber.line, timber.compression)
+  claim result.suit_everywhere(self, timber.line, timber.tension, allowance)
+  claim result.suit_everywhere(self, timber.line, timber.compression, allowance)
   claim every factor: F64 {
-    if factor.is_finite() and @fits_timber(timber, factor) {
+    if factor.is_finite() and @fits_timber(timber, allowance, factor) {
       result.least == 0.0 and result.most >= factor
     }
   }
@@ -128,43 +129,43 @@ fn Rig.scales_for(self, timber: Timber) -> Scales {
   for index, stop in stops {
     invariant safe.least >= 0.0 and not safe.most.is_nan()
     invariant every factor: F64 {
-      if factor.is_finite() and @fits_timber(timber, factor) {
+      if factor.is_finite() and @fits_timber(timber, allowance, factor) {
         safe.least == 0.0 and safe.most >= factor
       }
     }
 
     invariant every done in stops[..index] {
       spots = crossing.spots(timber.line, @fixed, done)
-      safe.suit(@strain_in(timber.tension, spots, timber.line))
-        and safe.suit(@strain_in(timber.compression, spots, timber.line))
+      safe.suit(@strain_in(timber.tension, allowance, spots, timber.line))
+        and safe.suit(@strain_in(timber.compression, allowance, spots, timber.line))
     }
 
-    safe.narrow(@scales_at(timber, stop))
+    safe.narrow(@scales_at(timber, allowance, stop))
   }
 
   safe
 }
 
-fn Rig.scales_at(self, timber: Timber, stop: Stop) -> Scales {
-  proved require @is_aligned() and timber.is_finite()
+fn Rig.scales_at(self, timber: Timber, allowance: F64, stop: Stop) -> Scales {
+  proved require @is_aligned() and timber.is_finite() and allowance.is_finite()
   spec placed = crossing.spots(timber.line, @fixed, stop)
-  spec tension = @strain_in(timber.tension, placed, timber.line)
-  spec compression = @strain_in(timber.compression, placed, timber.line)
+  spec tension = @strain_in(timber.tension, allowance, placed, timber.line)
+  spec compression = @strain_in(timber.compression, allowance, placed, timber.line)
   claim result.least >= 0.0 and not result.most.is_nan()
   claim result.suit(tension) and result.suit(compression)
   claim every factor: F64 {
-    if factor.is_finite() and @fits_timber(timber, factor) {
+    if factor.is_finite() and @fits_timber(timber, allowance, factor) {
       result.least == 0.0 and result.most >= factor
     }
   }
 
   fixed = force(timber.line, @fixed, stop, @impact)
   load = force(timber.line, @load, stop, @impact)
-  prove identical(tension, strain_of(timber.tension, fixed, load))
-  prove identical(compression, strain_of(timber.compression, fixed, load))
+  prove identical(tension, strain_of(timber.tension, allowance, fixed, load))
+  prove identical(compression, strain_of(timber.compression, allowance, fixed, load))
 
-  var safe = scales_within(timber.tension, fixed, load)
-  safe.narrow(scales_within(timber.compression, fixed, load))
+  var safe = scales_within(timber.tension, allowance, fixed, load)
+  safe.narrow(scales_within(timber.compression, allowance, fixed, load))
   safe
 }
 
@@ -174,12 +175,13 @@ fn force(line: Line, part: Vehicle, stop: Stop, impact: F64) -> F64 {
 }
 
 // Returns the scales at which the load stays within what the fixed axles leave of the reserve.
-fn scales_within(found: Demand, fixed_force: F64, load_force: F64) -> Scales {
-  proved require found.is_finite()
+fn scales_within(found: Demand, allowance: F64, fixed_force: F64, load_force: F64) -> Scales {
+  proved require found.is_finite() and allowance.is_finite()
   claim result.least >= 0.0 and not result.most.is_nan()
-  claim result.suit(strain_of(found, fixed_force, load_force))
+  claim result.suit(strain_of(found, allowance, fixed_force, load_force))
   claim every factor: F64 {
-    if factor.is_finite() and strain_of(found, fixed_force, load_force).is_within(factor) {
+    if factor.is_finite()
+        and strain_of(found, allowance, fixed_force, load_force).is_within(factor) {
       result.least == 0.0 and result.most >= factor
     }
   }
@@ -190,7 +192,7 @@ fn scales_within(found: Demand, fixed_force: F64, load_force: F64) -> Scales {
   Demand { sense, capacity, standing, .. } = found
   used = sense.measure(standing.force)
   (fixed, load) = (sense.measure(fixed_force), sense.measure(load_force))
-  room = capacity - used - fixed
+  room = capacity - used + allowance - fixed
   if room < 0.0 {
     return if load < 0.0 { Scales { ..any_scale, least: room / load } } else { no_scale }
   }

@@ -4,8 +4,8 @@ part proofs/verdict
 
 import ./crossing { Spot, Vehicle }
 import ./crowd { Patch, Stretch }
-import ./demand { Demand, Limit, Timber }
-import ./envelope { Extreme }
+import ./demand { Allowance, Capacity, Demand, Limit, Timber, tolerance }
+import ./envelope { Extreme, Loads }
 import ./influence { Line, Sense }
 import ./rig { Rig, Scales }
 
@@ -77,15 +77,14 @@ pub fn decide(timbers: [Timber], vehicles: [Vehicle], impacts: [F64], rigs: [Rig
 
   claim result is not (:unanswered(_) | :overflow(_)) and result.has_cause(timbers.size)
   claim every side: Side {
-    if 0 <= side.timber < timbers.size
-        and side.gives(timbers[side.timber].demand(side.sense), vehicles, impacts) {
+    if 0 <= side.timber < timbers.size and side.gives(timbers[side.timber], vehicles, impacts) {
       result.closes_rightly_for(side) and result.limits_rightly_for(side, vehicles, impacts)
     }
   }
 
   claim every side: Side {
-    if 0 <= side.timber < timbers.size and side.is_of(timbers[side.timber]) {
-      result.posts_safely_for(side, rigs)
+    if 0 <= side.timber < timbers.size and side.gives(timbers[side.timber], vehicles, impacts) {
+      result.posts_safely_for(side, vehicles, impacts, rigs)
     }
   }
 
@@ -93,7 +92,7 @@ pub fn decide(timbers: [Timber], vehicles: [Vehicle], impacts: [F64], rigs: [Rig
     verdicts.size == vehicles.size and every index, each in verdicts {
       each.follows_from_limits(timbers.size)
         and each.posts_rightly(vehicles[index], rigs[index])
-        and each.posts_fully(rigs[index], timbers)
+        and each.posts_fully(index, rigs[index], timbers)
     }
   }
 
@@ -113,38 +112,38 @@ type Loading = own_weight | with_crowd
 fn overloads(timbers: [Timber], loading: Loading) -> List<Overload> {
   claim every each in result {
     each.timber < timbers.size
-      and (identical(overload(timbers[each.timber].tension, each.timber, loading), each)
-        or identical(overload(timbers[each.timber].compression, each.timber, loading), each))
+      and (identical(overload(timbers[each.timber], :tension, each.timber, loading), each)
+        or identical(overload(timbers[each.timber], :compression, each.timber, loading), each))
   }
 
   claim every index, timber in timbers {
-    if overload(timber.tension, index, loading) is some(excess) {
+    if overload(timber, :tension, index, loading) is some(excess) {
       any each in result { identical(each, excess) }
     }
   }
 
   claim every index, timber in timbers {
-    if overload(timber.compression, index, loading) is some(excess) {
+    if overload(timber, :compression, index, loading) is some(excess) {
       any each in result { identical(each, excess) }
     }
   }
 
   var found = List<Overload>()
   for index, timber in timbers {
-    if overload(timber.tension, index, loading) is some(excess) { found.push(excess) }
-    if overload(timber.compression, index, loading) is some(excess) { found.push(excess) }
+    if overload(timber, :tension, index, loading) is some(excess) { found.push(excess) }
+    if overload(timber, :compression, index, loading) is some(excess) { found.push(excess) }
   }
 
   found
 }
 
-fn overload(demand: Demand, timber: Size, loading: Loading) -> Overload? {
-  Demand { sense, capacity, standing, .. } = demand
+fn overload(timber: Timber, sense: Sense, index: Size, loading: Loading) -> Overload? {
+  Demand { capacity, standing, .. } = timber.demand(sense)
   force = if loading is :own_weight { standing.from_permanent } else { standing.force }
-  if sense.measure(force) <= capacity { return none }
+  if sense.measure(force) - capacity <= timber.standing_allowance() { return none }
 
   stretches = if loading is :own_weight { [] } else { standing.stretches }
-  Overload { timber, sense, force, stretches }
+  Overload { timber: index, sense, force, stretches }
 }
 
 fn verdict_on(
@@ -165,35 +164,53 @@ fn verdict_on(
   }
 
   claim result.follows_from_limits(timbers.size) and result.posts_rightly(vehicle, as_rig)
-  claim result.posts_fully(as_rig, timbers)
+  claim result.posts_fully(index, as_rig, timbers)
   claim every side: Side {
     if 0 <= side.timber < timbers.size
-        and side.is_passed_by(timbers[side.timber].demand(side.sense), vehicle, index, impact) {
-      result.is_right_for(side, vehicle, index, impact)
+        and side.is_passed_by(timbers[side.timber], vehicle, index, impact) {
+      result.is_right_for(side, vehicle, index, impact, timbers[side.timber].allowance(index))
     }
   }
 
   claim every side: Side {
     if 0 <= side.timber < timbers.size and side.is_of(timbers[side.timber]) {
-      result.posts_safely_for(side, as_rig)
+      result.posts_safely_for(side, as_rig, timbers[side.timber].allowance(index))
     }
   }
 
   limits = timbers.map(timber => limit_of(timber, index))
   prove every side: Side {
     if 0 <= side.timber < timbers.size
-        and side.is_passed_by(timbers[side.timber].demand(side.sense), vehicle, index, impact)
+        and side.is_passed_by(timbers[side.timber], vehicle, index, impact)
         and side.reserve().is_finite() {
-      side.allows(limits[side.timber], vehicle, impact)
+      side.allows(limits[side.timber], vehicle, impact, timbers[side.timber].allowance(index))
     }
   } by {
-    limit_is_allowed(side, timbers[side.timber].demand(side.sense), vehicle, index, impact)
+    limit_is_allowed(side, timbers[side.timber], vehicle, index, impact)
   }
 
   (timber, Limit { factor, sense }) = least(limits)
     else return Verdict { may_cross: true, governing: none, timbers: limits }
 
-  Posting { posted_weight, least_weight } = posting(vehicle, as_rig, factor, timbers)
+  prove every side: Side {
+    if side.timber == timber
+        and side.sense == sense
+        and side.is_passed_by(timbers[timber], vehicle, index, impact)
+        and side.reserve().is_finite() {
+      timbers[timber].demand(sense).passes[index].placement is some(placed)
+        and identical(
+          factor,
+          side.factor_for(
+            side.size_at(placed.axles, vehicle, impact),
+            timbers[timber].allowance(index),
+          ),
+        )
+    }
+  } by {
+    limit_is_true(side, timbers[timber], vehicle, index, impact)
+  }
+
+  Posting { posted_weight, least_weight } = posting(vehicle, index, as_rig, factor, timbers)
   governing = Governing {
     timber,
     sense,
@@ -209,13 +226,15 @@ fn verdict_on(
 // Returns the lesser of a timber's two factors, with a tie going to tension.
 fn limit_of(timber: Timber, vehicle: Size) -> Limit? {
   proved require vehicle < timber.tension.passes.size and vehicle < timber.compression.passes.size
-  spec tension = timber.tension.limit(vehicle)
-  spec compression = timber.compression.limit(vehicle)
+  spec tension = timber.tension.limit(vehicle, timber.allowance(vehicle))
+  spec compression = timber.compression.limit(vehicle, timber.allowance(vehicle))
   claim identical(result, tension) or identical(result, compression)
   claim if tension is some(limit) { result is some(lesser) and lesser.factor <= limit.factor }
   claim if compression is some(limit) { result is some(lesser) and lesser.factor <= limit.factor }
 
-  (_, lesser) = try least([timber.tension.limit(vehicle), timber.compression.limit(vehicle)])
+  allowance = timber.allowance(vehicle)
+  limits = [timber.tension.limit(vehicle, allowance), timber.compression.limit(vehicle, allowance)]
+  (_, lesser) = try least(limits)
   lesser
 }
 
@@ -243,10 +262,14 @@ fn least(limits: [Limit?]) -> (Size, Limit)? {
 
 data Posting { posted_weight: F64, least_weight: F64? = none }
 
-fn posting(vehicle: Vehicle, as_rig: Rig?, factor: F64, timbers: [Timber]) -> Posting {
+fn posting(vehicle: Vehicle, index: Size, as_rig: Rig?, factor: F64, timbers: [Timber]) -> Posting {
   proved require if as_rig is some(parts) { parts.is_aligned() }
-  proved require factor.is_finite()
+  proved require factor.is_finite() and factor >= 0.0
   proved require every timber in timbers { timber.is_finite() }
+  proved require every timber in timbers {
+    index < timber.tension.passes.size and index < timber.compression.passes.size
+  }
+
   spec whole = weight_of(vehicle, vehicle.axles.size)
   claim result.posted_weight.is_finite()
   claim if result.least_weight is some(least) {
@@ -261,20 +284,24 @@ fn posting(vehicle: Vehicle, as_rig: Rig?, factor: F64, timbers: [Timber]) -> Po
     if as_rig is some(parts)
         and 0 <= side.timber < timbers.size
         and side.is_of(timbers[side.timber]) {
-      side.allows_posting(result, factor, parts)
+      side.allows_posting(result, factor, parts, timbers[side.timber].allowance(index))
     }
   }
 
-  claim if as_rig is some(parts)
-      and factor >= 0.0
-      and timbers.all(timber => parts.fits_timber(timber, factor)) {
+  claim if as_rig is some(parts) and fits_timbers(parts, index, timbers, factor) {
     is_weight_of(result.posted_weight, parts, factor) and result.least_weight is none
   }
 
   parts = as_rig else return Posting { posted_weight: round_down(scaled_weight(vehicle, factor)) }
 
-  // If no weight is safe, a missing one would read as no limit.
-  whole_weights(parts, parts.safe_scales(timbers, factor)) else Posting { posted_weight: 0.0 }
+  // A load that's far too heavy mustn't earn the posted one a larger allowance.
+  allowances = timbers.map(timber => timber.allowance(index).total(min(factor, 1.0)))
+  safe = parts.safe_scales(timbers, allowances, factor)
+  if whole_weights(parts, safe.up_to(factor)) is some(found) { return found }
+
+  // The one safe weight may be the formula's on paper, which rounding in the factor just misses. If
+  // there's none, a missing weight would read as no limit.
+  whole_weights(parts, safe.up_to(factor + factor * tolerance)) else Posting { posted_weight: 0.0 }
 }
 
 // Returns the whole weights that a rig can have with its load in `scales`, if there are any.

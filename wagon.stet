@@ -206,7 +206,8 @@ export fn Bridge.rate(self, vehicles: [Vehicle], patches: [Patch]) -> List<Ratin
 }
 
 // Says whether the bridge is open, and if so, which vehicles may cross and what weight to post. A
-// force that's exactly at capacity is allowed.
+// force that's exactly at capacity is allowed, and so is one that exceeds it by up to 1e-11 of the
+// timber's largest forces, which is put down to rounding.
 //
 // `capacities` and `extra_forces` have an item for each timber. An extra force is permanent, with
 // tension positive, and adds to the force from the beams' weights. It's for weight that doesn't act
@@ -304,7 +305,7 @@ export fn Bridge.judge_rigs(
     every timber, capacity in capacities {
       every sense: Sense {
         side = @side(timber, sense, capacity, extra_forces[timber], patches)
-        result.posts_safely_for(side, rigs_of(vehicles, impacts, fixed_axles))
+        result.posts_safely_for(side, vehicles, impacts, rigs_of(vehicles, impacts, fixed_axles))
       }
     }
   }
@@ -318,7 +319,7 @@ export fn Bridge.judge_rigs(
         has_room = every timber, capacity in capacities {
           every sense: Sense {
             side = @side(timber, sense, capacity, extra_forces[timber], patches)
-            side.has_room_for(parts, found.factor)
+            side.has_room_for(vehicles[index], parts, found.factor)
           }
         }
 
@@ -347,15 +348,9 @@ export fn Bridge.judge_rigs(
   for timber, capacity in capacities {
     invariant timbers.size == timber
     invariant every done in 0..timber {
-      every sense: Sense {
-        @side(done, sense, capacities[done], extra_forces[done], patches)
-          .gives(timbers[done].demand(sense), vehicles, impacts)
-      }
-    }
-
-    invariant every done in 0..timber {
       timbers[done].is_finite() and every sense: Sense {
-        @side(done, sense, capacities[done], extra_forces[done], patches).is_of(timbers[done])
+        @side(done, sense, capacities[done], extra_forces[done], patches)
+          .gives(timbers[done], vehicles, impacts)
       }
     }
 
@@ -365,7 +360,25 @@ export fn Bridge.judge_rigs(
 
     loads = Loads { permanent: @permanent_force(timber) + extra_forces[timber], vehicles, patches }
     found = demand.find(@line_of(timber), loads, impacts, capacity) else return :overflow(timber)
+    prove found.is_finite()
+    prove every sense: Sense {
+      @side(timber, sense, capacity, extra_forces[timber], patches).gives(found, vehicles, impacts)
+    } by {
+      side = @side(timber, sense, capacity, extra_forces[timber], patches)
+      verdict.is_given(side, found, loads, impacts, capacity)
+    }
+
     timbers.push(found)
+  }
+
+  prove every timber, found in timbers {
+    tension = @side(timber, :tension, capacities[timber], extra_forces[timber], patches)
+    compression = @side(timber, :compression, capacities[timber], extra_forces[timber], patches)
+    verdict.is_room_a_fit(tension, compression, found, vehicles, impacts)
+  } by {
+    tension = @side(timber, :tension, capacities[timber], extra_forces[timber], patches)
+    compression = @side(timber, :compression, capacities[timber], extra_forces[timber], patches)
+    verdict.room_is_a_fit(tension, compression, found, vehicles, impacts)
   }
 
   verdict.decide(timbers, vehicles, impacts, rigs_of(vehicles, impacts, fixed_axles))

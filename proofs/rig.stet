@@ -25,7 +25,7 @@ pub spec fn Rig.is_aligned(self) -> Bool {
 
 // One timber in one sense, with a rig in one position.
 pub spec data Strain {
-  // What the fixed axles leave of the reserve.
+  // What the fixed axles leave of the reserve and the allowance for rounding.
   room: F64,
   // How much of that the load takes, as it was given.
   load: F64,
@@ -79,9 +79,15 @@ spec fn Strain.is_within(self, factor: F64) -> Bool {
   @room.is_finite() and @load.is_finite() and @room >= 0.0 and @bears(factor)
 }
 
-pub spec fn Rig.fits_timber(self, timber: Timber, factor: F64) -> Bool {
-  @fits(timber.line, timber.tension.sense, reserve_of(timber.tension), factor)
-    and @fits(timber.line, timber.compression.sense, reserve_of(timber.compression), factor)
+pub spec fn Rig.fits_timber(self, timber: Timber, allowance: F64, factor: F64) -> Bool {
+  Timber { line, tension, compression } = timber
+  @fits(line, tension.sense, reserve_of(tension) + allowance, factor)
+    and @fits(line, compression.sense, reserve_of(compression) + allowance, factor)
+}
+
+pub spec fn Rig.fits_all(self, timbers: [Timber], allowances: [F64], factor: F64) -> Bool {
+  allowances.size == timbers.size
+    and every index, timber in timbers { @fits_timber(timber, allowances[index], factor) }
 }
 
 pub spec fn reserve_of(found: Demand) -> F64 {
@@ -89,12 +95,15 @@ pub spec fn reserve_of(found: Demand) -> F64 {
   found.capacity - (if found.sense is :tension { force } else { -force })
 }
 
-spec fn Rig.strain_in(self, found: Demand, spots: [Spot], line: Line) -> Strain {
-  @strain_at(spots, line, found.sense, reserve_of(found))
+spec fn Rig.strain_in(self, found: Demand, allowance: F64, spots: [Spot], line: Line) -> Strain {
+  @strain_at(spots, line, found.sense, reserve_of(found) + allowance)
 }
 
-spec fn strain_of(found: Demand, fixed: F64, load: F64) -> Strain {
-  Strain { room: reserve_of(found) - found.sense.measure(fixed), load: found.sense.measure(load) }
+spec fn strain_of(found: Demand, allowance: F64, fixed: F64, load: F64) -> Strain {
+  Strain {
+    room: reserve_of(found) + allowance - found.sense.measure(fixed),
+    load: found.sense.measure(load),
+  }
 }
 
 // Whether every scale from the least to the most is borne.
@@ -103,10 +112,10 @@ spec fn Scales.suit(self, strain: Strain) -> Bool {
     or if strain.load > 0.0 { strain.bears(@most) } else { strain.bears(@least) }
 }
 
-spec fn Scales.suit_everywhere(self, rig: Rig, line: Line, found: Demand) -> Bool {
+spec fn Scales.suit_everywhere(self, rig: Rig, line: Line, found: Demand, allowance: F64) -> Bool {
   every spots: List<Spot> {
     if crossing.is_layout_at_beam(spots, rig.fixed, line) {
-      @suit(rig.strain_in(found, spots, line))
+      @suit(rig.strain_in(found, allowance, spots, line))
     }
   }
 }

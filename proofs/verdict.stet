@@ -16,32 +16,60 @@ spec fn Side.size_of(self, force: F64) -> F64 {
   if @sense is :tension { force } else { -force }
 }
 
-spec fn Side.bears(self, force: F64) -> Bool { @size_of(force) <= @capacity }
+// The force with no vehicle, and the crowd that's worst in `sense`.
+spec fn Side.with_crowd_for(self, sense: Sense) -> F64 {
+  @permanent + 0.0 + crowd.worst_force(@line, @patches, sense, @patches.size)
+}
 
-// The force with no vehicle, and the worst crowd.
-spec fn Side.with_crowd(self) -> F64 {
-  @permanent + 0.0 + crowd.worst_force(@line, @patches, @sense, @patches.size)
+spec fn Side.with_crowd(self) -> F64 { @with_crowd_for(@sense) }
+
+// README.md gives this number, so it isn't taken from the code.
+const stated_share = 1e-11
+
+// What's forgiven with no vehicle. It comes from the largest force either way.
+spec fn Side.standing_allowance(self) -> F64 {
+  stated_share * max(@with_crowd_for(:tension).abs(), @with_crowd_for(:compression).abs())
+}
+
+// Whether `allowance` is that, and the same share of the vehicle's largest force either way.
+spec fn Side.is_allowance(self, allowance: Allowance, vehicle: Vehicle, impact: F64) -> Bool {
+  identical(allowance.standing, @standing_allowance()) and any largest: F64 {
+    demand.is_largest(largest, @line, vehicle, impact)
+      and identical(allowance.vehicle, stated_share * largest)
+  }
+}
+
+spec fn Side.bears(self, force: F64) -> Bool {
+  @size_of(force) - @capacity <= @standing_allowance()
 }
 
 spec fn Side.is_worst_crowd(self, stretches: [Stretch]) -> Bool {
   crowd.is_worst_layout(stretches, @line, @patches, @sense)
 }
 
-// Whether a demand was worked out from this side's numbers.
-pub spec fn Side.gives(self, found: Demand, vehicles: [Vehicle], impacts: [F64]) -> Bool {
-  found.sense == @sense
+// Whether a timber's demands were worked out from this side's numbers.
+pub spec fn Side.gives(self, timber: Timber, vehicles: [Vehicle], impacts: [F64]) -> Bool {
+  found = timber.demand(@sense)
+  @is_of(timber)
     and identical(found.capacity, @capacity)
     and found.stands_truly(@line, @permanent, @patches)
     and found.passes_truly(@line, vehicles, impacts, vehicles.size)
+    and identical(timber.standing_allowance(), @standing_allowance())
+    and timber.has_passes(vehicles.size)
+    and every index, vehicle in vehicles {
+      @is_allowance(timber.allowance(index), vehicle, impacts[index])
+    }
 }
 
 // The same for one vehicle, on a bridge that's open.
-spec fn Side.is_passed_by(self, found: Demand, vehicle: Vehicle, index: Int, impact: F64) -> Bool {
+spec fn Side.is_passed_by(self, timber: Timber, vehicle: Vehicle, index: Int, impact: F64) -> Bool {
+  found = timber.demand(@sense)
   found.sense == @sense
     and identical(found.capacity, @capacity)
     and found.stands_truly(@line, @permanent, @patches)
+    and identical(timber.standing_allowance(), @standing_allowance())
     and @bears(@with_crowd())
-    and 0 <= index < found.passes.size
+    and 0 <= index < min(timber.tension.passes.size, timber.compression.passes.size)
     and found.passes[index].is_worst(@sense, @line, vehicle, index, impact)
 }
 
@@ -80,18 +108,31 @@ pub spec fn Judgment.has_cause(self, timber_count: Int) -> Bool {
 
 spec fn Side.reserve(self) -> F64 { @capacity - @size_of(@with_crowd()) }
 
-// The reserve divided by the size of the vehicle's force with its axles at `spots`. It's infinite
-// if the vehicle adds no force this way.
-spec fn Side.factor_at(self, spots: [Spot], vehicle: Vehicle, impact: F64) -> F64 {
-  size = @size_of(demand.force_from(spots, vehicle, impact, @line))
-  if size > 0.0 { @reserve() / size } else { F64.infinity() }
+// The factor for a vehicle's force of this size. It's infinite if the vehicle adds no force this
+// way, or if that force and the reserve are both no more than rounding.
+spec fn Side.factor_for(self, size: F64, allowance: Allowance) -> F64 {
+  (reserve, forgiven) = (@reserve(), allowance.standing + allowance.vehicle)
+  if not size > 0.0 or (size <= allowance.vehicle and reserve <= forgiven) { return F64.infinity() }
+  max(reserve / size, if size - reserve <= forgiven { 1.0 } else { 0.0 })
+}
+
+// The size of the vehicle's force with its axles at `spots`.
+spec fn Side.size_at(self, spots: [Spot], vehicle: Vehicle, impact: F64) -> F64 {
+  @size_of(demand.force_from(spots, vehicle, impact, @line))
 }
 
 // Whether no position with an axle at a beam gives a factor that's lower than `limit`'s.
-spec fn Side.allows(self, limit: Limit?, vehicle: Vehicle, impact: F64) -> Bool {
+spec fn Side.allows(
+  self,
+  limit: Limit?,
+  vehicle: Vehicle,
+  impact: F64,
+  allowance: Allowance,
+) -> Bool {
   every spots: List<Spot> {
     if crossing.is_layout_at_beam(spots, vehicle, @line) {
-      (limit?.factor else F64.infinity()) <= @factor_at(spots, vehicle, impact)
+      (limit?.factor else F64.infinity())
+        <= @factor_for(@size_at(spots, vehicle, impact), allowance)
     }
   }
 }
@@ -103,24 +144,32 @@ spec fn Side.governs_truly(
   vehicle: Vehicle,
   index: Int,
   impact: F64,
+  allowance: Allowance,
 ) -> Bool {
   placed = found.extreme.placement else return false
   placed.vehicle == index
     and crossing.is_layout_of(placed.axles, vehicle, placed.heading, @line)
     and @is_worst_crowd(found.extreme.stretches)
-    and identical(found.factor, @factor_at(placed.axles, vehicle, impact))
+    and identical(found.factor, @factor_for(@size_at(placed.axles, vehicle, impact), allowance))
 }
 
 // Whether the verdict on the vehicle at `index` is neither too high for this side, nor, if this
 // side governs, needlessly low. A reserve that overflows is left to the tests.
-spec fn Verdict.is_right_for(self, side: Side, vehicle: Vehicle, index: Int, impact: F64) -> Bool {
+spec fn Verdict.is_right_for(
+  self,
+  side: Side,
+  vehicle: Vehicle,
+  index: Int,
+  impact: F64,
+  allowance: Allowance,
+) -> Bool {
   0 <= side.timber < @timbers.size
     and if side.reserve().is_finite() {
-      side.allows(@timbers[side.timber], vehicle, impact)
+      side.allows(@timbers[side.timber], vehicle, impact, allowance)
         and if @governing is some(found)
             and found.timber == side.timber
             and found.sense == side.sense {
-              side.governs_truly(found, vehicle, index, impact)
+              side.governs_truly(found, vehicle, index, impact, allowance)
             }
     }
 }
@@ -133,7 +182,10 @@ pub spec fn Judgment.limits_rightly_for(
 ) -> Bool {
   if self is :open(verdicts) {
     verdicts.size == vehicles.size == impacts.size and every index, each in verdicts {
-      each.is_right_for(side, vehicles[index], index, impacts[index])
+      any allowance: Allowance {
+        side.is_allowance(allowance, vehicles[index], impacts[index])
+          and each.is_right_for(side, vehicles[index], index, impacts[index], allowance)
+      }
     }
   }
 }
@@ -172,14 +224,27 @@ pub spec fn Verdict.posts_rightly(self, vehicle: Vehicle, as_rig: Rig?) -> Bool 
   }
 }
 
+// The reserve and the allowance. A vehicle that may not cross counts as scaled by its factor.
+spec fn Side.reserve_for_rig(self, factor: F64, allowance: Allowance) -> F64 {
+  @reserve() + (allowance.standing + min(factor, 1.0) * allowance.vehicle)
+}
+
 // Whether the posted weight is 0, or else this side allows the rig at every position with an axle
 // at a beam, and with any load from that of its least weight, or from none, up to the posted one.
-// That load is scaled by no more than the factor.
-spec fn Side.allows_posting(self, found: Posting, factor: F64, parts: Rig) -> Bool {
+// That load is scaled by no more than the factor, give or take rounding if there's a least weight.
+spec fn Side.allows_posting(
+  self,
+  found: Posting,
+  factor: F64,
+  parts: Rig,
+  allowance: Allowance,
+) -> Bool {
+  limit = if found.least_weight is none { factor } else { factor + factor * stated_share }
   found.posted_weight == 0.0 or any safe: Scales {
-    found.is_of(parts, safe) and safe.most <= factor and every spots: List<Spot> {
+    found.is_of(parts, safe) and safe.most <= limit and every spots: List<Spot> {
       if crossing.is_layout_at_beam(spots, parts.fixed, @line) {
-        parts.strain_at(spots, @line, @sense, @reserve()).allows_all(safe, factor)
+        parts.strain_at(spots, @line, @sense, @reserve_for_rig(factor, allowance))
+          .allows_all(safe, factor)
       }
     }
   }
@@ -208,35 +273,59 @@ pub spec fn is_weight_of(posted: F64, parts: Rig, scale: F64) -> Bool {
   if load.is_finite() and total.is_finite() { posted == total.floor() }
 }
 
-spec fn Verdict.posts_safely_for(self, side: Side, as_rig: Rig?) -> Bool {
+spec fn Verdict.posts_safely_for(self, side: Side, as_rig: Rig?, allowance: Allowance) -> Bool {
   if @governing is some(found) and as_rig is some(parts) {
     Governing { posted_weight, least_weight, .. } = found
-    side.allows_posting(Posting { posted_weight, least_weight }, found.factor, parts)
+    side.allows_posting(Posting { posted_weight, least_weight }, found.factor, parts, allowance)
   }
 }
 
-pub spec fn Judgment.posts_safely_for(self, side: Side, rigs: [Rig?]) -> Bool {
+pub spec fn Judgment.posts_safely_for(
+  self,
+  side: Side,
+  vehicles: [Vehicle],
+  impacts: [F64],
+  rigs: [Rig?],
+) -> Bool {
   if self is :open(verdicts) {
-    verdicts.size == rigs.size
-      and every index, each in verdicts { each.posts_safely_for(side, rigs[index]) }
+    verdicts.size == vehicles.size == impacts.size == rigs.size and every index, each in verdicts {
+      any allowance: Allowance {
+        side.is_allowance(allowance, vehicles[index], impacts[index])
+          and each.posts_safely_for(side, rigs[index], allowance)
+      }
+    }
   }
 }
 
-pub spec fn Side.has_room_for(self, parts: Rig, factor: F64) -> Bool {
-  parts.fits(@line, @sense, @reserve(), factor)
+pub spec fn Side.has_room_for(self, vehicle: Vehicle, parts: Rig, factor: F64) -> Bool {
+  every allowance: Allowance {
+    if @is_allowance(allowance, vehicle, parts.impact) {
+      parts.fits(@line, @sense, @reserve_for_rig(factor, allowance), factor)
+    }
+  }
+}
+
+// Whether the rig at `index` fits a timber, with its allowance.
+spec fn fits_timber(parts: Rig, index: Int, timber: Timber, factor: F64) -> Bool {
+  0 <= index < min(timber.tension.passes.size, timber.compression.passes.size)
+    and parts.fits_timber(timber, timber.allowance(index).total(min(factor, 1.0)), factor)
+}
+
+spec fn fits_timbers(parts: Rig, index: Int, timbers: [Timber], factor: F64) -> Bool {
+  every timber in timbers { fits_timber(parts, index, timber, factor) }
 }
 
 // Whether a rig that fits every timber gets the weight that its factor gives, and no least weight.
-pub spec fn Verdict.posts_fully(self, as_rig: Rig?, timbers: [Timber]) -> Bool {
+pub spec fn Verdict.posts_fully(self, index: Int, as_rig: Rig?, timbers: [Timber]) -> Bool {
   if @governing is some(found) and as_rig is some(parts) {
-    if found.factor >= 0.0 and every timber in timbers { parts.fits_timber(timber, found.factor) } {
+    if found.factor >= 0.0 and fits_timbers(parts, index, timbers, found.factor) {
       is_weight_of(found.posted_weight, parts, found.factor) and found.least_weight is none
     }
   }
 }
 
 // Whether a timber has this side's line and reserve.
-pub spec fn Side.is_of(self, timber: Timber) -> Bool {
+spec fn Side.is_of(self, timber: Timber) -> Bool {
   found = timber.demand(@sense)
   identical(timber.line, @line)
     and found.sense == @sense
@@ -251,22 +340,124 @@ spec fn weight_of(vehicle: Vehicle, count: Int) -> F64 {
   weight_of(vehicle, count - 1) + vehicle.axles[count - 1].weight
 }
 
-proof fn limit_is_allowed(side: Side, found: Demand, vehicle: Vehicle, index: Size, impact: F64) {
-  require side.is_passed_by(found, vehicle, index, impact) and side.reserve().is_finite()
-  claim side.allows(found.limit(index), vehicle, impact)
+// A timber that was truly worked out has the allowances that README.md states.
+pub proof fn is_given(
+  side: Side,
+  timber: Timber,
+  loads: Loads,
+  impacts: [F64],
+  capacity: Capacity,
+) {
+  require timber.is_true(side.line, loads, impacts, capacity)
+    and impacts.size == loads.vehicles.size
+  require identical(side.permanent, loads.permanent) and identical(side.patches, loads.patches)
+  require identical(
+    side.capacity,
+    if side.sense is :tension { capacity.tension } else { capacity.compression },
+  )
+  claim side.gives(timber, loads.vehicles, impacts)
+
+  prove identical(timber.standing_allowance(), side.standing_allowance())
+  prove every index, vehicle in loads.vehicles {
+    side.is_allowance(timber.allowance(index), vehicle, impacts[index])
+  } by {
+    has_allowance(side, timber, vehicle, index, impacts[index])
+  }
+}
+
+// Whether each rig that has room on both sides of a timber fits that timber.
+pub spec fn is_room_a_fit(
+  tension: Side,
+  compression: Side,
+  timber: Timber,
+  vehicles: [Vehicle],
+  impacts: [F64],
+) -> Bool {
+  impacts.size == vehicles.size and every index, vehicle in vehicles {
+    every parts: Rig {
+      every factor: F64 {
+        if identical(parts.impact, impacts[index])
+            and tension.has_room_for(vehicle, parts, factor)
+            and compression.has_room_for(vehicle, parts, factor) {
+          fits_timber(parts, index, timber, factor)
+        }
+      }
+    }
+  }
+}
+
+pub proof fn room_is_a_fit(
+  tension: Side,
+  compression: Side,
+  timber: Timber,
+  vehicles: [Vehicle],
+  impacts: [F64],
+) {
+  require tension.sense is :tension and tension.gives(timber, vehicles, impacts)
+  require compression.sense is :compression and compression.gives(timber, vehicles, impacts)
+  require impacts.size == vehicles.size
+  claim is_room_a_fit(tension, compression, timber, vehicles, impacts)
+}
+
+proof fn has_allowance(side: Side, timber: Timber, vehicle: Vehicle, index: Size, impact: F64) {
+  require index < timber.tension.passes.size and index < timber.compression.passes.size
+  require identical(timber.standing_allowance(), side.standing_allowance())
+
+  (high, low) = (timber.tension.passes[index], timber.compression.passes[index])
+
+  require high.is_worst(:tension, side.line, vehicle, index, impact)
+  require low.is_worst(:compression, side.line, vehicle, index, impact)
+
+  claim side.is_allowance(timber.allowance(index), vehicle, impact)
+
+  largest = max(high.force.abs(), low.force.abs())
+  prove demand.is_largest(largest, side.line, vehicle, impact)
+  prove identical(timber.allowance(index).vehicle, stated_share * largest)
+}
+
+// A timber's limit is the factor for the force from its reported axles.
+proof fn limit_is_true(side: Side, timber: Timber, vehicle: Vehicle, index: Size, impact: F64) {
+  require side.is_passed_by(timber, vehicle, index, impact) and side.reserve().is_finite()
+
+  (found, allowance) = (timber.demand(side.sense), timber.allowance(index))
+  claim if found.limit(index, allowance) is some(limit) {
+    found.passes[index].placement is some(placed)
+      and identical(
+        limit.factor,
+        side.factor_for(side.size_at(placed.axles, vehicle, impact), allowance),
+      )
+  }
+}
+
+proof fn limit_is_allowed(side: Side, timber: Timber, vehicle: Vehicle, index: Size, impact: F64) {
+  require side.is_passed_by(timber, vehicle, index, impact) and side.reserve().is_finite()
+
+  (found, allowance) = (timber.demand(side.sense), timber.allowance(index))
+  claim side.allows(found.limit(index, allowance), vehicle, impact, allowance)
 
   worst = side.size_of(found.passes[index].force)
-  prove side.reserve() >= 0.0
+  prove identical(
+    found.limit(index, allowance)?.factor else F64.infinity(),
+    side.factor_for(worst, allowance),
+  )
   prove every spots: List<Spot> {
-    size = side.size_of(demand.force_from(spots, vehicle, impact, side.line))
-    if 0.0 < size <= worst { 0.0 <= side.reserve() / worst <= side.reserve() / size }
+    size = side.size_at(spots, vehicle, impact)
+    if size <= worst {
+      side.factor_for(worst, allowance) <= side.factor_for(size, allowance)
+    }
   } by {
-    quotients_keep_order(
-      side.reserve(),
-      side.size_of(demand.force_from(spots, vehicle, impact, side.line)),
-      worst,
-    )
+    factors_keep_order(side, side.size_at(spots, vehicle, impact), worst, allowance)
   }
+}
+
+proof fn factors_keep_order(side: Side, less: F64, more: F64, allowance: Allowance) {
+  require side.reserve().is_finite() and more.is_finite()
+  claim if less <= more {
+    side.factor_for(more, allowance) <= side.factor_for(less, allowance)
+  }
+
+  quotients_keep_order(side.reserve(), less, more)
+  prove if less <= more { less - side.reserve() <= more - side.reserve() }
 }
 
 proof fn quotients_keep_order(reserve: F64, less: F64, more: F64) {
@@ -275,8 +466,30 @@ proof fn quotients_keep_order(reserve: F64, less: F64, more: F64) {
   }
 }
 
-// What `Side.allows` and `Side.governs_truly` mean for the timber: scaled by the factor, a force
-// uses up the reserve, and scaled by less, it stays within it. The limits only bound the rounding.
+// What `Side.allows` and `Side.governs_truly` mean for crossing: on an open bridge, a force has a
+// factor of at least 1 just if it exceeds the reserve by no more than the allowance. The limits
+// only bound the rounding.
+pub proof fn only_rounding_is_cleared(side: Side, size: F64, allowance: Allowance) {
+  (reserve, standing, vehicle) = (side.reserve(), allowance.standing, allowance.vehicle)
+
+  require 0.0 <= standing <= 1e15 and stated_share * size <= vehicle <= 1e15
+  require -standing <= reserve <= 1e15 and 1e-30 <= size <= 1e15
+
+  claim (side.factor_for(size, allowance) >= 1.0) == (size - reserve <= standing + vehicle)
+
+  prove if size <= vehicle { size - reserve <= size - -standing <= vehicle - -standing }
+  prove vehicle - -standing == standing + vehicle
+  shortfall_lowers_quotient(reserve, size, standing + vehicle)
+}
+
+proof fn shortfall_lowers_quotient(reserve: F64, size: F64, forgiven: F64) {
+  require -1e15 <= reserve <= 1e15 and 1e-30 <= size <= 1e15
+  require stated_share * size <= forgiven <= 1e16
+  claim if size - reserve > forgiven { reserve / size < 1.0 }
+}
+
+// What they mean where the allowance plays no part: scaled by the factor, a force uses up the
+// reserve, and scaled by less, it stays within it. The limits only bound the rounding.
 pub proof fn factor_uses_up_reserve(reserve: F64, force: F64, scale: F64) {
   require 0.0 <= reserve <= 1e15 and 1e-30 <= force <= 1e15
   require 0.0 <= scale <= reserve / force

@@ -108,13 +108,17 @@ test "a tie goes to the earlier timber, and then to tension" {
   expect summary(case.verdicts()[0]) == (2, :tension, 2.0, 14_000.0)
 }
 
-test "a factor of exactly 1 may cross, and the next lower one may not" {
+// The allowance for rounding is 1e-11 of 2,000 and of 16,500, which comes to 1.85e-7.
+test "a factor of exactly 1 may cross, and one that's lower by more than rounding may not" {
   var case = Case { impacts: [0.5] }
   verdict = case.verdicts()[0]
   expect verdict.may_cross and verdict.governing?.factor == 1.0
   expect verdict.governing?.posted_weight == 7000.0
 
-  case.capacities[brace].compression = F64(18_500.0).nextafter(0.0)
+  case.capacities[brace].compression = each(F64(18_500.0).nextafter(0.0), 18_500.0 - 1.8e-7)
+  expect case.verdicts()[0].may_cross and case.verdicts()[0].governing?.factor == 1.0
+
+  case.capacities[brace].compression = 18_500.0 - 1.9e-7
   expect not case.verdicts()[0].may_cross and case.verdicts()[0].governing?.posted_weight == 6999.0
 }
 
@@ -457,6 +461,35 @@ test "a thousandth of a pound too much isn't put down to rounding, however heavy
     truck_and_sled(21_959.999, each(16_500.0, 1e15)) else panic("there aren't two")
   expect not alone.may_cross and weights_of(alone) == (none, 16_399.0)
   expect weights_of(with_sled) == (none, 0.0)
+}
+
+// With one axle on the middle beam, the other takes off just what that one adds.
+test "axles that cancel on paper set no limit, even with no reserve" {
+  case = Case {
+    ..long_bridge,
+    beams: [(0, 0.0), (100, 0.0), (120, 0.0), (140, 0.0), (240, 0.0)],
+    lines: [[0.0, -5.0, 1.0, -5.0, 0.0]],
+    capacities: [Capacity { tension: 0.0, compression: 14_000.0 }],
+    vehicles: [vehicle_of([(0, 1000.0), (100, 1000.0)])],
+    fixed_axles: [],
+  }
+
+  expect summary(case.verdicts()[0]) == (0, :compression, 2.0, 4000.0)
+}
+
+// The brace allows this percentage of the load, and the post needs just as much. Below 72, the
+// fixed axle overloads the brace.
+test "if the formula's weight is the only safe one, rounding doesn't lose it" {
+  percent = F64(each(72..100))
+  var case = relieved_post(5000.0 - 7.0 * percent, 1)
+  case.vehicles[0].axles.extend(vehicle_of([(1000, 3000.0), (1100, 3000.0), (1200, 3000.0)]).axles)
+  case.add_timber([-1.0, -1.0, -1.0], 0.0, 90.0 * percent)
+
+  // The brace's reserve is the same, but is rounded as it's worked out.
+  case.extra_forces[brace] = each(0.0, -10_000.1, -10_000.3)
+  case.capacities[brace].compression -= case.extra_forces[brace]
+  weight = 5000.0 + 110.0 * percent
+  expect weights_of(case.verdicts()[0]) == (weight, weight)
 }
 
 // This timber's line crosses zero at 30.
