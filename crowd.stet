@@ -184,6 +184,8 @@ pub fn worst(line: Line, patches: [Patch], sense: Sense) -> Crowd {
       invariant stays_inside(crowd.stretches, line, patches) and is_in_order(crowd.stretches)
       invariant every stretch in crowd.stretches { stretch.patch <= index }
       invariant is_worst_layout(crowd.stretches, line, patches[..index], sense)
+
+      // The pieces that are still to come lie beyond this patch's stretches.
       invariant every stretch in crowd.stretches {
         if stretch.patch == index {
           every j in done..parts.size { not parts[j].from < stretch.to }

@@ -39,7 +39,6 @@ pub fn Allowance.total(self, scale: F64 = 1.0) -> F64 {
   claim if @is_bounded() and 0.0 <= scale <= 1.0 { result.is_finite() }
 
   proof if @is_bounded() and 0.0 <= scale <= 1.0 {
-    bounds.of_product(scale, 1.0, @vehicle, 1e298)
     bounds.of_sum(@standing, 1e298, scale * @vehicle, 1e298)
   }
 

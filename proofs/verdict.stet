@@ -357,7 +357,6 @@ pub proof fn is_given(
   )
   claim side.gives(timber, loads.vehicles, impacts)
 
-  prove identical(timber.standing_allowance(), side.standing_allowance())
   prove every index, vehicle in loads.vehicles {
     side.is_allowance(timber.allowance(index), vehicle, impacts[index])
   } by {
@@ -412,7 +411,6 @@ proof fn has_allowance(side: Side, timber: Timber, vehicle: Vehicle, index: Size
 
   largest = max(high.force.abs(), low.force.abs())
   prove demand.is_largest(largest, side.line, vehicle, impact)
-  prove identical(timber.allowance(index).vehicle, stated_share * largest)
 }
 
 // A timber's limit is the factor for the force from its reported axles.
@@ -479,13 +477,6 @@ pub proof fn only_rounding_is_cleared(side: Side, size: F64, allowance: Allowanc
 
   prove if size <= vehicle { size - reserve <= size - -standing <= vehicle - -standing }
   prove vehicle - -standing == standing + vehicle
-  shortfall_lowers_quotient(reserve, size, standing + vehicle)
-}
-
-proof fn shortfall_lowers_quotient(reserve: F64, size: F64, forgiven: F64) {
-  require -1e15 <= reserve <= 1e15 and 1e-30 <= size <= 1e15
-  require stated_share * size <= forgiven <= 1e16
-  claim if size - reserve > forgiven { reserve / size < 1.0 }
 }
 
 // What they mean where the allowance plays no part: scaled by the factor, a force uses up the
