@@ -141,8 +141,9 @@ timber together, and the capacity plays no part. No greater overload is forgiven
 - A vehicle that's forgiven gets a factor of exactly 1 from that timber, so it still may cross just when
   its factor is at least 1. If the reserve is within the allowance, and the vehicle's force that way is
   within its own part of it, then both count as 0 and set no limit.
-- Posted and least weights with fixed axles get the allowance too. There, a vehicle that may not cross
-  counts as scaled down by its factor.
+- A vehicle that's scaled to its posted weight gets the allowance for a vehicle that heavy. With fixed
+  axles, its posted and least weights use the allowance for the vehicle as you gave it, scaled down by its
+  factor if it may not cross.
 
 ## Fixed axles
 A tractor or a team of horses weighs the same however much hay is on the wagon. To mark the axles that keep
@@ -249,16 +250,17 @@ double.
 - That a least weight is no higher than it needs to be, and is only given to a rig that needs one.
 - That marking an axle changes nothing but that vehicle's posted and least weights.
 - That the allowance is enough, so that a force which is exactly at capacity on paper is allowed. It can
-  fall short if the terms of a force cancel to about a ten-thousandth of their size, and the timber
+  fall short if the terms of a force cancel to about 1e-5 of their size, and the timber
   carries nothing larger.
+- That moving the origin changes no force.
 - That a caller which marks no axle needs no change. hosts/c/older.c fills in each struct as a flat run
   of numbers, and a field at a time in used memory.
 - For a timber that doesn't govern, that its factor is no lower than it needs, and names the right sense.
 - The forces in a governing `extreme`, and the order of overloads.
 - Which fault a refusal names, which arrangement or sense is reported in a tie, and that a vehicle is left
   out if it makes nothing worse.
-- The one line that calls your model, `call_model`, and passing values to and from C. The claims about
-  your model's answers start from what that line returns.
+- The one line of `judge`, the one that calls your model, and passing values to and from C. The claims
+  about your model's answers start from what `call_model` returns.
 - Numbers too large for the proofs: that a timber only gets `overflow` if working out a force overflows a
   double, which timber `judge` then names, and its verdicts where a reserve or a weight overflows.
 

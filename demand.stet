@@ -92,7 +92,8 @@ pub fn Timber.demand(self, sense: Sense) -> read Demand {
   if sense is :tension { @tension } else { @compression }
 }
 
-// Returns none if the vehicle adds no force in this sense, or if the factor is too large to hold.
+// Returns none if the vehicle adds no force in this sense, apart from rounding, or if the factor is
+// too large to hold.
 pub fn Demand.limit(self, vehicle: Size, allowance: Allowance) -> Limit? {
   require vehicle < @passes.size
 
