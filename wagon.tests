@@ -1,19 +1,5 @@
-import ./crossing { Axle, Spot }
 import ./envelope { Placement }
-
-const nan = 0.0 / 0.0
-
-fn beams_at(positions: [i32], permanent_weight: F64 = 0.0) -> List<Beam> {
-  positions.map(position => Beam { position, permanent_weight })
-}
-
-// Makes a bridge whose model reads its answers from `lines[timber][beam]`.
-fn bridge_of(beams: [Beam], lines: [List<F64>]) -> Bridge {
-  Bridge.new(beams, i32(lines.size), (beam, edit forces) => {
-    for timber, line in lines { forces[timber] = line[beam] }
-    true
-  })
-}
+import ./tests/helpers { beams_at, bridge_of, huge, nan, off, on, vehicle_of }
 
 test "the model is asked once about each beam" {
   var asked = List<Int>()
@@ -73,19 +59,11 @@ test "a bad bridge is refused before the model is asked" {
   expect unasked_bridge(beams_at([0, 10], weight), 1) fails :bad_permanent_weight(0)
 }
 
-// Each pair is an axle's offset and its weight.
-fn vehicle_of(axles: [(i32, F64)]) -> Vehicle {
-  Vehicle { axles: axles.map(((offset, weight)) => Axle { offset, weight }) }
-}
-
 // Rates a bridge that has one timber.
 fn envelope_of(beams: [Beam], line: [F64], vehicles: [Vehicle], patches: [Patch] = []) -> Envelope {
   [:rated(found)] = bridge_of(beams, [line]).rate(vehicles, patches) else panic("it wasn't rated")
   found
 }
-
-fn on(position: Int) -> Spot { Spot { position, is_on_bridge: true } }
-fn off(position: Int) -> Spot { Spot { position, is_on_bridge: false } }
 
 const cart = vehicle_of([(0, 2.0), (4, 8.0)])
 
@@ -155,7 +133,6 @@ test "a timber with a gap isn't rated, even if nothing loads that beam" {
 }
 
 test "a force that overflows isn't passed over" {
-  huge = F64.max_value()
   lines: List<List<F64>> = [[huge, -huge], [1.0, 1.0]]
   expect bridge_of(beams_at([0, 4]), lines).rate([cart], []) is [:overflow, :rated(_)]
   expect bridge_of(beams_at([0, 4], 2.0), lines).rate([], []) is [:overflow, :rated(_)]
@@ -193,7 +170,6 @@ test "larger answers and weights are rated too, until a force overflows" {
 }
 
 test "a step that overflows costs the rating, even if the whole force would fit" {
-  huge = F64.max_value()
   expect bridge_of(beams_at([0, 1, 2], 1.0), [[huge, huge, -huge]]).rate([], []) is [:overflow]
 
   crush = Patch { from: 0, to: 1, weight_per_length: huge }

@@ -1,20 +1,13 @@
 // Examples of judging a bridge, worked by hand.
 
-import ../crossing { Axle, AxleIndex, Spot, Vehicle }
+import ../crossing { Axle, AxleIndex, Vehicle }
 import ../crowd { Patch, Stretch }
 import ../demand { Capacity, Limit }
 import ../envelope { Extreme, Placement }
 import ../influence { Sense }
 import ../verdict { Gap, Judgment, Overload, Verdict }
 import ../wagon { Beam, Bridge }
-
-const nan = 0.0 / 0.0
-const huge = F64.max_value()
-
-// Each pair is an axle's offset and its weight.
-fn vehicle_of(axles: [(i32, F64)]) -> Vehicle {
-  Vehicle { axles: axles.map(((offset, weight)) => Axle { offset, weight }) }
-}
+import ./helpers { bridge_of, huge, nan, on, vehicle_of }
 
 const cart = vehicle_of([(0, 2000.0), (90, 5000.0)])
 const sidewalk = Patch { from: 0, to: 240, weight_per_length: 10.0 }
@@ -40,10 +33,7 @@ data Case {
 
 fn Case.bridge(self) -> Bridge {
   beams = @beams.map(((position, permanent_weight)) => Beam { position, permanent_weight })
-  Bridge.new(beams, i32(@lines.size), (beam, edit forces) => {
-    for timber, line in @lines { forces[timber] = line[beam] }
-    true
-  })
+  bridge_of(beams, @lines)
 }
 
 fn Case.judge(self) -> Judgment {
@@ -80,8 +70,6 @@ fn extreme_of(verdict: Verdict) -> Extreme {
 fn limit_of(verdict: Verdict, timber: Size) -> (F64, Sense)? {
   verdict.timbers[timber].map(limit => (limit.factor.round_to(5), limit.sense))
 }
-
-fn on(position: Int) -> Spot { Spot { position, is_on_bridge: true } }
 
 test "the cart may cross, and the brace governs" {
   verdict = Case {}.verdicts()[0]

@@ -7,6 +7,7 @@ import ../demand { Capacity }
 import ../envelope { Extreme }
 import ../verdict { Governing }
 import ../wagon { Beam, Bridge }
+import ./helpers { beams_at, bridge_of, vehicle_of }
 
 // The numbers are small, so that axles often meet beams and ends together.
 type Gap = i32 where 1 <= it <= 6
@@ -35,7 +36,7 @@ fn world_of(plan: Plan) -> World {
   World {
     beams,
     answers: plan.beams.map(beam => F64(beam.answer) / 7.0),
-    vehicles: plan.vehicles.map(vehicle_of),
+    vehicles: plan.vehicles.map(planned_vehicle),
     patches: plan.patches.map(patch => {
       (a, b) = patch.ends
       Patch { from: min(a, b), to: max(a, b), weight_per_length: F64(patch.weight) }
@@ -43,7 +44,7 @@ fn world_of(plan: Plan) -> World {
   }
 }
 
-fn vehicle_of(plan: VehiclePlan) -> Vehicle {
+fn planned_vehicle(plan: VehiclePlan) -> Vehicle {
   var axles = List<Axle>(), offset: i32 = -1
   for axle in plan.axles {
     offset += axle.gap
@@ -53,12 +54,7 @@ fn vehicle_of(plan: VehiclePlan) -> Vehicle {
   Vehicle { axles }
 }
 
-fn World.bridge(self) -> Bridge {
-  Bridge.new(@beams, 1, (beam, edit forces) => {
-    forces[0] = @answers[beam]
-    true
-  })
-}
+fn World.bridge(self) -> Bridge { bridge_of(@beams, [@answers]) }
 
 // Returns the library's two extremes, each with the sign that makes a worse force larger.
 fn World.extremes(self) -> List<(Extreme, F64)> {
@@ -119,13 +115,9 @@ test "a vehicle's force is the worst that creeping across can find" (plan: Plan)
 test "the same holds for every small bridge under two axles" {
   levels = [-2.0, 0.0, 1.0, 3.0]
   expect_worst_of_crossing(World {
-    beams: [0, 2, 5].map(position => Beam { position: i32(position), permanent_weight: 0.0 }),
+    beams: beams_at([0, 2, 5]),
     answers: [each(levels), each(levels), each(levels)],
-    vehicles: [
-      vehicle_of(VehiclePlan {
-        axles: [AxlePlan { gap: 1, weight: 2 }, AxlePlan { gap: i32(each(1..=6)), weight: 3 }],
-      }),
-    ],
+    vehicles: [vehicle_of([(0, 2.0), (i32(each(1..=6)), 3.0)])],
     patches: [],
   })
 }
@@ -274,16 +266,9 @@ fn marks_of(is_fixed: [Bool]) -> List<AxleIndex> {
 test "a rig's posted weight is the greatest that's safe, up to the formula's" {
   levels = [-1.0, 0.0, 2.0]
   is_fixed = [each(true, false), each(true, false), each(true, false)]
-  vehicle = Vehicle {
-    axles: [
-      Axle { offset: 0, weight: 20.0 },
-      Axle { offset: each(2, 3), weight: 50.0 },
-      Axle { offset: 5, weight: 10.0 },
-    ],
-  }
-
+  vehicle = vehicle_of([(0, 20.0), (each(2, 3), 50.0), (5, 10.0)])
   world = World {
-    beams: [0, 2, 5].map(position => Beam { position: i32(position), permanent_weight: 0.0 }),
+    beams: beams_at([0, 2, 5]),
     answers: [each(levels), each(levels), each(-1.0, 1.0)],
     vehicles: [vehicle],
     patches: [],
@@ -323,17 +308,11 @@ data Haul { world: World, is_fixed: List<Bool> }
 // Many of these need their load, to relieve a timber that their fixed axles strain.
 fn each_haul() -> Haul {
   levels = [-1.0, 0.0, 1.0]
-  axles = [
-    Axle { offset: 0, weight: 24.0 },
-    Axle { offset: each(2, 3), weight: 36.0 },
-    Axle { offset: 5, weight: 12.0 },
-  ]
-
   Haul {
     world: World {
-      beams: [0, 3, 6, 8].map(position => Beam { position: i32(position), permanent_weight: 0.0 }),
+      beams: beams_at([0, 3, 6, 8]),
       answers: [each(levels), each(levels), each(1.0, 2.0), each(-1.0, 0.0)],
-      vehicles: [Vehicle { axles }],
+      vehicles: [vehicle_of([(0, 24.0), (each(2, 3), 36.0), (5, 12.0)])],
       patches: [],
     },
     is_fixed: [each(true, false), each(true, false), each(true, false)],
@@ -418,7 +397,7 @@ test "a crowd that stops where the line crosses zero needs no capacity the other
   sign = each(1.0, -1.0)
   (zero, end) = (rise * step, (rise + fall) * step)
   world = World {
-    beams: [0, end].map(position => Beam { position, permanent_weight: 0.0 }),
+    beams: beams_at([0, end]),
     answers: [sign * F64(rise), -sign * F64(fall)],
     vehicles: [],
     patches: [],

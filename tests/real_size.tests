@@ -11,6 +11,7 @@ import ../envelope { Extreme }
 import ../influence { Sense }
 import ../verdict { Gap, Governing, Judgment, Overload, Verdict }
 import ../wagon { Beam, Bridge }
+import ./helpers { bridge_of, nan }
 
 table Unit   | per_foot: Int {
   inch       | 12
@@ -93,15 +94,8 @@ fn draw_patch(edit rng: Rng, unit: Unit, beams: [Beam]) -> Patch {
 // One of a timber's two extremes, with the sign that makes a worse force larger.
 data Outcome { line: List<F64>, extreme: Extreme, sign: F64 }
 
-fn Site.bridge(self) -> Bridge {
-  Bridge.new(@beams, i32(@lines.size), (beam, edit forces) => {
-    for timber, line in @lines { forces[timber] = line[beam] }
-    true
-  })
-}
-
 fn Site.outcomes(self) -> List<Outcome> {
-  ratings = @bridge().rate(@vehicles, @patches)
+  ratings = bridge_of(@beams, @lines).rate(@vehicles, @patches)
   expect ratings.size == @lines.size
 
   var outcomes = List<Outcome>()
@@ -311,7 +305,7 @@ test "a missing answer at any beam costs just its own timbers their ratings, and
         if beam != gap or timber != unlucky or lapse is :gives_up {
           forces[timber] = line[beam]
         } else if lapse is not :leaves_slot {
-          forces[timber] = if lapse is :writes_nan { 0.0 / 0.0 } else { F64.infinity() }
+          forces[timber] = if lapse is :writes_nan { nan } else { F64.infinity() }
         }
       }
 
@@ -393,7 +387,8 @@ fn Site.judge(self, sides: [Side], extra_forces: [F64], impacts: [F64]) -> Judgm
     Capacity { tension: both[0].capacity, compression: both[1].capacity }
   })
 
-  @bridge().judge_rigs(@vehicles, @patches, capacities, extra_forces, impacts, @fixed_axles)
+  bridge_of(@beams, @lines)
+    .judge_rigs(@vehicles, @patches, capacities, extra_forces, impacts, @fixed_axles)
 }
 
 // The force from a crowd that stands on `stretches`.
