@@ -264,7 +264,7 @@ double.
 - Numbers too large for the proofs: that a timber only gets `overflow` if working out a force overflows a
   double, which timber `judge` then names, and its verdicts where a reserve or a weight overflows.
 
-tests/judge.tests has verdicts that were worked by hand.
+tests/ has verdicts that were worked by hand, in a file for each subject.
 tests/model.tests compares the library with a slow model that creeps across small bridges, many of them
 exactly at capacity.
 tests/real_size.tests draws bridges with up to 24 timbers, 25 beams, 8 vehicles and 8 patches, in inches
