@@ -10,13 +10,13 @@ import ../wagon { Beam, Bridge }
 import ./helpers { beams_at, bridge_of, vehicle_of }
 
 // The numbers are small, so that axles often meet beams and ends together.
-type Gap = i32 where 1 <= it <= 6
+type Spacing = i32 where 1 <= it <= 6
 type Place = i32 where -6 <= it <= 30
 type Weight = Int where 0 <= it <= 9
 type Answer = Int where -9 <= it <= 9
 
-data BeamPlan { gap: Gap, weight: Weight, answer: Answer }
-data AxlePlan { gap: Gap, weight: Weight }
+data BeamPlan { spacing: Spacing, weight: Weight, answer: Answer }
+data AxlePlan { spacing: Spacing, weight: Weight }
 data VehiclePlan { axles: List<AxlePlan> } where 1 <= axles.size <= 4
 data PatchPlan { ends: (Place, Place), weight: Weight }
 
@@ -29,7 +29,7 @@ data World { beams: List<Beam>, answers: List<F64>, vehicles: List<Vehicle>, pat
 fn world_of(plan: Plan) -> World {
   var beams = List<Beam>(), position: i32 = -4
   for beam in plan.beams {
-    position += beam.gap
+    position += beam.spacing
     beams.push(Beam { position, permanent_weight: F64(beam.weight) })
   }
 
@@ -47,7 +47,7 @@ fn world_of(plan: Plan) -> World {
 fn planned_vehicle(plan: VehiclePlan) -> Vehicle {
   var axles = List<Axle>(), offset: i32 = -1
   for axle in plan.axles {
-    offset += axle.gap
+    offset += axle.spacing
     axles.push(Axle { offset, weight: F64(axle.weight) })
   }
 
@@ -72,6 +72,10 @@ fn World.unit_force(self, at: F64) -> F64 {
   }
 
   0.0
+}
+
+fn World.permanent_force(self) -> F64 {
+  @beams.sum(beam => beam.permanent_weight * @unit_force(F64(beam.position)))
 }
 
 const rounding = 1e-9
@@ -172,7 +176,7 @@ fn World.placed_force(self, extreme: Extreme) -> F64 {
 
 test "loading the bridge as reported gives the reported force" (plan: Plan) {
   world = world_of(plan)
-  permanent = world.beams.sum(beam => beam.permanent_weight * world.unit_force(F64(beam.position)))
+  permanent = world.permanent_force()
   for (extreme, _) in world.extremes() {
     vehicle = world.placed_force(extreme)
     crowd = extreme.stretches.sum(part => {
@@ -216,9 +220,7 @@ test "a vehicle that may cross, or is scaled to its posted weight, never overloa
   expect judgment is not (:unanswered(_) | :overflow(_))
   :open(verdicts) = judgment else return
 
-  permanent = F64(extra)
-    + world.beams.sum(beam => beam.permanent_weight * world.unit_force(F64(beam.position)))
-
+  permanent = F64(extra) + world.permanent_force()
   highest = permanent + world.sliced_crowd_force(1.0)
   lowest = permanent + world.sliced_crowd_force(-1.0)
   for index, vehicle in world.vehicles {
@@ -262,48 +264,67 @@ fn marks_of(is_fixed: [Bool]) -> List<AxleIndex> {
     .filter(mark => is_fixed[mark.axle])
 }
 
+fn whole(weight: F64) -> Int { weight.to_int() else panic("it's too heavy") }
+
+// A rig with an impact of a quarter, on a bridge with no weight or crowd of its own.
+data Haul { world: World, is_fixed: List<Bool> }
+
+fn Haul.empty_weight(self) -> F64 {
+  total_weight(loaded_with(0.0, @world.vehicles[0], @is_fixed))
+}
+
+// The capacity that the rig needs when it's loaded to `weight`.
+fn Haul.need(self, weight: F64) -> Capacity {
+  loaded = loaded_with(weight - @empty_weight(), @world.vehicles[0], @is_fixed)
+  forces = World { ..@world, vehicles: [loaded] }.crossing_forces()
+  Capacity { tension: 1.25 * (forces.max() else 0.0), compression: -1.25 * (forces.min() else 0.0) }
+}
+
+// The most by which that exceeds `capacity`, in either sense.
+fn Haul.excess(self, weight: F64, capacity: Capacity) -> F64 {
+  Capacity { tension, compression } = @need(weight)
+  max(tension - capacity.tension, compression - capacity.compression)
+}
+
+fn Haul.is_safe(self, weight: F64, capacity: Capacity) -> Bool {
+  @excess(weight, capacity) <= rounding
+}
+
+fn Haul.governing(self, capacity: Capacity) -> Governing {
+  :open([verdict]) = @world.bridge()
+      .judge_rigs(@world.vehicles, [], [capacity], [0.0], [0.25], marks_of(@is_fixed))
+    else panic("it isn't open")
+
+  verdict.governing else panic("nothing limits it")
+}
+
 // The bridge has no weight or crowd of its own, so each capacity is all reserve.
 test "a rig's posted weight is the greatest that's safe, up to the formula's" {
   levels = [-1.0, 0.0, 2.0]
-  is_fixed = [each(true, false), each(true, false), each(true, false)]
-  vehicle = vehicle_of([(0, 20.0), (each(2, 3), 50.0), (5, 10.0)])
-  world = World {
-    beams: beams_at([0, 2, 5]),
-    answers: [each(levels), each(levels), each(-1.0, 1.0)],
-    vehicles: [vehicle],
-    patches: [],
+  haul = Haul {
+    world: World {
+      beams: beams_at([0, 2, 5]),
+      answers: [each(levels), each(levels), each(-1.0, 1.0)],
+      vehicles: [vehicle_of([(0, 20.0), (each(2, 3), 50.0), (5, 10.0)])],
+      patches: [],
+    },
+    is_fixed: [each(true, false), each(true, false), each(true, false)],
   }
 
   reserve = each(60.0, 120.0, 300.0)
   capacity = Capacity { tension: reserve, compression: reserve }
-  :open([verdict]) = world.bridge()
-      .judge_rigs([vehicle], [], [capacity], [0.0], [0.25], marks_of(is_fixed))
-    else panic("it isn't open")
-
-  found = verdict.governing else panic("nothing limits it")
-  fixed = total_weight(loaded_with(0.0, vehicle, is_fixed))
-  (posted, formula) = (found.posted_weight, (fixed + found.factor * (80.0 - fixed)).floor())
-  expect posted == 0.0 or fixed <= posted <= formula
-  expect posted == 0.0
-    or world.excess(loaded_with(posted - fixed, vehicle, is_fixed), reserve) <= rounding
+  Governing { factor, posted_weight, .. } = haul.governing(capacity)
+  empty = haul.empty_weight()
+  formula = (empty + factor * (80.0 - empty)).floor()
+  expect posted_weight == 0.0 or empty <= posted_weight <= formula
+  expect posted_weight == 0.0 or haul.is_safe(posted_weight, capacity)
 
   // No greater weight is safe, though rounding can take 1 off one that just fills the reserve.
-  for weight in whole(max(posted + 1.0, fixed))..=whole(formula) {
-    excess = world.excess(loaded_with(F64(weight) - fixed, vehicle, is_fixed), reserve)
-    expect excess > if F64(weight) == posted + 1.0 { -rounding } else { rounding }
+  for weight in whole(max(posted_weight + 1.0, empty))..=whole(formula) {
+    excess = haul.excess(F64(weight), capacity)
+    expect excess > if F64(weight) == posted_weight + 1.0 { -rounding } else { rounding }
   }
 }
-
-fn whole(weight: F64) -> Int { weight.to_int() else panic("it's too heavy") }
-
-// The most by which a vehicle with an impact of a quarter exceeds `reserve`, in either sense.
-fn World.excess(self, vehicle: Vehicle, reserve: F64) -> F64 {
-  forces = World { ..self, vehicles: [vehicle] }.crossing_forces()
-  1.25 * (forces.map(force => force.abs()).max() else 0.0) - reserve
-}
-
-// A rig with an impact of a quarter, on a bridge with no weight or crowd of its own.
-data Haul { world: World, is_fixed: List<Bool> }
 
 // Many of these need their load, to relieve a timber that their fixed axles strain.
 fn each_haul() -> Haul {
@@ -317,30 +338,6 @@ fn each_haul() -> Haul {
     },
     is_fixed: [each(true, false), each(true, false), each(true, false)],
   }
-}
-
-fn Haul.empty_weight(self) -> F64 {
-  total_weight(loaded_with(0.0, @world.vehicles[0], @is_fixed))
-}
-
-// The capacity that the rig needs when it's loaded to `weight`.
-fn Haul.need(self, weight: F64) -> Capacity {
-  loaded = loaded_with(weight - @empty_weight(), @world.vehicles[0], @is_fixed)
-  forces = World { ..@world, vehicles: [loaded] }.crossing_forces()
-  Capacity { tension: 1.25 * (forces.max() else 0.0), compression: -1.25 * (forces.min() else 0.0) }
-}
-
-fn Haul.is_safe(self, weight: F64, capacity: Capacity) -> Bool {
-  Capacity { tension, compression } = @need(weight)
-  tension <= capacity.tension + rounding and compression <= capacity.compression + rounding
-}
-
-fn Haul.governing(self, capacity: Capacity) -> Governing {
-  :open([verdict]) = @world.bridge()
-      .judge_rigs(@world.vehicles, [], [capacity], [0.0], [0.25], marks_of(@is_fixed))
-    else panic("it isn't open")
-
-  verdict.governing else panic("nothing limits it")
 }
 
 test "a rig is safe from its least weight, or else from empty, up to its posted weight" {

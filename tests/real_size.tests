@@ -119,6 +119,10 @@ fn Site.unit_force(self, line: [F64], at: F64) -> F64 {
   (line[i - 1] * (right - at) + line[i] * (at - left)) / (right - left)
 }
 
+fn Site.permanent_force(self, line: [F64]) -> F64 {
+  @beams.sum(beam => beam.permanent_weight * @unit_force(line, F64(beam.position)))
+}
+
 // In pounds, where forces run to hundreds of thousands.
 const rounding = 1e-6
 
@@ -212,10 +216,7 @@ test "every beam's weight is in both extremes of every timber" (
 ) {
   site = draw_site(seed, unit, origin)
   for Outcome { line, extreme, .. } in site.outcomes() {
-    permanent = site.beams.sum(beam => {
-      beam.permanent_weight * site.unit_force(line, F64(beam.position))
-    })
-
+    permanent = site.permanent_force(line)
     expect (extreme.from_permanent - permanent).abs() <= rounding
     expect (extreme.force - permanent - extreme.from_vehicle - extreme.from_crowd).abs() <= rounding
   }
@@ -357,7 +358,7 @@ fn Site.inspect(self, seed: u64, condition: Condition) -> Inspection {
   var rng = random.new(~seed), sides = List<Side>()
   extra_forces = @lines.map(_ => 20_000.0 * rng.float() - 10_000.0)
   for timber, line in @lines {
-    from_beams = @beams.sum(beam => beam.permanent_weight * @unit_force(line, F64(beam.position)))
+    from_beams = @permanent_force(line)
     for sense in Sense.all {
       sign = sign_of(sense)
       permanent = sign * (from_beams + extra_forces[timber])
