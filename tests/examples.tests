@@ -31,16 +31,19 @@ pub data Case {
   fixed_axles: List<AxleIndex> = [],
 }
 
-pub fn Case.bridge(self) -> Bridge {
-  beams = @beams.map(((position, permanent_weight)) => Beam { position, permanent_weight })
-  bridge_of(beams, @lines)
+pub fn Case.deck(self) -> List<Beam> {
+  @beams.map(((position, permanent_weight)) => Beam { position, permanent_weight })
 }
 
-pub fn Case.judge(self) -> Judgment {
+pub fn Case.bridge(self) -> Bridge { bridge_of(@deck(), @lines) }
+
+pub fn Case.judge(self) -> Judgment { @judge_on(@bridge()) }
+
+pub fn Case.judge_on(self, bridge: Bridge) -> Judgment {
   if @fixed_axles.is_empty() {
-    @bridge().judge(@vehicles, @patches, @capacities, @extra_forces, @impacts)
+    bridge.judge(@vehicles, @patches, @capacities, @extra_forces, @impacts)
   } else {
-    @bridge().judge_rigs(@vehicles, @patches, @capacities, @extra_forces, @impacts, @fixed_axles)
+    bridge.judge_rigs(@vehicles, @patches, @capacities, @extra_forces, @impacts, @fixed_axles)
   }
 }
 

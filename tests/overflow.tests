@@ -1,10 +1,12 @@
 // Examples of judging a bridge with numbers that are too large for a double.
 
 import ../crowd { Patch }
-import ../demand { Limit }
+import ../demand { Capacity, Limit }
 import ../influence { Sense }
 import ../verdict { Verdict }
-import ./examples { Case, brace, cart, fixing, lone_post, post, relieved_post, sidewalk, summary }
+import ./examples {
+  Case, brace, cart, fixing, lone_post, post, relieved_post, sidewalk, summary, weights_of,
+}
 import ./helpers { huge, vehicle_of }
 
 test "an overflow leaves no verdict, even on a bridge that would be closed" {
@@ -73,4 +75,18 @@ test "a fixed axle's posted weight is finite and safe, however large the numbers
 
   case.capacities[post].tension = 0.5 * huge
   expect not case.verdicts()[0].may_cross and summary(case.verdicts()[0]).3 == 0.0
+}
+
+test "a rig that may cross is held to its own weight if its fixed axles' force overflows" {
+  case = Case {
+    beams: [(0, 0.0), (1, 0.0), (2, 0.0)],
+    lines: [[1e308, -1e308, 1e308]],
+    capacities: [Capacity { tension: 1.5e308, compression: 1.5e308 }],
+    extra_forces: [0.0],
+    vehicles: [vehicle_of([(0, 1.0), (1, 1.0), (2, 1.0)])],
+    fixed_axles: fixing([0, 2]),
+  }
+
+  verdict = case.verdicts()[0]
+  expect verdict.may_cross and summary(verdict).2 == 1.5 and weights_of(verdict) == (3.0, 3.0)
 }

@@ -2,7 +2,8 @@
 
 import ../crowd { Patch }
 import ../verdict { Gap }
-import ./examples { Case, brace, cart, fixing, post, sidewalk }
+import ../wagon { Bridge }
+import ./examples { Case, brace, cart, fixing, post, sidewalk, towed_cart }
 import ./helpers { huge, nan, vehicle_of }
 
 test "a list of the wrong length is refused" {
@@ -69,6 +70,18 @@ test "a missing answer leaves no verdict, even on a bridge that would be closed"
   case.capacities[brace].compression = each(18_500.0, 1999.0)
   expect case.judge() == :unanswered(Gap { timber: 2, beam: 1 })
   expect case.bridge().rate([cart], []) is [:rated(_), :rated(_), :unanswered(1)]
+}
+
+test "a slot that's left alone leaves a rig no verdict, but a refusal comes first" {
+  case = towed_cart
+  bridge = Bridge.new(case.deck(), 2, (beam, edit forces) => {
+    forces[post] = case.lines[post][beam]
+    if beam != 2 { forces[brace] = case.lines[brace][beam] }
+    true
+  })
+
+  expect case.judge_on(bridge) == :unanswered(Gap { timber: brace, beam: 2 })
+  expect Case { ..case, fixed_axles: fixing([0, 2]) }.judge_on(bridge) fails :no_such_axle(1)
 }
 
 test "the first timber with a gap is named, even after one that overflows" {

@@ -1,6 +1,8 @@
 // Examples of the posted and least weights of vehicles with fixed axles, worked by hand.
 
 import ../crossing { AxleIndex }
+import ../crowd { Patch, Stretch }
+import ../demand { Capacity }
 import ../envelope { Placement }
 import ../verdict { Overload, Verdict }
 import ./examples {
@@ -39,6 +41,30 @@ test "fixed axles may be named in any order, and more than once" {
 test "a vehicle with a fixed axle is posted with its impact and the crowd" {
   verdict = Case { ..towed_cart, impacts: [0.25], patches: [sidewalk] }.verdicts()[0]
   expect verdict.may_cross and summary(verdict) == (brace, :compression, 1.02545, 7127.0)
+}
+
+test "README.md's cart is posted lower with its front axle fixed" {
+  (fixed_axles, posted) = each((fixing([]), 9978.0), (fixing([0]), 9127.0))
+  case = Case {
+    lines: [[0.0, 1.0, 0.0]],
+    capacities: [Capacity { tension: 12_000.0, compression: 1.0 }],
+    extra_forces: [0.0],
+    impacts: [0.25],
+    patches: [sidewalk],
+    fixed_axles,
+  }
+
+  verdict = case.verdicts()[0]
+  expect verdict.may_cross and summary(verdict) == (post, :tension, 1.42545, posted)
+  expect verdict.governing?.least_weight is none
+}
+
+test "an empty trailer has no share of a load, and adds nothing if it's the one that's fixed" {
+  (fixed_axle, posted) = each((0, 2000.0), (1, 8250.0))
+  with_trailer = vehicle_of([(0, 2000.0), (90, 0.0)])
+  verdict = Case { vehicles: [with_trailer], fixed_axles: fixing([fixed_axle]) }.verdicts()[0]
+  expect verdict.may_cross and summary(verdict) == (brace, :compression, 4.125, posted)
+  expect verdict.governing?.least_weight is none
 }
 
 test "a horse that's off the bridge before its sled is on it keeps its weight" {
@@ -137,6 +163,26 @@ test "a rig that would overload a timber when it's empty has a least weight" {
   jolted = Case { ..long_bridge, impacts: [0.1] }.verdicts()[0]
   expect jolted.may_cross and summary(jolted) == (0, :tension, 1.13636, 12_545.0)
   expect jolted.governing?.least_weight == 11_455.0
+}
+
+test "a rig that may not cross can still have a range of safe weights" {
+  vehicles = [16_000.0, 2000.0].map(load => vehicle_of([(0, 8000.0), (100, load)]))
+  fixed_axles = fixing([0], 0) + fixing([0], 1)
+  case = Case { ..long_bridge, vehicles, impacts: [0.0, 0.0], fixed_axles }
+  [heavy, light] = case.verdicts() else panic("there aren't two")
+  expect not heavy.may_cross and summary(heavy).2 == 0.625
+  expect weights_of(heavy) == (11_000.0, 18_000.0)
+  expect not light.may_cross and summary(light).2 == 0.83333
+  expect weights_of(light) == (none, 0.0)
+}
+
+test "an extra force and a crowd narrow a rig's safe weights from both ends" {
+  deck = Patch { from: 0, to: 400, weight_per_length: 4.0 }
+  verdict = Case { ..long_bridge, extra_forces: [300.0], patches: [deck] }.verdicts()[0]
+  expect verdict.may_cross and summary(verdict) == (0, :tension, 1.125, 12_500.0)
+  expect verdict.governing?.least_weight == 11_500.0
+  expect extreme_of(verdict).force == 4500.0
+  expect extreme_of(verdict).stretches == [Stretch { patch: 0, from: 150.0, to: 250.0 }]
 }
 
 test "a rig has no least weight if it's safe when empty, or is posted at 0" {

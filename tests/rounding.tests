@@ -3,10 +3,10 @@
 import ../crossing { Axle, Vehicle }
 import ../crowd { Patch }
 import ../demand { Capacity }
-import ../verdict { Verdict }
+import ../verdict { Overload, Verdict }
 import ./examples {
-  Case, brace, extreme_of, fixing, lone_post, long_bridge, post, relieved_post, summary, towed_cart,
-  weights_of,
+  Case, brace, extreme_of, fixing, lone_post, long_bridge, post, relieved_post, sidewalk, summary,
+  towed_cart, weights_of, whole_sidewalk,
 }
 import ./helpers { vehicle_of }
 
@@ -28,6 +28,22 @@ test "an impact of a tenth that just uses up the reserve may cross" {
   var case = Case { vehicles: [vehicle_of([(0, 3000.0)])], impacts: [0.1] }
   case.capacities[post].tension = 1000.0 + 3300.0
   expect case.verdicts()[0].may_cross
+}
+
+// The allowance is 1e-11 of 2,000, or of 4,400 with the crowd.
+test "permanent force that's within the allowance leaves the bridge open, with no reserve" {
+  var case = Case {}
+  case.capacities[brace].compression = 1999.999_999_99
+  verdict = case.verdicts()[0]
+  expect not verdict.may_cross and summary(verdict) == (brace, :compression, 0.0, 0.0)
+
+  case.capacities[brace].compression = 1999.999_999_97
+  overload = Overload { timber: brace, sense: :compression, force: -2000.0, stretches: [] }
+  expect case.judge() == :closed_under_own_weight([overload])
+
+  case.patches = [sidewalk]
+  expect case.judge()
+    == :closed_under_crowd([Overload { ..overload, force: -4400.0, stretches: [whole_sidewalk] }])
 }
 
 test "rounding can take 1 off a posted weight that's whole on paper" {
