@@ -2,7 +2,7 @@
 // scaling every axle. Under a factor below 1, a fixed axle keeps weight that the factor takes off.
 // Under one above 1, a fixed axle that relieves a timber doesn't grow with the load.
 
-part proofs/rig
+part promises/rig, proofs/rig
 
 import ./crossing { Axle, AxleIndex, Heading, Spot, Stop, Vehicle }
 import ./demand { Demand, Timber }

@@ -1,6 +1,6 @@
 // Sets each timber's forces against its capacities, and says what may cross.
 
-part proofs/verdict
+part promises/verdict, proofs/verdict
 
 import ./crossing { Spot, Vehicle }
 import ./crowd { Patch, Stretch }
