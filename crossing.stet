@@ -1,8 +1,10 @@
 // Slides a vehicle across the deck. Positions are whole numbers, so an axle that's put on a beam is
 // exactly on it, and rounding can't stretch a vehicle or push an axle off the end.
 
-import ./bounds
+part promises/crossing, proofs/crossing
+
 import ./influence { Line, is_moderate }
+import ./proofs/bounds
 
 // Callers fill in axles and vehicles field by field, or as flat runs of numbers, so neither can
 // gain a field.
@@ -23,10 +25,6 @@ pub data AxleIndex { vehicle: Int, axle: Int }
 
 pub fn AxleIndex.is_in(self, vehicles: [Vehicle]) -> Bool {
   0 <= @vehicle < vehicles.size and 0 <= @axle < vehicles[@vehicle].axles.size
-}
-
-pub spec fn Vehicle.is_moderate(self) -> Bool {
-  every axle in @axles { is_moderate(axle.weight) }
 }
 
 // A vehicle that's going forward has its front toward the higher positions.
@@ -74,47 +72,6 @@ fn Stop.spot_of(self, axle: Axle, line: Line) -> Spot {
   Spot { position, is_on_bridge }
 }
 
-// Whether `spots` has the vehicle's axles in order and exactly as far apart as they are, with those
-// between the ends on the bridge, and those beyond them off it. A vehicle can be a hair to one side
-// but not to both, so it can't have an axle just off each end. Axles in one place are on or off
-// together.
-pub spec fn is_layout_of(spots: [Spot], vehicle: Vehicle, heading: Heading, line: Line) -> Bool {
-  axles = vehicle.axles
-  (start, end) = (line.points[0].position, line.points[line.points.size - 1].position)
-  is_off_both_ends = is_just_off(spots, start) and is_just_off(spots, end)
-  spots.size == axles.size and not is_off_both_ends and every i, spot in spots {
-    behind = axles[i].offset - axles[0].offset
-    spot.position == spots[0].position + (if heading is :forward { -behind } else { behind })
-      and if spot.is_on_bridge {
-        start <= spot.position <= end and not is_just_off(spots, spot.position)
-      } else {
-        not start < spot.position < end
-      }
-  }
-}
-
-spec fn is_just_off(spots: [Spot], end: Int) -> Bool {
-  any spot in spots { spot.position == end and not spot.is_on_bridge }
-}
-
-// Whether `spots` has the vehicle facing either way, with an axle on a floor beam or a hair beyond
-// an end one.
-pub spec fn is_layout_at_beam(spots: [Spot], vehicle: Vehicle, line: Line) -> Bool {
-  (is_layout_of(spots, vehicle, :forward, line) or is_layout_of(spots, vehicle, :backward, line))
-    and any spot in spots { is_at_beam(line, spot.position, :exact) }
-}
-
-// The force from the first `count` axles, where those that are off the bridge are left out.
-pub spec fn force_from(spots: [Spot], vehicle: Vehicle, line: Line, count: Int) -> F64 {
-  decreases count
-
-  if not 0 < count <= min(spots.size, vehicle.axles.size) { return 0.0 }
-  others = force_from(spots, vehicle, line, count - 1)
-  spot = spots[count - 1]
-  if not (spot.is_on_bridge and line.start() <= spot.position <= line.end()) { return others }
-  others + vehicle.axles[count - 1].weight * line.force_at(spot.position)
-}
-
 // Returns where each axle stands.
 pub fn spots(line: Line, vehicle: Vehicle, stop: Stop) -> List<Spot> {
   claim is_layout_of(result, vehicle, stop.heading, line)
@@ -145,19 +102,6 @@ pub fn force(line: Line, vehicle: Vehicle, stop: Stop) -> F64 {
   total
 }
 
-// Whether a stop puts an axle on a floor beam, or a hair beyond an end one.
-spec fn is_critical(line: Line, vehicle: Vehicle, stop: Stop) -> Bool {
-  any axle in vehicle.axles { is_at_beam(line, stop.position_of(axle), stop.nudge) }
-}
-
-spec fn is_at_beam(line: Line, position: Int, nudge: Nudge) -> Bool {
-  match nudge {
-    :exact => any point in line.points { position == point.position }
-    :lower => position == line.points[0].position
-    :higher => position == line.points[line.points.size - 1].position
-  }
-}
-
 // Lists every stop that can be the worst. The force is linear in the vehicle's position until an
 // axle reaches a beam, so nothing in between is worse than both of the stops around it.
 pub fn stops(line: Line, vehicle: Vehicle) -> List<Stop> {
@@ -183,38 +127,6 @@ pub fn stops(line: Line, vehicle: Vehicle) -> List<Stop> {
 
   vehicle.axles.flat_map(axle => stops_for(line, axle, :forward))
     + vehicle.axles.flat_map(axle => stops_for(line, axle, :backward))
-}
-
-spec fn Stop.gives(self, layout: [Spot], vehicle: Vehicle, line: Line) -> Bool {
-  identical(vehicle.axles.map(axle => @spot_of(axle, line)), layout)
-}
-
-// A Stop can hold every position that puts an axle at a beam.
-proof fn layout_has_a_stop(layout: [Spot], vehicle: Vehicle, line: Line) {
-  require is_layout_at_beam(layout, vehicle, line)
-  claim any stop: Stop {
-    is_critical(line, vehicle, stop) and stop.gives(layout, vehicle, line)
-  }
-
-  heading: Heading = if is_layout_of(layout, vehicle, :forward, line) {
-    :forward
-  } else {
-    :backward
-  }
-
-  nudge: Nudge = if is_just_off(layout, line.start()) {
-    :lower
-  } else if is_just_off(layout, line.end()) {
-    :higher
-  } else {
-    :exact
-  }
-
-  offset = vehicle.axles[0].offset
-  front = layout[0].position + (if heading is :forward { offset } else { -offset })
-  stop = Stop { heading, front, nudge }
-  prove every i, axle in vehicle.axles { stop.spot_of(axle, line) == layout[i] }
-  prove is_critical(line, vehicle, stop) and stop.gives(layout, vehicle, line)
 }
 
 fn stops_for(line: Line, axle: Axle, heading: Heading) -> List<Stop> {

@@ -2,8 +2,8 @@
 
 part promises/crowd, proofs/crowd
 
-import ./bounds
 import ./influence { Line, Point, Sense, is_moderate }
+import ./proofs/bounds
 
 // A part of the deck where a crowd may stand. Whatever lies beyond the end beams is ignored, and
 // where patches overlap their weights add up.

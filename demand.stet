@@ -3,11 +3,11 @@
 
 part promises/demand, proofs/demand
 
-import ./bounds
 import ./crossing { Spot, Vehicle }
 import ./crowd { Patch }
 import ./envelope { Extreme, Loads, Placement }
 import ./influence { Line, Sense }
+import ./proofs/bounds
 
 // The most force that a timber can take each way. Both are sizes, so neither is negative.
 pub data Capacity { tension: F64, compression: F64 }

@@ -1,6 +1,8 @@
 // Influence lines, which give one timber's force for a unit load anywhere on the deck.
 
-import ./bounds
+part promises/influence, proofs/influence
+
+import ./proofs/bounds
 
 // Tension is positive, and compression is negative.
 pub type Sense = tension | compression
@@ -33,40 +35,8 @@ pub fn Line.new(take points: List<Point>) -> Line {
   Line { points }
 }
 
-pub spec fn is_deck(points: [Point]) -> Bool {
-  points.size >= 2 and every i in 1..points.size { points[i - 1].position < points[i].position }
-}
-
 pub fn Line.start(self) -> i32 { @points[0].position }
 pub fn Line.end(self) -> i32 { @points[@points.size - 1].position }
-
-// Whether an answer or a weight is small enough that no force can overflow. Real ones are far
-// smaller, in any unit.
-pub spec fn is_moderate(number: F64) -> Bool { number.abs() <= 1e100 }
-
-pub spec fn Line.is_moderate(self) -> Bool {
-  every point in @points { is_moderate(point.force) }
-}
-
-spec fn by_lever_rule(left: Point, right: Point, position: Int) -> F64 {
-  share = F64(position - left.position) / F64(right.position - left.position)
-  left.force * (1.0 - share) + right.force * share
-}
-
-// The lever rule gives the straight line between two beams, so a load there is no worse than on one
-// of them. The limit on the forces is only there to bound the rounding.
-pub proof fn is_straight_between_beams(left: Point, right: Point, position: i32) {
-  require left.position < position < right.position
-  require left.force.abs() <= 1000.0 and right.force.abs() <= 1000.0
-
-  force = by_lever_rule(left, right, position)
-  (run, length) = (F64(position - left.position), F64(right.position - left.position))
-  claim (force - (left.force + (right.force - left.force) * run / length)).abs() <= 1e-10
-  claim min(left.force, right.force) - 1e-10 <= force <= max(left.force, right.force) + 1e-10
-
-  prove run <= length
-  prove 0.0 <= run / length <= 1.0
-}
 
 // Returns the force for a unit load at `position`. The two beams beside a load share it by the
 // lever rule, so the line is straight between them.
