@@ -133,7 +133,9 @@ pub fn find(line: Line, loads: Loads, impacts: [F64], capacity: Capacity) -> Tim
     prove every spots: List<Spot> {
       if crossing.is_layout_at_beam(spots, vehicles[0], line) {
         (low, high) = (alone.compression.from_vehicle, alone.tension.from_vehicle)
-        low + low * impact <= force_from(spots, vehicles[0], impact, line) <= high + high * impact
+        with_impact(low, impact)
+          <= force_from(spots, vehicles[0], impact, line)
+          <= with_impact(high, impact)
       }
     } by {
       at_rest = crossing.force_from(spots, vehicles[0], line, spots.size)
@@ -154,8 +156,7 @@ fn pass(alone: Extreme, vehicle: Size, impact: F64, standing_force: F64) -> Pass
     alone.from_vehicle.abs() <= 1e230 and impact.abs() <= 1e50 and standing_force.abs() <= 1e231
   claim if is_moderate { result is not none }
 
-  // Multiplying by 1 + impact would round that first, and make 3,000 with 0.1 a hair over 3,300.
-  force = alone.from_vehicle + alone.from_vehicle * impact
+  force = with_impact(alone.from_vehicle, impact)
   proof if is_moderate {
     bounds.of_product(alone.from_vehicle, 1e230, impact, 1e50)
     bounds.of_sum(alone.from_vehicle, 1e230, alone.from_vehicle * impact, 1e281)
@@ -165,3 +166,6 @@ fn pass(alone: Extreme, vehicle: Size, impact: F64, standing_force: F64) -> Pass
   if not (standing_force + force).is_finite() { return none }
   Pass { force, placement: alone.placement.map(placed => Placement { ..placed, vehicle }) }
 }
+
+// Multiplying by 1 + impact would round that first, and make 3,000 with 0.1 a hair over 3,300.
+pub fn with_impact(at_rest: F64, impact: F64) -> F64 { at_rest + at_rest * impact }

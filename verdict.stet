@@ -7,7 +7,7 @@ import ./crowd { Patch, Stretch }
 import ./demand { Allowance, Capacity, Demand, Limit, Timber, tolerance }
 import ./envelope { Extreme, Loads }
 import ./influence { Line, Sense }
-import ./rig { Rig, Scales }
+import ./traffic { Candidate, Rig, Scales }
 
 // The first of these that applies.
 pub type Judgment =
@@ -63,36 +63,35 @@ pub data Governing {
   least_weight: F64?,
 }
 
-pub fn decide(timbers: [Timber], vehicles: [Vehicle], impacts: [F64], rigs: [Rig?]) -> Judgment {
-  proved require impacts.size == vehicles.size == rigs.size
-  proved require every each in rigs {
-    if each is some(parts) { parts.is_aligned() }
+pub fn decide(timbers: [Timber], candidates: [Candidate]) -> Judgment {
+  proved require every index, candidate in candidates {
+    candidate.index == index and candidate.is_aligned()
   }
 
   proved require every timber in timbers { timber.is_finite() }
-  proved require every timber in timbers { timber.has_passes(vehicles.size) }
+  proved require every timber in timbers { timber.has_passes(candidates.size) }
   proved require every timber in timbers {
     timber.tension.sense is :tension and timber.compression.sense is :compression
   }
 
   claim result is not (:unanswered(_) | :overflow(_)) and result.has_cause(timbers.size)
   claim every side: Side {
-    if 0 <= side.timber < timbers.size and side.gives(timbers[side.timber], vehicles, impacts) {
-      result.closes_rightly_for(side) and result.limits_rightly_for(side, vehicles, impacts)
+    if 0 <= side.timber < timbers.size and side.gives(timbers[side.timber], candidates) {
+      result.closes_rightly_for(side) and result.limits_rightly_for(side, candidates)
     }
   }
 
   claim every side: Side {
-    if 0 <= side.timber < timbers.size and side.gives(timbers[side.timber], vehicles, impacts) {
-      result.posts_safely_for(side, vehicles, impacts, rigs)
+    if 0 <= side.timber < timbers.size and side.gives(timbers[side.timber], candidates) {
+      result.posts_safely_for(side, candidates)
     }
   }
 
   claim if result is :open(verdicts) {
-    verdicts.size == vehicles.size and every index, each in verdicts {
+    verdicts.size == candidates.size and every index, each in verdicts {
       each.follows_from_limits(timbers.size)
-        and each.posts_rightly(vehicles[index], rigs[index])
-        and each.posts_fully(index, rigs[index], timbers)
+        and each.posts_rightly(candidates[index])
+        and each.posts_fully(candidates[index], timbers)
     }
   }
 
@@ -102,9 +101,7 @@ pub fn decide(timbers: [Timber], vehicles: [Vehicle], impacts: [F64], rigs: [Rig
   by_crowd = overloads(timbers, :with_crowd)
   if not by_crowd.is_empty() { return :closed_under_crowd(by_crowd) }
 
-  :open(List.filled_by(vehicles.size, index => {
-    verdict_on(vehicles[index], index, impacts[index], rigs[index], timbers)
-  }))
+  :open(candidates.map(candidate => verdict_on(candidate, timbers)))
 }
 
 type Loading = own_weight | with_crowd
@@ -146,47 +143,41 @@ fn overload(timber: Timber, sense: Sense, index: Size, loading: Loading) -> Over
   Overload { timber: index, sense, force, stretches }
 }
 
-fn verdict_on(
-  vehicle: Vehicle,
-  index: Size,
-  impact: F64,
-  as_rig: Rig?,
-  timbers: [Timber],
-) -> Verdict {
-  proved require if as_rig is some(parts) { parts.is_aligned() }
+fn verdict_on(candidate: Candidate, timbers: [Timber]) -> Verdict {
+  proved require candidate.is_aligned()
   proved require every timber in timbers { timber.is_finite() }
   proved require every timber in timbers {
-    index < timber.tension.passes.size and index < timber.compression.passes.size
+    candidate.index < timber.tension.passes.size
+      and candidate.index < timber.compression.passes.size
   }
 
   proved require every timber in timbers {
     timber.tension.sense is :tension and timber.compression.sense is :compression
   }
 
-  claim result.follows_from_limits(timbers.size) and result.posts_rightly(vehicle, as_rig)
-  claim result.posts_fully(index, as_rig, timbers)
+  claim result.follows_from_limits(timbers.size) and result.posts_rightly(candidate)
+  claim result.posts_fully(candidate, timbers)
   claim every side: Side {
-    if 0 <= side.timber < timbers.size
-        and side.is_passed_by(timbers[side.timber], vehicle, index, impact) {
-      result.is_right_for(side, vehicle, index, impact, timbers[side.timber].allowance(index))
+    if 0 <= side.timber < timbers.size and side.is_passed_by(timbers[side.timber], candidate) {
+      result.is_right_for(side, candidate, timbers[side.timber].allowance(candidate.index))
     }
   }
 
   claim every side: Side {
     if 0 <= side.timber < timbers.size and side.is_of(timbers[side.timber]) {
-      result.posts_safely_for(side, as_rig, timbers[side.timber].allowance(index))
+      result.posts_safely_for(side, candidate, timbers[side.timber].allowance(candidate.index))
     }
   }
 
-  limits = timbers.map(timber => limit_of(timber, index))
+  limits = timbers.map(timber => limit_of(timber, candidate.index))
   prove every side: Side {
     if 0 <= side.timber < timbers.size
-        and side.is_passed_by(timbers[side.timber], vehicle, index, impact)
+        and side.is_passed_by(timbers[side.timber], candidate)
         and side.reserve().is_finite() {
-      side.allows(limits[side.timber], vehicle, impact, timbers[side.timber].allowance(index))
+      side.allows(limits[side.timber], candidate, timbers[side.timber].allowance(candidate.index))
     }
   } by {
-    limit_is_allowed(side, timbers[side.timber], vehicle, index, impact)
+    limit_is_allowed(side, timbers[side.timber], candidate)
   }
 
   (timber, Limit { factor, sense }) = least(limits)
@@ -195,28 +186,28 @@ fn verdict_on(
   prove every side: Side {
     if side.timber == timber
         and side.sense == sense
-        and side.is_passed_by(timbers[timber], vehicle, index, impact)
+        and side.is_passed_by(timbers[timber], candidate)
         and side.reserve().is_finite() {
-      timbers[timber].demand(sense).passes[index].placement is some(placed)
+      timbers[timber].demand(sense).passes[candidate.index].placement is some(placed)
         and identical(
           factor,
           side.factor_for(
-            side.size_at(placed.axles, vehicle, impact),
-            timbers[timber].allowance(index),
+            side.size_at(placed.axles, candidate),
+            timbers[timber].allowance(candidate.index),
           ),
         )
     }
   } by {
-    limit_is_true(side, timbers[timber], vehicle, index, impact)
+    limit_is_true(side, timbers[timber], candidate)
   }
 
-  Posting { posted_weight, least_weight } = posting(vehicle, index, as_rig, factor, timbers)
+  Posting { posted_weight, least_weight } = posting(candidate, factor, timbers)
   governing = Governing {
     timber,
     sense,
     factor,
     posted_weight,
-    extreme: timbers[timber].demand(sense).extreme(index),
+    extreme: timbers[timber].demand(sense).extreme(candidate.index),
     least_weight,
   }
 
@@ -252,9 +243,9 @@ fn least(limits: [Limit?]) -> (Size, Limit)? {
 
   var found: (Size, Limit)? = none
   for index, limit in limits {
-    candidate = limit else continue
-    if found is some((_, lowest)) and lowest.factor <= candidate.factor { continue }
-    found = (index, candidate)
+    next = limit else continue
+    if found is some((_, lowest)) and lowest.factor <= next.factor { continue }
+    found = (index, next)
   }
 
   found
@@ -262,53 +253,61 @@ fn least(limits: [Limit?]) -> (Size, Limit)? {
 
 data Posting { posted_weight: F64, least_weight: F64? = none }
 
-fn posting(vehicle: Vehicle, index: Size, as_rig: Rig?, factor: F64, timbers: [Timber]) -> Posting {
-  proved require if as_rig is some(parts) { parts.is_aligned() }
+fn posting(candidate: Candidate, factor: F64, timbers: [Timber]) -> Posting {
+  proved require candidate.is_aligned()
   proved require factor.is_finite() and factor >= 0.0
   proved require every timber in timbers { timber.is_finite() }
   proved require every timber in timbers {
-    index < timber.tension.passes.size and index < timber.compression.passes.size
+    candidate.index < timber.tension.passes.size
+      and candidate.index < timber.compression.passes.size
   }
 
-  spec whole = weight_of(vehicle, vehicle.axles.size)
+  spec whole = weight_of(candidate.vehicle, candidate.vehicle.axles.size)
   claim result.posted_weight.is_finite()
   claim if result.least_weight is some(least) {
-    as_rig is not none and least <= result.posted_weight
+    candidate.rig is not none and least <= result.posted_weight
   }
 
-  claim if as_rig is none and whole.is_finite() and (factor * whole).is_finite() {
+  claim if candidate.rig is none and whole.is_finite() and (factor * whole).is_finite() {
     identical(result.posted_weight, (factor * whole).floor())
   }
 
   claim every side: Side {
-    if as_rig is some(parts)
+    if candidate.rig is some(rig)
         and 0 <= side.timber < timbers.size
         and side.is_of(timbers[side.timber]) {
-      side.allows_posting(result, factor, parts, timbers[side.timber].allowance(index))
+      side.allows_posting(
+        result,
+        factor,
+        rig,
+        candidate.impact,
+        timbers[side.timber].allowance(candidate.index),
+      )
     }
   }
 
-  claim if as_rig is some(parts) and fits_timbers(parts, index, timbers, factor) {
-    is_weight_of(result.posted_weight, parts, factor) and result.least_weight is none
+  claim if candidate.rig is some(rig) and fits_timbers(rig, candidate, timbers, factor) {
+    is_weight_of(result.posted_weight, rig, factor) and result.least_weight is none
   }
 
-  parts = as_rig else return Posting { posted_weight: round_down(scaled_weight(vehicle, factor)) }
+  rig = candidate.rig
+    else return Posting { posted_weight: round_down(scaled_weight(candidate.vehicle, factor)) }
 
   // A load that's far too heavy mustn't earn the posted one a larger allowance.
-  allowances = timbers.map(timber => timber.allowance(index).total(min(factor, 1.0)))
-  safe = parts.safe_scales(timbers, allowances, factor)
-  if whole_weights(parts, safe.up_to(factor)) is some(found) { return found }
+  allowances = timbers.map(timber => timber.allowance(candidate.index).total(min(factor, 1.0)))
+  safe = rig.safe_scales(candidate.impact, timbers, allowances, factor)
+  if whole_weights(rig, safe.up_to(factor)) is some(found) { return found }
 
   // The one safe weight may be the formula's on paper, which rounding in the factor just misses. If
   // there's none, a missing weight would read as no limit.
-  whole_weights(parts, safe.up_to(factor + factor * tolerance)) else Posting { posted_weight: 0.0 }
+  whole_weights(rig, safe.up_to(factor + factor * tolerance)) else Posting { posted_weight: 0.0 }
 }
 
 // Returns the whole weights that a rig can have with its load in `scales`, if there are any.
-fn whole_weights(parts: Rig, scales: Scales) -> Posting? {
+fn whole_weights(rig: Rig, scales: Scales) -> Posting? {
   claim if scales.least == 0.0 and scales.most >= 0.0 { result is not none }
   claim if result is some(found) and scales.least >= 0.0 {
-    found.posted_weight.is_finite() and found.is_of(parts, scales)
+    found.posted_weight.is_finite() and found.is_of(rig, scales)
   }
 
   claim if result is some(found) and found.least_weight is some(least) {
@@ -317,12 +316,12 @@ fn whole_weights(parts: Rig, scales: Scales) -> Posting? {
 
   if not scales.least <= scales.most { return none }
 
-  fixed = total_weight(parts.fixed)
-  posted_weight = round_down(fixed + scaled_weight(parts.load, scales.most))
+  fixed = total_weight(rig.fixed)
+  posted_weight = round_down(fixed + scaled_weight(rig.load, scales.most))
   if scales.least == 0.0 { return Posting { posted_weight } }
 
   // Rounding down can take off load whose relief is needed.
-  least_weight = (fixed + scaled_weight(parts.load, scales.least)).ceil()
+  least_weight = (fixed + scaled_weight(rig.load, scales.least)).ceil()
   if least_weight <= posted_weight { Posting { posted_weight, least_weight } } else { none }
 }
 

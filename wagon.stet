@@ -11,7 +11,7 @@ import ./demand { Capacity, Timber }
 import ./envelope { Envelope, Loads }
 import ./influence { Line, Point, Sense, is_moderate }
 import ./proofs/bounds
-import ./rig { rigs_of }
+import ./traffic { candidates_of }
 import ./verdict { Gap, Judgment, Side }
 
 // A floor beam. Here and throughout, lengths are whole numbers of any one unit, such as inches.
@@ -270,16 +270,16 @@ export fn Bridge.judge_rigs(
     every timber, capacity in capacities {
       every sense: Sense {
         side = @side(timber, sense, capacity, extra_forces[timber], patches)
-        result.limits_rightly_for(side, vehicles, impacts)
+        result.limits_rightly_for(side, candidates_of(vehicles, impacts, fixed_axles))
       }
     }
   }
 
   // The least of those factors decides whether a vehicle may cross, and its posted weight.
   claim if succeeds and result is :open(verdicts) {
-    rigs = rigs_of(vehicles, impacts, fixed_axles)
+    candidates = candidates_of(vehicles, impacts, fixed_axles)
     verdicts.size == vehicles.size and every index, each in verdicts {
-      each.follows_from_limits(@timber_count) and each.posts_rightly(vehicles[index], rigs[index])
+      each.follows_from_limits(@timber_count) and each.posts_rightly(candidates[index])
     }
   }
 
@@ -289,7 +289,7 @@ export fn Bridge.judge_rigs(
     every timber, capacity in capacities {
       every sense: Sense {
         side = @side(timber, sense, capacity, extra_forces[timber], patches)
-        result.posts_safely_for(side, vehicles, impacts, rigs_of(vehicles, impacts, fixed_axles))
+        result.posts_safely_for(side, candidates_of(vehicles, impacts, fixed_axles))
       }
     }
   }
@@ -297,18 +297,18 @@ export fn Bridge.judge_rigs(
   // If they fit both alone and with the load scaled by the factor, that's the load that's posted,
   // and there's no least weight.
   claim if succeeds and result is :open(verdicts) {
-    rigs = rigs_of(vehicles, impacts, fixed_axles)
+    candidates = candidates_of(vehicles, impacts, fixed_axles)
     every index, each in verdicts {
-      if each.governing is some(found) and rigs[index] is some(parts) {
+      if each.governing is some(found) and candidates[index].rig is some(rig) {
         has_room = every timber, capacity in capacities {
           every sense: Sense {
             side = @side(timber, sense, capacity, extra_forces[timber], patches)
-            side.has_room_for(vehicles[index], parts, found.factor)
+            side.has_room_for(candidates[index], rig, found.factor)
           }
         }
 
         if found.factor >= 0.0 and has_room {
-          verdict.is_weight_of(found.posted_weight, parts, found.factor)
+          verdict.is_weight_of(found.posted_weight, rig, found.factor)
             and found.least_weight is none
         }
       }
@@ -328,13 +328,14 @@ export fn Bridge.judge_rigs(
     if @first_gap(timber) is some(beam) { return :unanswered(Gap { timber, beam }) }
   }
 
+  spec candidates = candidates_of(vehicles, impacts, fixed_axles)
   var timbers = List<Timber>()
   for timber, capacity in capacities {
     invariant timbers.size == timber
     invariant every done in 0..timber {
       timbers[done].is_finite() and every sense: Sense {
         @side(done, sense, capacities[done], extra_forces[done], patches)
-          .gives(timbers[done], vehicles, impacts)
+          .gives(timbers[done], candidates)
       }
     }
 
@@ -346,10 +347,10 @@ export fn Bridge.judge_rigs(
     found = demand.find(@line_of(timber), loads, impacts, capacity) else return :overflow(timber)
     prove found.is_finite()
     prove every sense: Sense {
-      @side(timber, sense, capacity, extra_forces[timber], patches).gives(found, vehicles, impacts)
+      @side(timber, sense, capacity, extra_forces[timber], patches).gives(found, candidates)
     } by {
       side = @side(timber, sense, capacity, extra_forces[timber], patches)
-      verdict.is_given(side, found, loads, impacts, capacity)
+      verdict.is_given(side, found, loads, impacts, capacity, candidates)
     }
 
     timbers.push(found)
@@ -358,14 +359,14 @@ export fn Bridge.judge_rigs(
   prove every timber, found in timbers {
     tension = @side(timber, :tension, capacities[timber], extra_forces[timber], patches)
     compression = @side(timber, :compression, capacities[timber], extra_forces[timber], patches)
-    verdict.is_room_a_fit(tension, compression, found, vehicles, impacts)
+    verdict.is_room_a_fit(tension, compression, found, candidates)
   } by {
     tension = @side(timber, :tension, capacities[timber], extra_forces[timber], patches)
     compression = @side(timber, :compression, capacities[timber], extra_forces[timber], patches)
-    verdict.room_is_a_fit(tension, compression, found, vehicles, impacts)
+    verdict.room_is_a_fit(tension, compression, found, candidates)
   }
 
-  verdict.decide(timbers, vehicles, impacts, rigs_of(vehicles, impacts, fixed_axles))
+  verdict.decide(timbers, candidates_of(vehicles, impacts, fixed_axles))
 }
 
 fn Bridge.rate_timber(self, timber: Size, vehicles: [Vehicle], patches: [Patch]) -> Rating {

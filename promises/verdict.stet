@@ -32,9 +32,9 @@ spec fn Side.standing_allowance(self) -> F64 {
 }
 
 // Whether `allowance` is that, and the same share of the vehicle's largest force either way.
-spec fn Side.is_allowance(self, allowance: Allowance, vehicle: Vehicle, impact: F64) -> Bool {
+spec fn Side.is_allowance(self, allowance: Allowance, candidate: Candidate) -> Bool {
   identical(allowance.standing, @standing_allowance()) and any largest: F64 {
-    demand.is_largest(largest, @line, vehicle, impact)
+    demand.is_largest(largest, @line, candidate.vehicle, candidate.impact)
       and identical(allowance.vehicle, stated_share * largest)
   }
 }
@@ -91,22 +91,15 @@ spec fn Side.factor_for(self, size: F64, allowance: Allowance) -> F64 {
 }
 
 // The size of the vehicle's force with its axles at `spots`.
-spec fn Side.size_at(self, spots: [Spot], vehicle: Vehicle, impact: F64) -> F64 {
-  @size_of(demand.force_from(spots, vehicle, impact, @line))
+spec fn Side.size_at(self, spots: [Spot], candidate: Candidate) -> F64 {
+  @size_of(demand.force_from(spots, candidate.vehicle, candidate.impact, @line))
 }
 
 // Whether no position with an axle at a beam gives a factor that's lower than `limit`'s.
-spec fn Side.allows(
-  self,
-  limit: Limit?,
-  vehicle: Vehicle,
-  impact: F64,
-  allowance: Allowance,
-) -> Bool {
+spec fn Side.allows(self, limit: Limit?, candidate: Candidate, allowance: Allowance) -> Bool {
   every spots: List<Spot> {
-    if crossing.is_layout_at_beam(spots, vehicle, @line) {
-      (limit?.factor else F64.infinity())
-        <= @factor_for(@size_at(spots, vehicle, impact), allowance)
+    if crossing.is_layout_at_beam(spots, candidate.vehicle, @line) {
+      (limit?.factor else F64.infinity()) <= @factor_for(@size_at(spots, candidate), allowance)
     }
   }
 }
@@ -115,50 +108,36 @@ spec fn Side.allows(
 spec fn Side.governs_truly(
   self,
   found: Governing,
-  vehicle: Vehicle,
-  index: Int,
-  impact: F64,
+  candidate: Candidate,
   allowance: Allowance,
 ) -> Bool {
   placed = found.extreme.placement else return false
-  placed.vehicle == index
-    and crossing.is_layout_of(placed.axles, vehicle, placed.heading, @line)
+  placed.vehicle == candidate.index
+    and crossing.is_layout_of(placed.axles, candidate.vehicle, placed.heading, @line)
     and @is_worst_crowd(found.extreme.stretches)
-    and identical(found.factor, @factor_for(@size_at(placed.axles, vehicle, impact), allowance))
+    and identical(found.factor, @factor_for(@size_at(placed.axles, candidate), allowance))
 }
 
-// Whether the verdict on the vehicle at `index` is neither too high for this side, nor, if this
+// Whether the verdict on the candidate is neither too high for this side, nor, if this
 // side governs, needlessly low. A reserve that overflows is left to the tests.
-spec fn Verdict.is_right_for(
-  self,
-  side: Side,
-  vehicle: Vehicle,
-  index: Int,
-  impact: F64,
-  allowance: Allowance,
-) -> Bool {
+spec fn Verdict.is_right_for(self, side: Side, candidate: Candidate, allowance: Allowance) -> Bool {
   0 <= side.timber < @timbers.size
     and if side.reserve().is_finite() {
-      side.allows(@timbers[side.timber], vehicle, impact, allowance)
+      side.allows(@timbers[side.timber], candidate, allowance)
         and if @governing is some(found)
             and found.timber == side.timber
             and found.sense == side.sense {
-              side.governs_truly(found, vehicle, index, impact, allowance)
+              side.governs_truly(found, candidate, allowance)
             }
     }
 }
 
-pub spec fn Judgment.limits_rightly_for(
-  self,
-  side: Side,
-  vehicles: [Vehicle],
-  impacts: [F64],
-) -> Bool {
+pub spec fn Judgment.limits_rightly_for(self, side: Side, candidates: [Candidate]) -> Bool {
   if self is :open(verdicts) {
-    verdicts.size == vehicles.size == impacts.size and every index, each in verdicts {
+    verdicts.size == candidates.size and every index, each in verdicts {
       any allowance: Allowance {
-        side.is_allowance(allowance, vehicles[index], impacts[index])
-          and each.is_right_for(side, vehicles[index], index, impacts[index], allowance)
+        side.is_allowance(allowance, candidates[index])
+          and each.is_right_for(side, candidates[index], allowance)
       }
     }
   }
@@ -185,14 +164,14 @@ spec fn is_first_least(limits: [Limit?], chosen: Int, lowest: Limit) -> Bool {
 
 // Whether the posted weight is the factor times the vehicle's weight, rounded down, if that fits
 // and no axle is fixed. Only a rig has a least weight, which is never above the posted one.
-pub spec fn Verdict.posts_rightly(self, vehicle: Vehicle, as_rig: Rig?) -> Bool {
+pub spec fn Verdict.posts_rightly(self, candidate: Candidate) -> Bool {
   if @governing is some(found) {
-    total = weight_of(vehicle, vehicle.axles.size)
+    total = weight_of(candidate.vehicle, candidate.vehicle.axles.size)
     found.posted_weight.is_finite()
       and if found.least_weight is some(least) {
-        as_rig is not none and least <= found.posted_weight
+        candidate.rig is not none and least <= found.posted_weight
       }
-      and if as_rig is none and total.is_finite() and (found.factor * total).is_finite() {
+      and if candidate.rig is none and total.is_finite() and (found.factor * total).is_finite() {
         identical(found.posted_weight, (found.factor * total).floor())
       }
   }
@@ -210,14 +189,15 @@ spec fn Side.allows_posting(
   self,
   found: Posting,
   factor: F64,
-  parts: Rig,
+  rig: Rig,
+  impact: F64,
   allowance: Allowance,
 ) -> Bool {
   limit = if found.least_weight is none { factor } else { factor + factor * stated_share }
   found.posted_weight == 0.0 or any safe: Scales {
-    found.is_of(parts, safe) and safe.most <= limit and every spots: List<Spot> {
-      if crossing.is_layout_at_beam(spots, parts.fixed, @line) {
-        parts.strain_at(spots, @line, @sense, @reserve_for_rig(factor, allowance))
+    found.is_of(rig, safe) and safe.most <= limit and every spots: List<Spot> {
+      if crossing.is_layout_at_beam(spots, rig.fixed, @line) {
+        rig.strain_at(impact, spots, @line, @sense, @reserve_for_rig(factor, allowance))
           .allows_all(safe, factor)
       }
     }
@@ -225,56 +205,61 @@ spec fn Side.allows_posting(
 }
 
 // Whether the two weights are the rig's, with its load at the two ends of `scales`.
-spec fn Posting.is_of(self, parts: Rig, scales: Scales) -> Bool {
+spec fn Posting.is_of(self, rig: Rig, scales: Scales) -> Bool {
   0.0 <= scales.least <= scales.most
-    and is_weight_of(@posted_weight, parts, scales.most)
-    and is_least_weight_of(@least_weight, parts, scales.least)
+    and is_weight_of(@posted_weight, rig, scales.most)
+    and is_least_weight_of(@least_weight, rig, scales.least)
 }
 
 // Whether there's a least weight just if some load is needed, and it's then the fixed weight plus
 // the scaled load, rounded up, if that fits.
-spec fn is_least_weight_of(least_weight: F64?, parts: Rig, scale: F64) -> Bool {
+spec fn is_least_weight_of(least_weight: F64?, rig: Rig, scale: F64) -> Bool {
   least = least_weight else return scale == 0.0
-  load = weight_of(parts.load, parts.load.axles.size)
-  total = weight_of(parts.fixed, parts.fixed.axles.size) + scale * load
+  load = weight_of(rig.load, rig.load.axles.size)
+  total = weight_of(rig.fixed, rig.fixed.axles.size) + scale * load
   scale > 0.0 and if load.is_finite() and total.is_finite() { least == total.ceil() }
 }
 
 // Whether `posted` is the fixed weight plus the scaled load, rounded down, if that fits.
-pub spec fn is_weight_of(posted: F64, parts: Rig, scale: F64) -> Bool {
-  load = weight_of(parts.load, parts.load.axles.size)
-  total = weight_of(parts.fixed, parts.fixed.axles.size) + scale * load
+pub spec fn is_weight_of(posted: F64, rig: Rig, scale: F64) -> Bool {
+  load = weight_of(rig.load, rig.load.axles.size)
+  total = weight_of(rig.fixed, rig.fixed.axles.size) + scale * load
   if load.is_finite() and total.is_finite() { posted == total.floor() }
 }
 
-spec fn Verdict.posts_safely_for(self, side: Side, as_rig: Rig?, allowance: Allowance) -> Bool {
-  if @governing is some(found) and as_rig is some(parts) {
+spec fn Verdict.posts_safely_for(
+  self,
+  side: Side,
+  candidate: Candidate,
+  allowance: Allowance,
+) -> Bool {
+  if @governing is some(found) and candidate.rig is some(rig) {
     Governing { posted_weight, least_weight, .. } = found
-    side.allows_posting(Posting { posted_weight, least_weight }, found.factor, parts, allowance)
+    side.allows_posting(
+      Posting { posted_weight, least_weight },
+      found.factor,
+      rig,
+      candidate.impact,
+      allowance,
+    )
   }
 }
 
-pub spec fn Judgment.posts_safely_for(
-  self,
-  side: Side,
-  vehicles: [Vehicle],
-  impacts: [F64],
-  rigs: [Rig?],
-) -> Bool {
+pub spec fn Judgment.posts_safely_for(self, side: Side, candidates: [Candidate]) -> Bool {
   if self is :open(verdicts) {
-    verdicts.size == vehicles.size == impacts.size == rigs.size and every index, each in verdicts {
+    verdicts.size == candidates.size and every index, each in verdicts {
       any allowance: Allowance {
-        side.is_allowance(allowance, vehicles[index], impacts[index])
-          and each.posts_safely_for(side, rigs[index], allowance)
+        side.is_allowance(allowance, candidates[index])
+          and each.posts_safely_for(side, candidates[index], allowance)
       }
     }
   }
 }
 
-pub spec fn Side.has_room_for(self, vehicle: Vehicle, parts: Rig, factor: F64) -> Bool {
+pub spec fn Side.has_room_for(self, candidate: Candidate, rig: Rig, factor: F64) -> Bool {
   every allowance: Allowance {
-    if @is_allowance(allowance, vehicle, parts.impact) {
-      parts.fits(@line, @sense, @reserve_for_rig(factor, allowance), factor)
+    if @is_allowance(allowance, candidate) {
+      rig.fits(candidate.impact, @line, @sense, @reserve_for_rig(factor, allowance), factor)
     }
   }
 }

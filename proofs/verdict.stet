@@ -3,29 +3,35 @@
 part of verdict
 
 // Whether a timber's demands were worked out from this side's numbers.
-pub spec fn Side.gives(self, timber: Timber, vehicles: [Vehicle], impacts: [F64]) -> Bool {
+pub spec fn Side.gives(self, timber: Timber, candidates: [Candidate]) -> Bool {
   found = timber.demand(@sense)
   @is_of(timber)
     and identical(found.capacity, @capacity)
     and found.stands_truly(@line, @permanent, @patches)
-    and found.passes_truly(@line, vehicles, impacts, vehicles.size)
+    and every candidate in candidates {
+      found.passes.get(candidate.index) is some(pass)
+        and pass.is_worst(@sense, @line, candidate.vehicle, candidate.index, candidate.impact)
+    }
     and identical(timber.standing_allowance(), @standing_allowance())
-    and timber.has_passes(vehicles.size)
-    and every index, vehicle in vehicles {
-      @is_allowance(timber.allowance(index), vehicle, impacts[index])
+    and timber.has_passes(candidates.size)
+    and every candidate in candidates {
+      candidate.index < candidates.size
+        and @is_allowance(timber.allowance(candidate.index), candidate)
     }
 }
 
 // The same for one vehicle, on a bridge that's open.
-spec fn Side.is_passed_by(self, timber: Timber, vehicle: Vehicle, index: Int, impact: F64) -> Bool {
+spec fn Side.is_passed_by(self, timber: Timber, candidate: Candidate) -> Bool {
   found = timber.demand(@sense)
   found.sense == @sense
     and identical(found.capacity, @capacity)
     and found.stands_truly(@line, @permanent, @patches)
     and identical(timber.standing_allowance(), @standing_allowance())
     and @bears(@with_crowd())
-    and 0 <= index < min(timber.tension.passes.size, timber.compression.passes.size)
-    and found.passes[index].is_worst(@sense, @line, vehicle, index, impact)
+    and candidate.index < min(timber.tension.passes.size, timber.compression.passes.size)
+    and found.passes[candidate.index].is_worst(
+      @sense, @line, candidate.vehicle, candidate.index, candidate.impact,
+    )
 }
 
 // Whether a timber has this side's line and reserve.
@@ -33,24 +39,29 @@ spec fn Side.is_of(self, timber: Timber) -> Bool {
   found = timber.demand(@sense)
   identical(timber.line, @line)
     and found.sense == @sense
-    and identical(rig.reserve_of(found), @reserve())
+    and identical(traffic.reserve_of(found), @reserve())
 }
 
-// Whether the rig at `index` fits a timber, with its allowance.
-spec fn fits_timber(parts: Rig, index: Int, timber: Timber, factor: F64) -> Bool {
-  0 <= index < min(timber.tension.passes.size, timber.compression.passes.size)
-    and parts.fits_timber(timber, timber.allowance(index).total(min(factor, 1.0)), factor)
+// Whether the rig fits a timber, with its allowance.
+spec fn fits_timber(rig: Rig, candidate: Candidate, timber: Timber, factor: F64) -> Bool {
+  candidate.index < min(timber.tension.passes.size, timber.compression.passes.size)
+    and rig.fits_timber(
+      candidate.impact,
+      timber,
+      timber.allowance(candidate.index).total(min(factor, 1.0)),
+      factor,
+    )
 }
 
-spec fn fits_timbers(parts: Rig, index: Int, timbers: [Timber], factor: F64) -> Bool {
-  every timber in timbers { fits_timber(parts, index, timber, factor) }
+spec fn fits_timbers(rig: Rig, candidate: Candidate, timbers: [Timber], factor: F64) -> Bool {
+  every timber in timbers { fits_timber(rig, candidate, timber, factor) }
 }
 
 // Whether a rig that fits every timber gets the weight that its factor gives, and no least weight.
-pub spec fn Verdict.posts_fully(self, index: Int, as_rig: Rig?, timbers: [Timber]) -> Bool {
-  if @governing is some(found) and as_rig is some(parts) {
-    if found.factor >= 0.0 and fits_timbers(parts, index, timbers, found.factor) {
-      is_weight_of(found.posted_weight, parts, found.factor) and found.least_weight is none
+pub spec fn Verdict.posts_fully(self, candidate: Candidate, timbers: [Timber]) -> Bool {
+  if @governing is some(found) and candidate.rig is some(rig) {
+    if found.factor >= 0.0 and fits_timbers(rig, candidate, timbers, found.factor) {
+      is_weight_of(found.posted_weight, rig, found.factor) and found.least_weight is none
     }
   }
 }
@@ -62,6 +73,7 @@ pub proof fn is_given(
   loads: Loads,
   impacts: [F64],
   capacity: Capacity,
+  candidates: [Candidate],
 ) {
   require timber.is_true(side.line, loads, impacts, capacity)
     and impacts.size == loads.vehicles.size
@@ -70,12 +82,18 @@ pub proof fn is_given(
     side.capacity,
     if side.sense is :tension { capacity.tension } else { capacity.compression },
   )
-  claim side.gives(timber, loads.vehicles, impacts)
+  require candidates.size == impacts.size and every index, candidate in candidates {
+    candidate.index == index
+      and identical(candidate.vehicle, loads.vehicles[index])
+      and identical(candidate.impact, impacts[index])
+  }
 
-  prove every index, vehicle in loads.vehicles {
-    side.is_allowance(timber.allowance(index), vehicle, impacts[index])
+  claim side.gives(timber, candidates)
+
+  prove every candidate in candidates {
+    side.is_allowance(timber.allowance(candidate.index), candidate)
   } by {
-    has_allowance(side, timber, vehicle, index, impacts[index])
+    has_allowance(side, timber, candidate)
   }
 }
 
@@ -84,16 +102,14 @@ pub spec fn is_room_a_fit(
   tension: Side,
   compression: Side,
   timber: Timber,
-  vehicles: [Vehicle],
-  impacts: [F64],
+  candidates: [Candidate],
 ) -> Bool {
-  impacts.size == vehicles.size and every index, vehicle in vehicles {
-    every parts: Rig {
+  every candidate in candidates {
+    every rig: Rig {
       every factor: F64 {
-        if identical(parts.impact, impacts[index])
-            and tension.has_room_for(vehicle, parts, factor)
-            and compression.has_room_for(vehicle, parts, factor) {
-          fits_timber(parts, index, timber, factor)
+        if tension.has_room_for(candidate, rig, factor)
+            and compression.has_room_for(candidate, rig, factor) {
+          fits_timber(rig, candidate, timber, factor)
         }
       }
     }
@@ -104,62 +120,60 @@ pub proof fn room_is_a_fit(
   tension: Side,
   compression: Side,
   timber: Timber,
-  vehicles: [Vehicle],
-  impacts: [F64],
+  candidates: [Candidate],
 ) {
-  require tension.sense is :tension and tension.gives(timber, vehicles, impacts)
-  require compression.sense is :compression and compression.gives(timber, vehicles, impacts)
-  require impacts.size == vehicles.size
-  claim is_room_a_fit(tension, compression, timber, vehicles, impacts)
+  require tension.sense is :tension and tension.gives(timber, candidates)
+  require compression.sense is :compression and compression.gives(timber, candidates)
+  claim is_room_a_fit(tension, compression, timber, candidates)
 }
 
-proof fn has_allowance(side: Side, timber: Timber, vehicle: Vehicle, index: Size, impact: F64) {
-  require index < timber.tension.passes.size and index < timber.compression.passes.size
+proof fn has_allowance(side: Side, timber: Timber, candidate: Candidate) {
+  require candidate.index < timber.tension.passes.size
+    and candidate.index < timber.compression.passes.size
   require identical(timber.standing_allowance(), side.standing_allowance())
 
-  (high, low) = (timber.tension.passes[index], timber.compression.passes[index])
+  (high, low) = (timber.tension.passes[candidate.index], timber.compression.passes[candidate.index])
 
-  require high.is_worst(:tension, side.line, vehicle, index, impact)
-  require low.is_worst(:compression, side.line, vehicle, index, impact)
+  require high.is_worst(:tension, side.line, candidate.vehicle, candidate.index, candidate.impact)
+  require low.is_worst(
+    :compression, side.line, candidate.vehicle, candidate.index, candidate.impact,
+  )
 
-  claim side.is_allowance(timber.allowance(index), vehicle, impact)
+  claim side.is_allowance(timber.allowance(candidate.index), candidate)
 
   largest = max(high.force.abs(), low.force.abs())
-  prove demand.is_largest(largest, side.line, vehicle, impact)
+  prove demand.is_largest(largest, side.line, candidate.vehicle, candidate.impact)
 }
 
 // A timber's limit is the factor for the force from its reported axles.
-proof fn limit_is_true(side: Side, timber: Timber, vehicle: Vehicle, index: Size, impact: F64) {
-  require side.is_passed_by(timber, vehicle, index, impact) and side.reserve().is_finite()
+proof fn limit_is_true(side: Side, timber: Timber, candidate: Candidate) {
+  require side.is_passed_by(timber, candidate) and side.reserve().is_finite()
 
-  (found, allowance) = (timber.demand(side.sense), timber.allowance(index))
-  claim if found.limit(index, allowance) is some(limit) {
-    found.passes[index].placement is some(placed)
-      and identical(
-        limit.factor,
-        side.factor_for(side.size_at(placed.axles, vehicle, impact), allowance),
-      )
+  (found, allowance) = (timber.demand(side.sense), timber.allowance(candidate.index))
+  claim if found.limit(candidate.index, allowance) is some(limit) {
+    found.passes[candidate.index].placement is some(placed)
+      and identical(limit.factor, side.factor_for(side.size_at(placed.axles, candidate), allowance))
   }
 }
 
-proof fn limit_is_allowed(side: Side, timber: Timber, vehicle: Vehicle, index: Size, impact: F64) {
-  require side.is_passed_by(timber, vehicle, index, impact) and side.reserve().is_finite()
+proof fn limit_is_allowed(side: Side, timber: Timber, candidate: Candidate) {
+  require side.is_passed_by(timber, candidate) and side.reserve().is_finite()
 
-  (found, allowance) = (timber.demand(side.sense), timber.allowance(index))
-  claim side.allows(found.limit(index, allowance), vehicle, impact, allowance)
+  (found, allowance) = (timber.demand(side.sense), timber.allowance(candidate.index))
+  claim side.allows(found.limit(candidate.index, allowance), candidate, allowance)
 
-  worst = side.size_of(found.passes[index].force)
+  worst = side.size_of(found.passes[candidate.index].force)
   prove identical(
-    found.limit(index, allowance)?.factor else F64.infinity(),
+    found.limit(candidate.index, allowance)?.factor else F64.infinity(),
     side.factor_for(worst, allowance),
   )
   prove every spots: List<Spot> {
-    size = side.size_at(spots, vehicle, impact)
+    size = side.size_at(spots, candidate)
     if size <= worst {
       side.factor_for(worst, allowance) <= side.factor_for(size, allowance)
     }
   } by {
-    factors_keep_order(side, side.size_at(spots, vehicle, impact), worst, allowance)
+    factors_keep_order(side, side.size_at(spots, candidate), worst, allowance)
   }
 }
 

@@ -1,6 +1,6 @@
 // Says what it means for a rig's load to fit in a timber's reserve.
 
-part of rig
+part of traffic
 
 spec fn is_marked(fixed_axles: [AxleIndex], vehicle: Int, axle: Int) -> Bool {
   any mark in fixed_axles { mark.vehicle == vehicle and mark.axle == axle }
@@ -26,9 +26,16 @@ pub spec data Strain {
   load: F64,
 }
 
-pub spec fn Rig.strain_at(self, spots: [Spot], line: Line, sense: Sense, reserve: F64) -> Strain {
-  fixed = demand.force_from(spots, @fixed, @impact, line)
-  load = demand.force_from(spots, @load, @impact, line)
+pub spec fn Rig.strain_at(
+  self,
+  impact: F64,
+  spots: [Spot],
+  line: Line,
+  sense: Sense,
+  reserve: F64,
+) -> Strain {
+  fixed = demand.force_from(spots, @fixed, impact, line)
+  load = demand.force_from(spots, @load, impact, line)
   if sense is :tension {
     Strain { room: reserve - fixed, load }
   } else {
@@ -60,11 +67,18 @@ pub spec fn Strain.allows_all(self, scales: Scales, factor: F64) -> Bool {
 
 // Whether the rig fits in the reserve wherever it stands, empty or with its load scaled by
 // `factor`.
-pub spec fn Rig.fits(self, line: Line, sense: Sense, reserve: F64, factor: F64) -> Bool {
+pub spec fn Rig.fits(
+  self,
+  impact: F64,
+  line: Line,
+  sense: Sense,
+  reserve: F64,
+  factor: F64,
+) -> Bool {
   every spots: List<Spot> {
     every heading: Heading {
       if crossing.is_layout_of(spots, @fixed, heading, line) {
-        @strain_at(spots, line, sense, reserve).is_within(factor)
+        @strain_at(impact, spots, line, sense, reserve).is_within(factor)
       }
     }
   }

@@ -1,28 +1,47 @@
-// Finds how far a vehicle with fixed axles may be loaded. Its factor doesn't say, since that's for
-// scaling every axle. Under a factor below 1, a fixed axle keeps weight that the factor takes off.
-// Under one above 1, a fixed axle that relieves a timber doesn't grow with the load.
+// Gathers what is known of each vehicle, and finds how far one with fixed axles may be loaded. Its
+// factor doesn't say, since that's for scaling every axle. Under a factor below 1, a fixed axle
+// keeps weight that the factor takes off. Under one above 1, a fixed axle that relieves a timber
+// doesn't grow with the load.
 
-part promises/rig, proofs/rig
+part promises/traffic, proofs/traffic
 
 import ./crossing { Axle, AxleIndex, Heading, Spot, Stop, Vehicle }
-import ./demand { Demand, Timber }
+import ./demand { Demand, Timber, with_impact }
 import ./influence { Line, Sense }
 
-// A vehicle in two parts. Each has all of its axles, but those of the other part weigh nothing.
-pub data Rig { fixed: Vehicle, load: Vehicle, impact: F64 }
+// A vehicle that's to be judged.
+pub data Candidate {
+  // Its place in the caller's list.
+  index: Size,
+  vehicle: read Vehicle,
+  impact: F64,
+  // None if no axle is fixed.
+  rig: Rig?,
+}
 
-// Returns a rig for each vehicle that has a fixed axle, and none for each other.
-pub fn rigs_of(vehicles: [Vehicle], impacts: [F64], fixed_axles: [AxleIndex]) -> List<Rig?> {
+// A vehicle in two parts. Each has all of its axles, but those of the other part weigh nothing.
+pub data Rig { fixed: Vehicle, load: Vehicle }
+
+pub fn candidates_of(
+  vehicles: [Vehicle],
+  impacts: [F64],
+  fixed_axles: [AxleIndex],
+) -> List<Candidate> {
   require impacts.size == vehicles.size and fixed_axles.all(mark => mark.is_in(vehicles))
   claim result.size == vehicles.size
-  claim every index, each in result {
-    (each is not none) == any mark in fixed_axles { mark.vehicle == index }
+  claim every index, candidate in result {
+    candidate.index == index
+      and identical(candidate.vehicle, vehicles[index])
+      and identical(candidate.impact, impacts[index])
   }
 
-  claim every index, each in result {
-    if each is some(parts) {
-      identical(parts.impact, impacts[index]) and parts.splits(vehicles[index], index, fixed_axles)
-    }
+  // Just the axles that are named are fixed.
+  claim every index, candidate in result {
+    (candidate.rig is not none) == any mark in fixed_axles { mark.vehicle == index }
+  }
+
+  claim every index, candidate in result {
+    if candidate.rig is some(rig) { rig.splits(vehicles[index], index, fixed_axles) }
   }
 
   var is_fixed = vehicles.map(vehicle => List.filled(vehicle.axles.size, false))
@@ -37,17 +56,19 @@ pub fn rigs_of(vehicles: [Vehicle], impacts: [F64], fixed_axles: [AxleIndex]) ->
   }
 
   prove every mark in fixed_axles { is_fixed[mark.vehicle][mark.axle] }
-  List.filled_by(vehicles.size, index => split(vehicles[index], is_fixed[index], impacts[index]))
+  List.filled_by(vehicles.size, index => {
+    vehicle = vehicles[index]
+    Candidate { index, vehicle, impact: impacts[index], rig: split(vehicle, is_fixed[index]) }
+  })
 }
 
-fn split(vehicle: Vehicle, is_fixed: [Bool], impact: F64) -> Rig? {
+fn split(vehicle: Vehicle, is_fixed: [Bool]) -> Rig? {
   require is_fixed.size == vehicle.axles.size
 
   if not is_fixed.has(true) { return none }
   Rig {
     fixed: part_of(vehicle, axle => is_fixed[axle]),
     load: part_of(vehicle, axle => not is_fixed[axle]),
-    impact,
   }
 }
 
@@ -75,17 +96,26 @@ fn Scales.narrow(edit self, other: Scales) {
 }
 
 // Returns the scales that overload no timber by more than its allowance for rounding.
-pub fn Rig.safe_scales(self, timbers: [Timber], allowances: [F64], factor: F64) -> Scales {
+pub fn Rig.safe_scales(
+  self,
+  impact: F64,
+  timbers: [Timber],
+  allowances: [F64],
+  factor: F64,
+) -> Scales {
   proved require @is_aligned() and factor.is_finite() and allowances.size == timbers.size
   proved require every timber in timbers { timber.is_finite() }
   proved require every allowance in allowances { allowance.is_finite() }
   claim result.least >= 0.0 and not result.most.is_nan()
-  claim if @fits_all(timbers, allowances, factor) { result.least == 0.0 and result.most >= factor }
+  claim if @fits_all(impact, timbers, allowances, factor) {
+    result.least == 0.0 and result.most >= factor
+  }
+
   claim every index, timber in timbers {
     every sense: Sense {
       every spots: List<Spot> {
         if result.least <= result.most and crossing.is_layout_at_beam(spots, @fixed, timber.line) {
-          @strain_in(timber.demand(sense), allowances[index], spots, timber.line)
+          @strain_in(impact, timber.demand(sense), allowances[index], spots, timber.line)
             .allows_all(result, factor)
         }
       }
@@ -95,16 +125,16 @@ pub fn Rig.safe_scales(self, timbers: [Timber], allowances: [F64], factor: F64) 
   var safe = any_scale
   for index, timber in timbers {
     invariant safe.least >= 0.0 and not safe.most.is_nan()
-    invariant if @fits_all(timbers, allowances, factor) {
+    invariant if @fits_all(impact, timbers, allowances, factor) {
       safe.least == 0.0 and safe.most >= factor
     }
 
     invariant every i, done in timbers[..index] {
-      safe.suit_everywhere(self, done.line, done.tension, allowances[i])
-        and safe.suit_everywhere(self, done.line, done.compression, allowances[i])
+      safe.suit_everywhere(self, impact, done.line, done.tension, allowances[i])
+        and safe.suit_everywhere(self, impact, done.line, done.compression, allowances[i])
     }
 
-    safe.narrow(@scales_for(timber, allowances[index]))
+    safe.narrow(@scales_for(impact, timber, allowances[index]))
   }
 
   // A vehicle that may cross is safe as it is, whatever rounding does to its two parts.
@@ -113,13 +143,13 @@ pub fn Rig.safe_scales(self, timbers: [Timber], allowances: [F64], factor: F64) 
 }
 
 // Under any load, the worst place is one of the stops, though not always the same one.
-fn Rig.scales_for(self, timber: Timber, allowance: F64) -> Scales {
+fn Rig.scales_for(self, impact: F64, timber: Timber, allowance: F64) -> Scales {
   proved require @is_aligned() and timber.is_finite() and allowance.is_finite()
   claim result.least >= 0.0 and not result.most.is_nan()
-  claim result.suit_everywhere(self, timber.line, timber.tension, allowance)
-  claim result.suit_everywhere(self, timber.line, timber.compression, allowance)
+  claim result.suit_everywhere(self, impact, timber.line, timber.tension, allowance)
+  claim result.suit_everywhere(self, impact, timber.line, timber.compression, allowance)
   claim every factor: F64 {
-    if factor.is_finite() and @fits_timber(timber, allowance, factor) {
+    if factor.is_finite() and @fits_timber(impact, timber, allowance, factor) {
       result.least == 0.0 and result.most >= factor
     }
   }
@@ -129,49 +159,44 @@ fn Rig.scales_for(self, timber: Timber, allowance: F64) -> Scales {
   for index, stop in stops {
     invariant safe.least >= 0.0 and not safe.most.is_nan()
     invariant every factor: F64 {
-      if factor.is_finite() and @fits_timber(timber, allowance, factor) {
+      if factor.is_finite() and @fits_timber(impact, timber, allowance, factor) {
         safe.least == 0.0 and safe.most >= factor
       }
     }
 
     invariant every done in stops[..index] {
       spots = crossing.spots(timber.line, @fixed, done)
-      safe.suit(@strain_in(timber.tension, allowance, spots, timber.line))
-        and safe.suit(@strain_in(timber.compression, allowance, spots, timber.line))
+      safe.suit(@strain_in(impact, timber.tension, allowance, spots, timber.line))
+        and safe.suit(@strain_in(impact, timber.compression, allowance, spots, timber.line))
     }
 
-    safe.narrow(@scales_at(timber, allowance, stop))
+    safe.narrow(@scales_at(impact, timber, allowance, stop))
   }
 
   safe
 }
 
-fn Rig.scales_at(self, timber: Timber, allowance: F64, stop: Stop) -> Scales {
+fn Rig.scales_at(self, impact: F64, timber: Timber, allowance: F64, stop: Stop) -> Scales {
   proved require @is_aligned() and timber.is_finite() and allowance.is_finite()
   spec placed = crossing.spots(timber.line, @fixed, stop)
-  spec tension = @strain_in(timber.tension, allowance, placed, timber.line)
-  spec compression = @strain_in(timber.compression, allowance, placed, timber.line)
+  spec tension = @strain_in(impact, timber.tension, allowance, placed, timber.line)
+  spec compression = @strain_in(impact, timber.compression, allowance, placed, timber.line)
   claim result.least >= 0.0 and not result.most.is_nan()
   claim result.suit(tension) and result.suit(compression)
   claim every factor: F64 {
-    if factor.is_finite() and @fits_timber(timber, allowance, factor) {
+    if factor.is_finite() and @fits_timber(impact, timber, allowance, factor) {
       result.least == 0.0 and result.most >= factor
     }
   }
 
-  fixed = force(timber.line, @fixed, stop, @impact)
-  load = force(timber.line, @load, stop, @impact)
+  fixed = with_impact(crossing.force(timber.line, @fixed, stop), impact)
+  load = with_impact(crossing.force(timber.line, @load, stop), impact)
   prove identical(tension, strain_of(timber.tension, allowance, fixed, load))
   prove identical(compression, strain_of(timber.compression, allowance, fixed, load))
 
   var safe = scales_within(timber.tension, allowance, fixed, load)
   safe.narrow(scales_within(timber.compression, allowance, fixed, load))
   safe
-}
-
-fn force(line: Line, part: Vehicle, stop: Stop, impact: F64) -> F64 {
-  at_rest = crossing.force(line, part, stop)
-  at_rest + at_rest * impact
 }
 
 // Returns the scales at which the load stays within what the fixed axles leave of the reserve.
