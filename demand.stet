@@ -8,6 +8,7 @@ import ./crowd { Patch }
 import ./envelope { Extreme, Loads, Placement }
 import ./influence { Line, Sense }
 import ./proofs/bounds
+import ./reserve { Allowance, Limit, Reserve, rounding_in }
 
 // The most force that a timber can take each way. Both are sizes, so neither is negative.
 pub data Capacity { tension: F64, compression: F64 }
@@ -28,74 +29,35 @@ pub data Demand {
 
 pub data Timber { line: Line, tension: Demand, compression: Demand }
 
-// The share of a timber's largest forces that's put down to rounding. A capacity is no guide to
-// that, since it may be 0 or 1e30.
-pub const tolerance = 1e-11
-
-// How far a timber's force may exceed a capacity, and still count as exactly at it. One part is for
-// permanent force and the crowd, and the other is for a vehicle.
-pub data Allowance { standing: F64, vehicle: F64 }
-
-// The whole allowance, with the vehicle's weight multiplied by `scale`.
-pub fn Allowance.total(self, scale: F64 = 1.0) -> F64 {
-  claim if @is_bounded() and 0.0 <= scale <= 1.0 { result.is_finite() }
-
-  proof if @is_bounded() and 0.0 <= scale <= 1.0 {
-    bounds.of_sum(@standing, 1e298, scale * @vehicle, 1e298)
-  }
-
-  @standing + scale * @vehicle
+pub fn Timber.demand(self, sense: Sense) -> read Demand {
+  if sense is :tension { @tension } else { @compression }
 }
 
-pub fn Timber.standing_allowance(self) -> F64 {
-  rounding_in(@tension.standing.force, @compression.standing.force)
+// The allowance for rounding with no vehicle on the bridge.
+pub fn Timber.standing_allowance(self) -> Allowance {
+  Allowance { standing: rounding_in(@tension.standing.force, @compression.standing.force) }
 }
 
 pub fn Timber.allowance(self, vehicle: Size) -> Allowance {
   require vehicle < @tension.passes.size and vehicle < @compression.passes.size
 
   Allowance {
-    standing: @standing_allowance(),
+    ..@standing_allowance(),
     vehicle: rounding_in(@tension.passes[vehicle].force, @compression.passes[vehicle].force),
   }
 }
 
-fn rounding_in(highest: F64, lowest: F64) -> F64 {
-  claim if highest.is_finite() and lowest.is_finite() { result.abs() <= 1e298 }
+// Returns the limit that the timber sets on a vehicle in one sense, if it sets one.
+pub fn Timber.limit(self, sense: Sense, vehicle: Size) -> Limit? {
+  require vehicle < @tension.passes.size and vehicle < @compression.passes.size
 
-  largest = max(highest.abs(), lowest.abs())
-  proof if largest.is_finite() {
-    bounds.of_product(tolerance, tolerance, largest, F64.max_value())
-  }
-
-  tolerance * largest
+  demand = @demand(sense)
+  demand.reserve(@allowance(vehicle)).limit_on(demand.passes[vehicle].force)
 }
 
-// A factor is a timber's reserve, after permanent force and the worst crowd, divided by the
-// vehicle's worst force with impact. It's at least 1 if that force is within rounding of the
-// reserve.
-pub data Limit { factor: F64, sense: Sense }
-
-pub fn Timber.demand(self, sense: Sense) -> read Demand {
-  if sense is :tension { @tension } else { @compression }
-}
-
-// Returns none if the vehicle adds no force in this sense, apart from rounding, or if the factor is
-// too large to hold.
-pub fn Demand.limit(self, vehicle: Size, allowance: Allowance) -> Limit? {
-  require vehicle < @passes.size
-
-  (used, force) = (@sense.measure(@standing.force), @sense.measure(@passes[vehicle].force))
-  if force <= 0.0 { return none }
-
-  // Axles that cancel on paper can leave a trace, which means nothing against a reserve of 0.
-  reserve = @capacity - used
-  if force <= allowance.vehicle and reserve <= allowance.total() { return none }
-
-  // A reserve can overflow where its factor doesn't, and the timber still sets a limit then.
-  share = if reserve.is_finite() { reserve / force } else { @capacity / force - used / force }
-  factor = max(share, if force - reserve <= allowance.total() { 1.0 } else { 0.0 })
-  if factor.is_finite() { Limit { factor, sense: @sense } } else { none }
+// What permanent force and the worst crowd leave for a vehicle.
+pub fn Demand.reserve(self, allowance: Allowance) -> Reserve {
+  Reserve { sense: @sense, capacity: @capacity, used: @sense.measure(@standing.force), allowance }
 }
 
 // Returns the timber's force with the vehicle and the crowd both at their worst.

@@ -6,8 +6,9 @@
 part promises/traffic, proofs/traffic
 
 import ./crossing { Axle, AxleIndex, Heading, Spot, Stop, Vehicle }
-import ./demand { Demand, Timber, with_impact }
+import ./demand { Timber, with_impact }
 import ./influence { Line, Sense }
+import ./reserve { Allowance, Reserve }
 
 // A vehicle that's to be judged.
 pub data Candidate {
@@ -95,28 +96,33 @@ fn Scales.narrow(edit self, other: Scales) {
   @most = min(@most, other.most)
 }
 
-// Returns the scales that overload no timber by more than its allowance for rounding.
+// Returns the scales that overload no timber by more than its allowance for rounding. That's the
+// allowance for `share` of the vehicle as it was given.
 pub fn Rig.safe_scales(
   self,
-  impact: F64,
+  candidate: Candidate,
   timbers: [Timber],
-  allowances: [F64],
+  share: F64,
   factor: F64,
 ) -> Scales {
-  proved require @is_aligned() and factor.is_finite() and allowances.size == timbers.size
-  proved require every timber in timbers { timber.is_finite() }
-  proved require every allowance in allowances { allowance.is_finite() }
+  proved require @is_aligned() and factor.is_finite() and 0.0 <= share <= 1.0
+  proved require every timber in timbers {
+    timber.is_finite()
+      and candidate.index < timber.tension.passes.size
+      and candidate.index < timber.compression.passes.size
+  }
+
   claim result.least >= 0.0 and not result.most.is_nan()
-  claim if @fits_all(impact, timbers, allowances, factor) {
+  claim if @fits_all(candidate, timbers, share, factor) {
     result.least == 0.0 and result.most >= factor
   }
 
-  claim every index, timber in timbers {
+  claim every timber in timbers {
     every sense: Sense {
       every spots: List<Spot> {
         if result.least <= result.most and crossing.is_layout_at_beam(spots, @fixed, timber.line) {
-          @strain_in(impact, timber.demand(sense), allowances[index], spots, timber.line)
-            .allows_all(result, factor)
+          reserve = timber.demand(sense).reserve(timber.allowance(candidate.index).scaled(share))
+          @strain_in(candidate.impact, reserve, spots, timber.line).allows_all(result, factor)
         }
       }
     }
@@ -125,16 +131,23 @@ pub fn Rig.safe_scales(
   var safe = any_scale
   for index, timber in timbers {
     invariant safe.least >= 0.0 and not safe.most.is_nan()
-    invariant if @fits_all(impact, timbers, allowances, factor) {
+    invariant if @fits_all(candidate, timbers, share, factor) {
       safe.least == 0.0 and safe.most >= factor
     }
 
-    invariant every i, done in timbers[..index] {
-      safe.suit_everywhere(self, impact, done.line, done.tension, allowances[i])
-        and safe.suit_everywhere(self, impact, done.line, done.compression, allowances[i])
+    invariant every done in timbers[..index] {
+      forgiven = done.allowance(candidate.index).scaled(share)
+      safe.suit_everywhere(self, candidate.impact, done.line, done.tension.reserve(forgiven))
+        and safe.suit_everywhere(
+          self,
+          candidate.impact,
+          done.line,
+          done.compression.reserve(forgiven),
+        )
     }
 
-    safe.narrow(@scales_for(impact, timber, allowances[index]))
+    allowance = timber.allowance(candidate.index).scaled(share)
+    safe.narrow(@scales_for(candidate.impact, timber, allowance))
   }
 
   // A vehicle that may cross is safe as it is, whatever rounding does to its two parts.
@@ -143,11 +156,11 @@ pub fn Rig.safe_scales(
 }
 
 // Under any load, the worst place is one of the stops, though not always the same one.
-fn Rig.scales_for(self, impact: F64, timber: Timber, allowance: F64) -> Scales {
-  proved require @is_aligned() and timber.is_finite() and allowance.is_finite()
+fn Rig.scales_for(self, impact: F64, timber: Timber, allowance: Allowance) -> Scales {
+  proved require @is_aligned() and timber.is_finite() and allowance.is_bounded()
   claim result.least >= 0.0 and not result.most.is_nan()
-  claim result.suit_everywhere(self, impact, timber.line, timber.tension, allowance)
-  claim result.suit_everywhere(self, impact, timber.line, timber.compression, allowance)
+  claim result.suit_everywhere(self, impact, timber.line, timber.tension.reserve(allowance))
+  claim result.suit_everywhere(self, impact, timber.line, timber.compression.reserve(allowance))
   claim every factor: F64 {
     if factor.is_finite() and @fits_timber(impact, timber, allowance, factor) {
       result.least == 0.0 and result.most >= factor
@@ -166,8 +179,8 @@ fn Rig.scales_for(self, impact: F64, timber: Timber, allowance: F64) -> Scales {
 
     invariant every done in stops[..index] {
       spots = crossing.spots(timber.line, @fixed, done)
-      safe.suit(@strain_in(impact, timber.tension, allowance, spots, timber.line))
-        and safe.suit(@strain_in(impact, timber.compression, allowance, spots, timber.line))
+      safe.suit(@strain_in(impact, timber.tension.reserve(allowance), spots, timber.line))
+        and safe.suit(@strain_in(impact, timber.compression.reserve(allowance), spots, timber.line))
     }
 
     safe.narrow(@scales_at(impact, timber, allowance, stop))
@@ -176,11 +189,11 @@ fn Rig.scales_for(self, impact: F64, timber: Timber, allowance: F64) -> Scales {
   safe
 }
 
-fn Rig.scales_at(self, impact: F64, timber: Timber, allowance: F64, stop: Stop) -> Scales {
-  proved require @is_aligned() and timber.is_finite() and allowance.is_finite()
+fn Rig.scales_at(self, impact: F64, timber: Timber, allowance: Allowance, stop: Stop) -> Scales {
+  proved require @is_aligned() and timber.is_finite() and allowance.is_bounded()
   spec placed = crossing.spots(timber.line, @fixed, stop)
-  spec tension = @strain_in(impact, timber.tension, allowance, placed, timber.line)
-  spec compression = @strain_in(impact, timber.compression, allowance, placed, timber.line)
+  spec tension = @strain_in(impact, timber.tension.reserve(allowance), placed, timber.line)
+  spec compression = @strain_in(impact, timber.compression.reserve(allowance), placed, timber.line)
   claim result.least >= 0.0 and not result.most.is_nan()
   claim result.suit(tension) and result.suit(compression)
   claim every factor: F64 {
@@ -191,22 +204,22 @@ fn Rig.scales_at(self, impact: F64, timber: Timber, allowance: F64, stop: Stop) 
 
   fixed = with_impact(crossing.force(timber.line, @fixed, stop), impact)
   load = with_impact(crossing.force(timber.line, @load, stop), impact)
-  prove identical(tension, strain_of(timber.tension, allowance, fixed, load))
-  prove identical(compression, strain_of(timber.compression, allowance, fixed, load))
+  prove identical(tension, strain_of(timber.tension.reserve(allowance), fixed, load))
+  prove identical(compression, strain_of(timber.compression.reserve(allowance), fixed, load))
 
-  var safe = scales_within(timber.tension, allowance, fixed, load)
-  safe.narrow(scales_within(timber.compression, allowance, fixed, load))
+  var safe = scales_within(timber.tension.reserve(allowance), fixed, load)
+  safe.narrow(scales_within(timber.compression.reserve(allowance), fixed, load))
   safe
 }
 
 // Returns the scales at which the load stays within what the fixed axles leave of the reserve.
-fn scales_within(found: Demand, allowance: F64, fixed_force: F64, load_force: F64) -> Scales {
-  proved require found.is_finite() and allowance.is_finite()
+fn scales_within(reserve: Reserve, fixed_force: F64, load_force: F64) -> Scales {
+  proved require reserve.is_finite()
+  spec strain = strain_of(reserve, fixed_force, load_force)
   claim result.least >= 0.0 and not result.most.is_nan()
-  claim result.suit(strain_of(found, allowance, fixed_force, load_force))
+  claim result.suit(strain)
   claim every factor: F64 {
-    if factor.is_finite()
-        and strain_of(found, allowance, fixed_force, load_force).is_within(factor) {
+    if factor.is_finite() and strain.is_within(factor) {
       result.least == 0.0 and result.most >= factor
     }
   }
@@ -214,17 +227,13 @@ fn scales_within(found: Demand, allowance: F64, fixed_force: F64, load_force: F6
   // One part's force can overflow where the whole vehicle's doesn't.
   if not (fixed_force.is_finite() and load_force.is_finite()) { return no_scale }
 
-  Demand { sense, capacity, standing, .. } = found
-  used = sense.measure(standing.force)
-  (fixed, load) = (sense.measure(fixed_force), sense.measure(load_force))
-  room = capacity - used + allowance - fixed
-  if room < 0.0 {
-    return if load < 0.0 { Scales { ..any_scale, least: room / load } } else { no_scale }
+  load = reserve.sense.measure(load_force)
+  if reserve.room_beside(fixed_force) < 0.0 {
+    // The fixed axles overload the timber, so it takes enough of a load that relieves it.
+    if load >= 0.0 { return no_scale }
+    Scales { ..any_scale, least: reserve.scale_to_fill(fixed_force, load_force) }
+  } else {
+    if load <= 0.0 { return any_scale }
+    Scales { ..any_scale, most: reserve.scale_to_fill(fixed_force, load_force) }
   }
-
-  if load <= 0.0 { return any_scale }
-  if room.is_finite() { return Scales { ..any_scale, most: room / load } }
-
-  // The room can overflow where the scale doesn't, but a quarter of it can't.
-  Scales { ..any_scale, most: (capacity / 4.0 - used / 4.0 - fixed / 4.0) / load * 4.0 }
 }

@@ -4,9 +4,10 @@ part promises/verdict, proofs/verdict
 
 import ./crossing { Spot, Vehicle }
 import ./crowd { Patch, Stretch }
-import ./demand { Allowance, Capacity, Demand, Limit, Timber, tolerance }
+import ./demand { Capacity, Demand, Timber }
 import ./envelope { Extreme, Loads }
 import ./influence { Line, Sense }
+import ./reserve { Allowance, Limit, Reserve }
 import ./traffic { Candidate, Rig, Scales }
 
 // The first of these that applies.
@@ -137,7 +138,8 @@ fn overloads(timbers: [Timber], loading: Loading) -> List<Overload> {
 fn overload(timber: Timber, sense: Sense, index: Size, loading: Loading) -> Overload? {
   Demand { capacity, standing, .. } = timber.demand(sense)
   force = if loading is :own_weight { standing.from_permanent } else { standing.force }
-  if sense.measure(force) - capacity <= timber.standing_allowance() { return none }
+  unused = Reserve { sense, capacity, used: 0.0, allowance: timber.standing_allowance() }
+  if unused.bears(force) { return none }
 
   stretches = if loading is :own_weight { [] } else { standing.stretches }
   Overload { timber: index, sense, force, stretches }
@@ -217,15 +219,13 @@ fn verdict_on(candidate: Candidate, timbers: [Timber]) -> Verdict {
 // Returns the lesser of a timber's two factors, with a tie going to tension.
 fn limit_of(timber: Timber, vehicle: Size) -> Limit? {
   proved require vehicle < timber.tension.passes.size and vehicle < timber.compression.passes.size
-  spec tension = timber.tension.limit(vehicle, timber.allowance(vehicle))
-  spec compression = timber.compression.limit(vehicle, timber.allowance(vehicle))
+  spec tension = timber.limit(:tension, vehicle)
+  spec compression = timber.limit(:compression, vehicle)
   claim identical(result, tension) or identical(result, compression)
   claim if tension is some(limit) { result is some(lesser) and lesser.factor <= limit.factor }
   claim if compression is some(limit) { result is some(lesser) and lesser.factor <= limit.factor }
 
-  allowance = timber.allowance(vehicle)
-  limits = [timber.tension.limit(vehicle, allowance), timber.compression.limit(vehicle, allowance)]
-  (_, lesser) = try least(limits)
+  (_, lesser) = try least([timber.limit(:tension, vehicle), timber.limit(:compression, vehicle)])
   lesser
 }
 
@@ -250,6 +250,9 @@ fn least(limits: [Limit?]) -> (Size, Limit)? {
 
   found
 }
+
+// The share of itself by which rounding may leave a factor short.
+const factor_rounding = 1e-11
 
 data Posting { posted_weight: F64, least_weight: F64? = none }
 
@@ -294,13 +297,13 @@ fn posting(candidate: Candidate, factor: F64, timbers: [Timber]) -> Posting {
     else return Posting { posted_weight: round_down(scaled_weight(candidate.vehicle, factor)) }
 
   // A load that's far too heavy mustn't earn the posted one a larger allowance.
-  allowances = timbers.map(timber => timber.allowance(candidate.index).total(min(factor, 1.0)))
-  safe = rig.safe_scales(candidate.impact, timbers, allowances, factor)
+  safe = rig.safe_scales(candidate, timbers, min(factor, 1.0), factor)
   if whole_weights(rig, safe.up_to(factor)) is some(found) { return found }
 
   // The one safe weight may be the formula's on paper, which rounding in the factor just misses. If
   // there's none, a missing weight would read as no limit.
-  whole_weights(rig, safe.up_to(factor + factor * tolerance)) else Posting { posted_weight: 0.0 }
+  whole_weights(rig, safe.up_to(factor + factor * factor_rounding))
+    else Posting { posted_weight: 0.0 }
 }
 
 // Returns the whole weights that a rig can have with its load in `scales`, if there are any.

@@ -3,8 +3,6 @@
 
 part of demand
 
-spec fn Allowance.is_bounded(self) -> Bool { @standing.abs() <= 1e298 and @vehicle.abs() <= 1e298 }
-
 pub spec fn Timber.has_passes(self, count: Int) -> Bool {
   @tension.passes.size == count and @compression.passes.size == count
 }

@@ -15,46 +15,39 @@ pub spec fn Rig.fits_timber(
   self,
   impact: F64,
   timber: Timber,
-  allowance: F64,
+  allowance: Allowance,
   factor: F64,
 ) -> Bool {
-  Timber { line, tension, compression } = timber
-  @fits(impact, line, tension.sense, reserve_of(tension) + allowance, factor)
-    and @fits(impact, line, compression.sense, reserve_of(compression) + allowance, factor)
+  every sense: Sense {
+    reserve = timber.demand(sense).reserve(allowance)
+    @fits(impact, timber.line, reserve.sense, reserve.size() + allowance.total(), factor)
+  }
 }
 
 pub spec fn Rig.fits_all(
   self,
-  impact: F64,
+  candidate: Candidate,
   timbers: [Timber],
-  allowances: [F64],
+  share: F64,
   factor: F64,
 ) -> Bool {
-  allowances.size == timbers.size
-    and every index, timber in timbers { @fits_timber(impact, timber, allowances[index], factor) }
-}
-
-pub spec fn reserve_of(found: Demand) -> F64 {
-  force = found.standing.force
-  found.capacity - (if found.sense is :tension { force } else { -force })
-}
-
-spec fn Rig.strain_in(
-  self,
-  impact: F64,
-  found: Demand,
-  allowance: F64,
-  spots: [Spot],
-  line: Line,
-) -> Strain {
-  @strain_at(impact, spots, line, found.sense, reserve_of(found) + allowance)
-}
-
-spec fn strain_of(found: Demand, allowance: F64, fixed: F64, load: F64) -> Strain {
-  Strain {
-    room: reserve_of(found) + allowance - found.sense.measure(fixed),
-    load: found.sense.measure(load),
+  every timber in timbers {
+    candidate.index < min(timber.tension.passes.size, timber.compression.passes.size)
+      and @fits_timber(
+        candidate.impact,
+        timber,
+        timber.allowance(candidate.index).scaled(share),
+        factor,
+      )
   }
+}
+
+spec fn Rig.strain_in(self, impact: F64, reserve: Reserve, spots: [Spot], line: Line) -> Strain {
+  @strain_at(impact, spots, line, reserve.sense, reserve.size() + reserve.allowance.total())
+}
+
+spec fn strain_of(reserve: Reserve, fixed_force: F64, load_force: F64) -> Strain {
+  Strain { room: reserve.room_beside(fixed_force), load: reserve.sense.measure(load_force) }
 }
 
 // Whether every scale from the least to the most is borne.
@@ -63,17 +56,10 @@ spec fn Scales.suit(self, strain: Strain) -> Bool {
     or if strain.load > 0.0 { strain.bears(@most) } else { strain.bears(@least) }
 }
 
-spec fn Scales.suit_everywhere(
-  self,
-  rig: Rig,
-  impact: F64,
-  line: Line,
-  found: Demand,
-  allowance: F64,
-) -> Bool {
+spec fn Scales.suit_everywhere(self, rig: Rig, impact: F64, line: Line, reserve: Reserve) -> Bool {
   every spots: List<Spot> {
     if crossing.is_layout_at_beam(spots, rig.fixed, line) {
-      @suit(rig.strain_in(impact, found, allowance, spots, line))
+      @suit(rig.strain_in(impact, reserve, spots, line))
     }
   }
 }

@@ -12,7 +12,7 @@ pub spec fn Side.gives(self, timber: Timber, candidates: [Candidate]) -> Bool {
       found.passes.get(candidate.index) is some(pass)
         and pass.is_worst(@sense, @line, candidate.vehicle, candidate.index, candidate.impact)
     }
-    and identical(timber.standing_allowance(), @standing_allowance())
+    and identical(timber.standing_allowance().standing, @standing_allowance())
     and timber.has_passes(candidates.size)
     and every candidate in candidates {
       candidate.index < candidates.size
@@ -26,7 +26,7 @@ spec fn Side.is_passed_by(self, timber: Timber, candidate: Candidate) -> Bool {
   found.sense == @sense
     and identical(found.capacity, @capacity)
     and found.stands_truly(@line, @permanent, @patches)
-    and identical(timber.standing_allowance(), @standing_allowance())
+    and identical(timber.standing_allowance().standing, @standing_allowance())
     and @bears(@with_crowd())
     and candidate.index < min(timber.tension.passes.size, timber.compression.passes.size)
     and found.passes[candidate.index].is_worst(
@@ -39,7 +39,7 @@ spec fn Side.is_of(self, timber: Timber) -> Bool {
   found = timber.demand(@sense)
   identical(timber.line, @line)
     and found.sense == @sense
-    and identical(traffic.reserve_of(found), @reserve())
+    and identical(found.reserve(timber.standing_allowance()).size(), @reserve())
 }
 
 // Whether the rig fits a timber, with its allowance.
@@ -48,7 +48,7 @@ spec fn fits_timber(rig: Rig, candidate: Candidate, timber: Timber, factor: F64)
     and rig.fits_timber(
       candidate.impact,
       timber,
-      timber.allowance(candidate.index).total(min(factor, 1.0)),
+      timber.allowance(candidate.index).scaled(min(factor, 1.0)),
       factor,
     )
 }
@@ -130,7 +130,7 @@ pub proof fn room_is_a_fit(
 proof fn has_allowance(side: Side, timber: Timber, candidate: Candidate) {
   require candidate.index < timber.tension.passes.size
     and candidate.index < timber.compression.passes.size
-  require identical(timber.standing_allowance(), side.standing_allowance())
+  require identical(timber.standing_allowance().standing, side.standing_allowance())
 
   (high, low) = (timber.tension.passes[candidate.index], timber.compression.passes[candidate.index])
 
@@ -150,7 +150,7 @@ proof fn limit_is_true(side: Side, timber: Timber, candidate: Candidate) {
   require side.is_passed_by(timber, candidate) and side.reserve().is_finite()
 
   (found, allowance) = (timber.demand(side.sense), timber.allowance(candidate.index))
-  claim if found.limit(candidate.index, allowance) is some(limit) {
+  claim if timber.limit(side.sense, candidate.index) is some(limit) {
     found.passes[candidate.index].placement is some(placed)
       and identical(limit.factor, side.factor_for(side.size_at(placed.axles, candidate), allowance))
   }
@@ -160,11 +160,11 @@ proof fn limit_is_allowed(side: Side, timber: Timber, candidate: Candidate) {
   require side.is_passed_by(timber, candidate) and side.reserve().is_finite()
 
   (found, allowance) = (timber.demand(side.sense), timber.allowance(candidate.index))
-  claim side.allows(found.limit(candidate.index, allowance), candidate, allowance)
+  claim side.allows(timber.limit(side.sense, candidate.index), candidate, allowance)
 
   worst = side.size_of(found.passes[candidate.index].force)
   prove identical(
-    found.limit(candidate.index, allowance)?.factor else F64.infinity(),
+    timber.limit(side.sense, candidate.index)?.factor else F64.infinity(),
     side.factor_for(worst, allowance),
   )
   prove every spots: List<Spot> {

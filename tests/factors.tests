@@ -1,8 +1,9 @@
 // Examples of a vehicle's factor, and of the timber that governs it, worked by hand.
 
 import ../crowd { Patch }
-import ../demand { Capacity, Limit }
+import ../demand { Capacity }
 import ../envelope { Extreme, Placement }
+import ../reserve { Limit }
 import ../verdict { Verdict }
 import ./examples {
   Case, brace, cart, extreme_of, limit_of, post, sidewalk, summary, whole_sidewalk,

@@ -1,8 +1,9 @@
 // Examples of judging a bridge with numbers that are too large for a double.
 
 import ../crowd { Patch }
-import ../demand { Capacity, Limit }
+import ../demand { Capacity }
 import ../influence { Sense }
+import ../reserve { Limit }
 import ../verdict { Verdict }
 import ./examples {
   Case, brace, cart, fixing, lone_post, post, relieved_post, sidewalk, summary, weights_of,
