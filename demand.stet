@@ -4,11 +4,12 @@
 part promises/demand, proofs/demand
 
 import ./crossing { Spot, Vehicle }
-import ./crowd { Patch }
+import ./crowd { Patch, Stretch }
 import ./envelope { Extreme, Loads, Placement }
 import ./influence { Line, Sense }
 import ./proofs/bounds
 import ./reserve { Allowance, Limit, Reserve, rounding_in }
+import ./traffic { Candidate }
 
 // The most force that a timber can take each way. Both are sizes, so neither is negative.
 pub data Capacity { tension: F64, compression: F64 }
@@ -27,7 +28,13 @@ pub data Demand {
   passes: List<Pass> = [],
 }
 
-pub data Timber { line: Line, tension: Demand, compression: Demand }
+pub type Timber {
+  pub readonly line: Line,
+  pub readonly tension: Demand,
+  pub readonly compression: Demand,
+}
+  claim @tension.sense is :tension and @compression.sense is :compression
+  claim @tension.is_finite() and @compression.is_finite()
 
 pub fn Timber.demand(self, sense: Sense) -> read Demand {
   if sense is :tension { @tension } else { @compression }
@@ -71,12 +78,21 @@ pub fn Demand.extreme(self, vehicle: Size) -> Extreme {
 // Returns none if a force is too large for a float.
 pub fn find(line: Line, loads: Loads, impacts: [F64], capacity: Capacity) -> Timber? {
   require impacts.size == loads.vehicles.size
+  proved require capacity.tension.is_finite() and capacity.compression.is_finite()
   proved require every impact in impacts { impact.is_finite() and impact >= 0.0 }
   claim if line.is_moderate() and loads.is_moderate() and impacts.all(impact => impact <= 1e50) {
     result is not none
   }
 
-  claim if result is some(found) { found.is_true(line, loads, impacts, capacity) }
+  claim if result is some(timber) {
+    identical(timber.line, line)
+      and identical(timber.tension.capacity, capacity.tension)
+      and identical(timber.compression.capacity, capacity.compression)
+      and timber.tension.stands_truly(line, loads.permanent, loads.patches)
+      and timber.compression.stands_truly(line, loads.permanent, loads.patches)
+      and timber.tension.passes_truly(line, loads.vehicles, impacts, impacts.size)
+      and timber.compression.passes_truly(line, loads.vehicles, impacts, impacts.size)
+  }
 
   standing = try envelope.find(line, Loads { ..loads, vehicles: [] })
   var tension = Demand { sense: :tension, capacity: capacity.tension, standing: standing.tension }

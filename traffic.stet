@@ -21,7 +21,9 @@ pub data Candidate {
 }
 
 // A vehicle in two parts. Each has all of its axles, but those of the other part weigh nothing.
-pub data Rig { fixed: Vehicle, load: Vehicle }
+pub type Rig { pub readonly fixed: Vehicle, pub readonly load: Vehicle }
+  claim @fixed.axles.size == @load.axles.size
+  claim every i, axle in @fixed.axles { axle.offset == @load.axles[i].offset }
 
 pub fn candidates_of(
   vehicles: [Vehicle],
@@ -105,10 +107,9 @@ pub fn Rig.safe_scales(
   share: F64,
   factor: F64,
 ) -> Scales {
-  proved require @is_aligned() and factor.is_finite() and 0.0 <= share <= 1.0
+  proved require factor.is_finite() and 0.0 <= share <= 1.0
   proved require every timber in timbers {
-    timber.is_finite()
-      and candidate.index < timber.tension.passes.size
+    candidate.index < timber.tension.passes.size
       and candidate.index < timber.compression.passes.size
   }
 
@@ -157,7 +158,7 @@ pub fn Rig.safe_scales(
 
 // Under any load, the worst place is one of the stops, though not always the same one.
 fn Rig.scales_for(self, impact: F64, timber: Timber, allowance: Allowance) -> Scales {
-  proved require @is_aligned() and timber.is_finite() and allowance.is_bounded()
+  proved require allowance.is_bounded()
   claim result.least >= 0.0 and not result.most.is_nan()
   claim result.suit_everywhere(self, impact, timber.line, timber.tension.reserve(allowance))
   claim result.suit_everywhere(self, impact, timber.line, timber.compression.reserve(allowance))
@@ -190,7 +191,7 @@ fn Rig.scales_for(self, impact: F64, timber: Timber, allowance: Allowance) -> Sc
 }
 
 fn Rig.scales_at(self, impact: F64, timber: Timber, allowance: Allowance, stop: Stop) -> Scales {
-  proved require @is_aligned() and timber.is_finite() and allowance.is_bounded()
+  proved require allowance.is_bounded()
   spec placed = crossing.spots(timber.line, @fixed, stop)
   spec tension = @strain_in(impact, timber.tension.reserve(allowance), placed, timber.line)
   spec compression = @strain_in(impact, timber.compression.reserve(allowance), placed, timber.line)

@@ -4,7 +4,7 @@ part promises/verdict, proofs/verdict
 
 import ./crossing { Spot, Vehicle }
 import ./crowd { Patch, Stretch }
-import ./demand { Capacity, Demand, Timber }
+import ./demand { Capacity, Demand, Side, Timber }
 import ./envelope { Extreme, Loads }
 import ./influence { Line, Sense }
 import ./reserve { Allowance, Limit, Reserve }
@@ -65,25 +65,19 @@ pub data Governing {
 }
 
 pub fn decide(timbers: [Timber], candidates: [Candidate]) -> Judgment {
-  proved require every index, candidate in candidates {
-    candidate.index == index and candidate.is_aligned()
-  }
-
-  proved require every timber in timbers { timber.is_finite() }
-  proved require every timber in timbers { timber.has_passes(candidates.size) }
   proved require every timber in timbers {
-    timber.tension.sense is :tension and timber.compression.sense is :compression
+    every candidate in candidates { timber.carries(candidate) }
   }
 
   claim result is not (:unanswered(_) | :overflow(_)) and result.has_cause(timbers.size)
   claim every side: Side {
-    if 0 <= side.timber < timbers.size and side.gives(timbers[side.timber], candidates) {
+    if 0 <= side.timber < timbers.size and side.gives(timbers[side.timber]) {
       result.closes_rightly_for(side) and result.limits_rightly_for(side, candidates)
     }
   }
 
   claim every side: Side {
-    if 0 <= side.timber < timbers.size and side.gives(timbers[side.timber], candidates) {
+    if 0 <= side.timber < timbers.size and side.gives(timbers[side.timber]) {
       result.posts_safely_for(side, candidates)
     }
   }
@@ -146,27 +140,19 @@ fn overload(timber: Timber, sense: Sense, index: Size, loading: Loading) -> Over
 }
 
 fn verdict_on(candidate: Candidate, timbers: [Timber]) -> Verdict {
-  proved require candidate.is_aligned()
-  proved require every timber in timbers { timber.is_finite() }
-  proved require every timber in timbers {
-    candidate.index < timber.tension.passes.size
-      and candidate.index < timber.compression.passes.size
-  }
-
-  proved require every timber in timbers {
-    timber.tension.sense is :tension and timber.compression.sense is :compression
-  }
-
+  proved require every timber in timbers { timber.carries(candidate) }
   claim result.follows_from_limits(timbers.size) and result.posts_rightly(candidate)
   claim result.posts_fully(candidate, timbers)
   claim every side: Side {
-    if 0 <= side.timber < timbers.size and side.is_passed_by(timbers[side.timber], candidate) {
+    if 0 <= side.timber < timbers.size
+        and side.gives(timbers[side.timber])
+        and side.bears(side.with_crowd()) {
       result.is_right_for(side, candidate, timbers[side.timber].allowance(candidate.index))
     }
   }
 
   claim every side: Side {
-    if 0 <= side.timber < timbers.size and side.is_of(timbers[side.timber]) {
+    if 0 <= side.timber < timbers.size and side.gives(timbers[side.timber]) {
       result.posts_safely_for(side, candidate, timbers[side.timber].allowance(candidate.index))
     }
   }
@@ -174,12 +160,13 @@ fn verdict_on(candidate: Candidate, timbers: [Timber]) -> Verdict {
   limits = timbers.map(timber => limit_of(timber, candidate.index))
   prove every side: Side {
     if 0 <= side.timber < timbers.size
-        and side.is_passed_by(timbers[side.timber], candidate)
+        and side.gives(timbers[side.timber])
+        and side.bears(side.with_crowd())
         and side.reserve().is_finite() {
       side.allows(limits[side.timber], candidate, timbers[side.timber].allowance(candidate.index))
     }
   } by {
-    limit_is_allowed(side, timbers[side.timber], candidate)
+    demand.limit_is_allowed(side, timbers[side.timber], candidate)
   }
 
   (timber, Limit { factor, sense }) = least(limits)
@@ -188,7 +175,8 @@ fn verdict_on(candidate: Candidate, timbers: [Timber]) -> Verdict {
   prove every side: Side {
     if side.timber == timber
         and side.sense == sense
-        and side.is_passed_by(timbers[timber], candidate)
+        and side.gives(timbers[timber])
+        and side.bears(side.with_crowd())
         and side.reserve().is_finite() {
       timbers[timber].demand(sense).passes[candidate.index].placement is some(placed)
         and identical(
@@ -200,7 +188,7 @@ fn verdict_on(candidate: Candidate, timbers: [Timber]) -> Verdict {
         )
     }
   } by {
-    limit_is_true(side, timbers[timber], candidate)
+    demand.limit_is_true(side, timbers[timber], candidate)
   }
 
   Posting { posted_weight, least_weight } = posting(candidate, factor, timbers)
@@ -257,14 +245,8 @@ const factor_rounding = 1e-11
 data Posting { posted_weight: F64, least_weight: F64? = none }
 
 fn posting(candidate: Candidate, factor: F64, timbers: [Timber]) -> Posting {
-  proved require candidate.is_aligned()
   proved require factor.is_finite() and factor >= 0.0
-  proved require every timber in timbers { timber.is_finite() }
-  proved require every timber in timbers {
-    candidate.index < timber.tension.passes.size
-      and candidate.index < timber.compression.passes.size
-  }
-
+  proved require every timber in timbers { timber.carries(candidate) }
   spec whole = weight_of(candidate.vehicle, candidate.vehicle.axles.size)
   claim result.posted_weight.is_finite()
   claim if result.least_weight is some(least) {
@@ -278,9 +260,9 @@ fn posting(candidate: Candidate, factor: F64, timbers: [Timber]) -> Posting {
   claim every side: Side {
     if candidate.rig is some(rig)
         and 0 <= side.timber < timbers.size
-        and side.is_of(timbers[side.timber]) {
-      side.allows_posting(
-        result,
+        and side.gives(timbers[side.timber]) {
+      result.is_safe_for(
+        side,
         factor,
         rig,
         candidate.impact,

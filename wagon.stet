@@ -7,12 +7,12 @@ part promises/wagon
 
 import ./crossing { AxleIndex, Vehicle }
 import ./crowd { Patch }
-import ./demand { Capacity, Timber }
+import ./demand { Capacity, Side, Timber }
 import ./envelope { Envelope, Loads }
 import ./influence { Line, Point, Sense, is_moderate }
 import ./proofs/bounds
 import ./traffic { candidates_of }
-import ./verdict { Gap, Judgment, Side }
+import ./verdict { Gap, Judgment }
 
 // A floor beam. Here and throughout, lengths are whole numbers of any one unit, such as inches.
 // Weights act downward, and forces come back in the same unit as the weights.
@@ -303,7 +303,7 @@ export fn Bridge.judge_rigs(
         has_room = every timber, capacity in capacities {
           every sense: Sense {
             side = @side(timber, sense, capacity, extra_forces[timber], patches)
-            side.has_room_for(candidates[index], rig, found.factor)
+            verdict.has_room_for(side, candidates[index], rig, found.factor)
           }
         }
 
@@ -333,9 +333,8 @@ export fn Bridge.judge_rigs(
   for timber, capacity in capacities {
     invariant timbers.size == timber
     invariant every done in 0..timber {
-      timbers[done].is_finite() and every sense: Sense {
-        @side(done, sense, capacities[done], extra_forces[done], patches)
-          .gives(timbers[done], candidates)
+      every candidate in candidates { timbers[done].carries(candidate) } and every sense: Sense {
+        @side(done, sense, capacities[done], extra_forces[done], patches).gives(timbers[done])
       }
     }
 
@@ -345,14 +344,6 @@ export fn Bridge.judge_rigs(
 
     loads = Loads { permanent: @permanent_force(timber) + extra_forces[timber], vehicles, patches }
     found = demand.find(@line_of(timber), loads, impacts, capacity) else return :overflow(timber)
-    prove found.is_finite()
-    prove every sense: Sense {
-      @side(timber, sense, capacity, extra_forces[timber], patches).gives(found, candidates)
-    } by {
-      side = @side(timber, sense, capacity, extra_forces[timber], patches)
-      verdict.is_given(side, found, loads, impacts, capacity, candidates)
-    }
-
     timbers.push(found)
   }
 

@@ -2,71 +2,25 @@
 
 part of verdict
 
-// One timber in one sense. Its permanent force includes the extra force.
-pub spec data Side {
-  timber: Int,
-  sense: Sense,
-  capacity: F64,
-  line: Line,
-  permanent: F64,
-  patches: List<Patch>,
-}
-
-spec fn Side.size_of(self, force: F64) -> F64 {
-  if @sense is :tension { force } else { -force }
-}
-
-// The force with no vehicle, and the crowd that's worst in `sense`.
-spec fn Side.with_crowd_for(self, sense: Sense) -> F64 {
-  @permanent + 0.0 + crowd.worst_force(@line, @patches, sense, @patches.size)
-}
-
-spec fn Side.with_crowd(self) -> F64 { @with_crowd_for(@sense) }
-
-// README.md gives this number, so it isn't taken from the code.
-const stated_share = 1e-11
-
-// What's forgiven with no vehicle. It comes from the largest force either way.
-spec fn Side.standing_allowance(self) -> F64 {
-  stated_share * max(@with_crowd_for(:tension).abs(), @with_crowd_for(:compression).abs())
-}
-
-// Whether `allowance` is that, and the same share of the vehicle's largest force either way.
-spec fn Side.is_allowance(self, allowance: Allowance, candidate: Candidate) -> Bool {
-  identical(allowance.standing, @standing_allowance()) and any largest: F64 {
-    demand.is_largest(largest, @line, candidate.vehicle, candidate.impact)
-      and identical(allowance.vehicle, stated_share * largest)
-  }
-}
-
-spec fn Side.bears(self, force: F64) -> Bool {
-  @size_of(force) - @capacity <= @standing_allowance()
-}
-
-spec fn Side.is_worst_crowd(self, stretches: [Stretch]) -> Bool {
-  crowd.is_worst_layout(stretches, @line, @patches, @sense)
-}
+spec fn Overload.is_of(self, side: Side) -> Bool { @timber == side.timber and @sense == side.sense }
 
 // Whether the overloads have this side just if it can't bear `force`, and give that force.
-spec fn Side.is_listed_rightly(self, overloads: [Overload], force: F64) -> Bool {
-  @bears(force) != (any each in overloads { each.timber == @timber and each.sense == @sense })
-    and every each in overloads {
-      if each.timber == @timber and each.sense == @sense { identical(each.force, force) }
-    }
+spec fn is_listed_rightly(side: Side, overloads: [Overload], force: F64) -> Bool {
+  side.bears(force) != (any each in overloads { each.is_of(side) }) and every each in overloads {
+    if each.is_of(side) { identical(each.force, force) }
+  }
 }
 
 // Whether the bridge is closed for the first reason that this side gives, or an earlier one.
 pub spec fn Judgment.closes_rightly_for(self, side: Side) -> Bool {
   match self {
     :unanswered(_) | :overflow(_) => true
-    :closed_under_own_weight(overloads) => side.is_listed_rightly(overloads, side.permanent)
+    :closed_under_own_weight(overloads) => is_listed_rightly(side, overloads, side.permanent)
     :closed_under_crowd(overloads) => {
       side.bears(side.permanent)
-        and side.is_listed_rightly(overloads, side.with_crowd())
+        and is_listed_rightly(side, overloads, side.with_crowd())
         and every each in overloads {
-          if each.timber == side.timber and each.sense == side.sense {
-            side.is_worst_crowd(each.stretches)
-          }
+          if each.is_of(side) { side.is_worst_crowd(each.stretches) }
         }
     }
     :open(_) => side.bears(side.permanent) and side.bears(side.with_crowd())
@@ -80,42 +34,13 @@ pub spec fn Judgment.has_cause(self, timber_count: Int) -> Bool {
   }
 }
 
-spec fn Side.reserve(self) -> F64 { @capacity - @size_of(@with_crowd()) }
-
-// The factor for a vehicle's force of this size. It's infinite if the vehicle adds no force this
-// way, or if that force and the reserve are both no more than rounding.
-spec fn Side.factor_for(self, size: F64, allowance: Allowance) -> F64 {
-  (reserve, forgiven) = (@reserve(), allowance.standing + allowance.vehicle)
-  if not size > 0.0 or (size <= allowance.vehicle and reserve <= forgiven) { return F64.infinity() }
-  max(reserve / size, if size - reserve <= forgiven { 1.0 } else { 0.0 })
-}
-
-// The size of the vehicle's force with its axles at `spots`.
-spec fn Side.size_at(self, spots: [Spot], candidate: Candidate) -> F64 {
-  @size_of(demand.force_from(spots, candidate.vehicle, candidate.impact, @line))
-}
-
-// Whether no position with an axle at a beam gives a factor that's lower than `limit`'s.
-spec fn Side.allows(self, limit: Limit?, candidate: Candidate, allowance: Allowance) -> Bool {
-  every spots: List<Spot> {
-    if crossing.is_layout_at_beam(spots, candidate.vehicle, @line) {
-      (limit?.factor else F64.infinity()) <= @factor_for(@size_at(spots, candidate), allowance)
-    }
-  }
-}
-
 // Whether the factor is just what the reported axles and crowd leave room for.
-spec fn Side.governs_truly(
-  self,
-  found: Governing,
-  candidate: Candidate,
-  allowance: Allowance,
-) -> Bool {
-  placed = found.extreme.placement else return false
+spec fn Governing.is_true_to(self, side: Side, candidate: Candidate, allowance: Allowance) -> Bool {
+  placed = @extreme.placement else return false
   placed.vehicle == candidate.index
-    and crossing.is_layout_of(placed.axles, candidate.vehicle, placed.heading, @line)
-    and @is_worst_crowd(found.extreme.stretches)
-    and identical(found.factor, @factor_for(@size_at(placed.axles, candidate), allowance))
+    and crossing.is_layout_of(placed.axles, candidate.vehicle, placed.heading, side.line)
+    and side.is_worst_crowd(@extreme.stretches)
+    and identical(@factor, side.factor_for(side.size_at(placed.axles, candidate), allowance))
 }
 
 // Whether the verdict on the candidate is neither too high for this side, nor, if this
@@ -127,7 +52,7 @@ spec fn Verdict.is_right_for(self, side: Side, candidate: Candidate, allowance: 
         and if @governing is some(found)
             and found.timber == side.timber
             and found.sense == side.sense {
-              side.governs_truly(found, candidate, allowance)
+              found.is_true_to(side, candidate, allowance)
             }
     }
 }
@@ -178,27 +103,32 @@ pub spec fn Verdict.posts_rightly(self, candidate: Candidate) -> Bool {
 }
 
 // The reserve and the allowance. A vehicle that may not cross counts as scaled by its factor.
-spec fn Side.reserve_for_rig(self, factor: F64, allowance: Allowance) -> F64 {
-  @reserve() + (allowance.standing + min(factor, 1.0) * allowance.vehicle)
+spec fn reserve_for_rig(side: Side, factor: F64, allowance: Allowance) -> F64 {
+  side.reserve() + (allowance.standing + min(factor, 1.0) * allowance.vehicle)
 }
 
 // Whether the posted weight is 0, or else this side allows the rig at every position with an axle
 // at a beam, and with any load from that of its least weight, or from none, up to the posted one.
 // That load is scaled by no more than the factor, give or take rounding if there's a least weight.
-spec fn Side.allows_posting(
+spec fn Posting.is_safe_for(
   self,
-  found: Posting,
+  side: Side,
   factor: F64,
   rig: Rig,
   impact: F64,
   allowance: Allowance,
 ) -> Bool {
-  limit = if found.least_weight is none { factor } else { factor + factor * stated_share }
-  found.posted_weight == 0.0 or any safe: Scales {
-    found.is_of(rig, safe) and safe.most <= limit and every spots: List<Spot> {
-      if crossing.is_layout_at_beam(spots, rig.fixed, @line) {
-        rig.strain_at(impact, spots, @line, @sense, @reserve_for_rig(factor, allowance))
-          .allows_all(safe, factor)
+  limit = if @least_weight is none { factor } else { factor + factor * demand.stated_share }
+  @posted_weight == 0.0 or any safe: Scales {
+    @is_of(rig, safe) and safe.most <= limit and every spots: List<Spot> {
+      if crossing.is_layout_at_beam(spots, rig.fixed, side.line) {
+        rig.strain_at(
+          impact,
+          spots,
+          side.line,
+          side.sense,
+          reserve_for_rig(side, factor, allowance),
+        ).allows_all(safe, factor)
       }
     }
   }
@@ -235,12 +165,8 @@ spec fn Verdict.posts_safely_for(
 ) -> Bool {
   if @governing is some(found) and candidate.rig is some(rig) {
     Governing { posted_weight, least_weight, .. } = found
-    side.allows_posting(
-      Posting { posted_weight, least_weight },
-      found.factor,
-      rig,
-      candidate.impact,
-      allowance,
+    Posting { posted_weight, least_weight }.is_safe_for(
+      side, found.factor, rig, candidate.impact, allowance,
     )
   }
 }
@@ -256,10 +182,16 @@ pub spec fn Judgment.posts_safely_for(self, side: Side, candidates: [Candidate])
   }
 }
 
-pub spec fn Side.has_room_for(self, candidate: Candidate, rig: Rig, factor: F64) -> Bool {
+pub spec fn has_room_for(side: Side, candidate: Candidate, rig: Rig, factor: F64) -> Bool {
   every allowance: Allowance {
-    if @is_allowance(allowance, candidate) {
-      rig.fits(candidate.impact, @line, @sense, @reserve_for_rig(factor, allowance), factor)
+    if side.is_allowance(allowance, candidate) {
+      rig.fits(
+        candidate.impact,
+        side.line,
+        side.sense,
+        reserve_for_rig(side, factor, allowance),
+        factor,
+      )
     }
   }
 }
@@ -270,30 +202,4 @@ spec fn weight_of(vehicle: Vehicle, count: Int) -> F64 {
 
   if not 0 < count <= vehicle.axles.size { return 0.0 }
   weight_of(vehicle, count - 1) + vehicle.axles[count - 1].weight
-}
-
-// What `Side.allows` and `Side.governs_truly` mean for crossing: on an open bridge, a force has a
-// factor of at least 1 just if it exceeds the reserve by no more than the allowance. The limits
-// only bound the rounding.
-pub proof fn only_rounding_is_cleared(side: Side, size: F64, allowance: Allowance) {
-  (reserve, standing, vehicle) = (side.reserve(), allowance.standing, allowance.vehicle)
-
-  require 0.0 <= standing <= 1e15 and stated_share * size <= vehicle <= 1e15
-  require -standing <= reserve <= 1e15 and 1e-30 <= size <= 1e15
-
-  claim (side.factor_for(size, allowance) >= 1.0) == (size - reserve <= standing + vehicle)
-
-  prove if size <= vehicle { size - reserve <= size - -standing <= vehicle - -standing }
-  prove vehicle - -standing == standing + vehicle
-}
-
-// What they mean where the allowance plays no part: scaled by the factor, a force uses up the
-// reserve, and scaled by less, it stays within it. The limits only bound the rounding.
-pub proof fn factor_uses_up_reserve(reserve: F64, force: F64, scale: F64) {
-  require 0.0 <= reserve <= 1e15 and 1e-30 <= force <= 1e15
-  require 0.0 <= scale <= reserve / force
-
-  rounding = reserve * 1e-14 + 1e-30
-  claim (reserve / force * force - reserve).abs() <= rounding
-  claim scale * force - reserve <= rounding
 }

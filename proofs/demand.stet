@@ -1,22 +1,15 @@
-// Says what it means for a timber's demands to be worked out truly, and shows that impact leaves
-// the worst position the worst.
+// Ties the timbers that the code works out to the sides that promises/demand.stet speaks of.
 
 part of demand
 
-pub spec fn Timber.has_passes(self, count: Int) -> Bool {
-  @tension.passes.size == count and @compression.passes.size == count
-}
-
-pub spec fn Demand.is_finite(self) -> Bool {
+spec fn Demand.is_finite(self) -> Bool {
   @capacity.is_finite()
     and @standing.force.is_finite()
     and every pass in @passes { pass.force.is_finite() }
 }
 
-pub spec fn Timber.is_finite(self) -> Bool { @tension.is_finite() and @compression.is_finite() }
-
 // Whether no position with an axle at a beam is worse than the pass, and its placement causes it.
-pub spec fn Pass.is_worst(
+spec fn Pass.is_worst(
   self,
   sense: Sense,
   line: Line,
@@ -41,14 +34,14 @@ pub spec fn Pass.is_worst(
 }
 
 // Whether the standing force is the permanent force and the worst crowd's, and nothing else.
-pub spec fn Demand.stands_truly(self, line: Line, permanent: F64, patches: [Patch]) -> Bool {
+spec fn Demand.stands_truly(self, line: Line, permanent: F64, patches: [Patch]) -> Bool {
   @standing.adds_up(permanent, @sense)
     and @standing.has_worst_crowd(line, patches, @sense)
     and identical(@standing.force, permanent + 0.0 + @standing.from_crowd)
 }
 
 // Whether the passes are those of the first `count` vehicles.
-pub spec fn Demand.passes_truly(
+spec fn Demand.passes_truly(
   self,
   line: Line,
   vehicles: [Vehicle],
@@ -63,22 +56,30 @@ pub spec fn Demand.passes_truly(
     }
 }
 
-pub spec fn Timber.is_true(
-  self,
-  line: Line,
-  loads: Loads,
-  impacts: [F64],
-  capacity: Capacity,
-) -> Bool {
-  identical(@line, line)
-    and @tension.sense is :tension
-    and @compression.sense is :compression
-    and identical(@tension.capacity, capacity.tension)
-    and identical(@compression.capacity, capacity.compression)
-    and @tension.stands_truly(line, loads.permanent, loads.patches)
-    and @compression.stands_truly(line, loads.permanent, loads.patches)
-    and @tension.passes_truly(line, loads.vehicles, impacts, impacts.size)
-    and @compression.passes_truly(line, loads.vehicles, impacts, impacts.size)
+// Whether the timber's line, standing forces and capacity were worked out from this side's numbers.
+pub spec fn Side.gives(self, timber: Timber) -> Bool {
+  identical(timber.line, @line)
+    and identical(timber.demand(@sense).capacity, @capacity)
+    and timber.tension.stands_truly(@line, @permanent, @patches)
+    and timber.compression.stands_truly(@line, @permanent, @patches)
+}
+
+// Whether the timber has the candidate's worst pass in each sense.
+pub spec fn Timber.carries(self, candidate: Candidate) -> Bool {
+  Candidate { index, vehicle, impact, .. } = candidate
+  index < min(@tension.passes.size, @compression.passes.size)
+    and @tension.passes[index].is_worst(:tension, @line, vehicle, index, impact)
+    and @compression.passes[index].is_worst(:compression, @line, vehicle, index, impact)
+}
+
+// A timber that was truly worked out has the allowance that README.md states.
+pub proof fn has_allowance(side: Side, timber: Timber, candidate: Candidate) {
+  require side.gives(timber) and timber.carries(candidate)
+  claim side.is_allowance(timber.allowance(candidate.index), candidate)
+
+  (high, low) = (timber.tension.passes[candidate.index], timber.compression.passes[candidate.index])
+  largest = max(high.force.abs(), low.force.abs())
+  prove is_largest(largest, side.line, candidate.vehicle, candidate.impact)
 }
 
 proof fn impact_keeps_order(low: F64, high: F64, impact: F64) {
@@ -88,4 +89,54 @@ proof fn impact_keeps_order(low: F64, high: F64, impact: F64) {
 
   prove low * impact <= high * impact
   prove low + low * impact <= high + low * impact <= high + high * impact
+}
+
+// A timber's limit is the factor for the force from its reported axles.
+pub proof fn limit_is_true(side: Side, timber: Timber, candidate: Candidate) {
+  require side.gives(timber) and timber.carries(candidate)
+  require side.bears(side.with_crowd()) and side.reserve().is_finite()
+
+  (found, allowance) = (timber.demand(side.sense), timber.allowance(candidate.index))
+  claim if timber.limit(side.sense, candidate.index) is some(limit) {
+    found.passes[candidate.index].placement is some(placed)
+      and identical(limit.factor, side.factor_for(side.size_at(placed.axles, candidate), allowance))
+  }
+}
+
+pub proof fn limit_is_allowed(side: Side, timber: Timber, candidate: Candidate) {
+  require side.gives(timber) and timber.carries(candidate)
+  require side.bears(side.with_crowd()) and side.reserve().is_finite()
+
+  (found, allowance) = (timber.demand(side.sense), timber.allowance(candidate.index))
+  claim side.allows(timber.limit(side.sense, candidate.index), candidate, allowance)
+
+  worst = side.size_of(found.passes[candidate.index].force)
+  prove identical(
+    timber.limit(side.sense, candidate.index)?.factor else F64.infinity(),
+    side.factor_for(worst, allowance),
+  )
+  prove every spots: List<Spot> {
+    size = side.size_at(spots, candidate)
+    if size <= worst {
+      side.factor_for(worst, allowance) <= side.factor_for(size, allowance)
+    }
+  } by {
+    factors_keep_order(side, side.size_at(spots, candidate), worst, allowance)
+  }
+}
+
+proof fn factors_keep_order(side: Side, less: F64, more: F64, allowance: Allowance) {
+  require side.reserve().is_finite() and more.is_finite()
+  claim if less <= more {
+    side.factor_for(more, allowance) <= side.factor_for(less, allowance)
+  }
+
+  quotients_keep_order(side.reserve(), less, more)
+  prove if less <= more { less - side.reserve() <= more - side.reserve() }
+}
+
+proof fn quotients_keep_order(reserve: F64, less: F64, more: F64) {
+  claim if reserve >= 0.0 and reserve.is_finite() and 0.0 < less <= more and more.is_finite() {
+    0.0 <= reserve / more <= reserve / less
+  }
 }

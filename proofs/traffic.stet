@@ -2,15 +2,6 @@
 
 part of traffic
 
-pub spec fn Candidate.is_aligned(self) -> Bool {
-  if @rig is some(rig) { rig.is_aligned() }
-}
-
-pub spec fn Rig.is_aligned(self) -> Bool {
-  @fixed.axles.size == @load.axles.size
-    and every i, axle in @fixed.axles { axle.offset == @load.axles[i].offset }
-}
-
 pub spec fn Rig.fits_timber(
   self,
   impact: F64,
