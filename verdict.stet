@@ -7,8 +7,9 @@ import ./crowd { Patch, Stretch }
 import ./demand { Capacity, Demand, Side, Timber }
 import ./envelope { Extreme, Loads }
 import ./influence { Line, Sense }
+import ./posting { Posting }
 import ./reserve { Allowance, Limit, Reserve }
-import ./traffic { Candidate, Rig, Scales }
+import ./traffic { Candidate }
 
 // The first of these that applies.
 pub type Judgment =
@@ -191,7 +192,7 @@ fn verdict_on(candidate: Candidate, timbers: [Timber]) -> Verdict {
     demand.limit_is_true(side, timbers[timber], candidate)
   }
 
-  Posting { posted_weight, least_weight } = posting(candidate, factor, timbers)
+  Posting { posted_weight, least_weight } = posting.find(candidate, factor, timbers)
   governing = Governing {
     timber,
     sense,
@@ -237,93 +238,4 @@ fn least(limits: [Limit?]) -> (Size, Limit)? {
   }
 
   found
-}
-
-// The share of itself by which rounding may leave a factor short.
-const factor_rounding = 1e-11
-
-data Posting { posted_weight: F64, least_weight: F64? = none }
-
-fn posting(candidate: Candidate, factor: F64, timbers: [Timber]) -> Posting {
-  proved require factor.is_finite() and factor >= 0.0
-  proved require every timber in timbers { timber.carries(candidate) }
-  spec whole = weight_of(candidate.vehicle, candidate.vehicle.axles.size)
-  claim result.posted_weight.is_finite()
-  claim if result.least_weight is some(least) {
-    candidate.rig is not none and least <= result.posted_weight
-  }
-
-  claim if candidate.rig is none and whole.is_finite() and (factor * whole).is_finite() {
-    identical(result.posted_weight, (factor * whole).floor())
-  }
-
-  claim every side: Side {
-    if candidate.rig is some(rig)
-        and 0 <= side.timber < timbers.size
-        and side.gives(timbers[side.timber]) {
-      result.is_safe_for(
-        side,
-        factor,
-        rig,
-        candidate.impact,
-        timbers[side.timber].allowance(candidate.index),
-      )
-    }
-  }
-
-  claim if candidate.rig is some(rig) and fits_timbers(rig, candidate, timbers, factor) {
-    is_weight_of(result.posted_weight, rig, factor) and result.least_weight is none
-  }
-
-  rig = candidate.rig
-    else return Posting { posted_weight: round_down(scaled_weight(candidate.vehicle, factor)) }
-
-  // A load that's far too heavy mustn't earn the posted one a larger allowance.
-  safe = rig.safe_scales(candidate, timbers, min(factor, 1.0), factor)
-  if whole_weights(rig, safe.up_to(factor)) is some(found) { return found }
-
-  // The one safe weight may be the formula's on paper, which rounding in the factor just misses. If
-  // there's none, a missing weight would read as no limit.
-  whole_weights(rig, safe.up_to(factor + factor * factor_rounding))
-    else Posting { posted_weight: 0.0 }
-}
-
-// Returns the whole weights that a rig can have with its load in `scales`, if there are any.
-fn whole_weights(rig: Rig, scales: Scales) -> Posting? {
-  claim if scales.least == 0.0 and scales.most >= 0.0 { result is not none }
-  claim if result is some(found) and scales.least >= 0.0 {
-    found.posted_weight.is_finite() and found.is_of(rig, scales)
-  }
-
-  claim if result is some(found) and found.least_weight is some(least) {
-    least <= found.posted_weight
-  }
-
-  if not scales.least <= scales.most { return none }
-
-  fixed = total_weight(rig.fixed)
-  posted_weight = round_down(fixed + scaled_weight(rig.load, scales.most))
-  if scales.least == 0.0 { return Posting { posted_weight } }
-
-  // Rounding down can take off load whose relief is needed.
-  least_weight = (fixed + scaled_weight(rig.load, scales.least)).ceil()
-  if least_weight <= posted_weight { Posting { posted_weight, least_weight } } else { none }
-}
-
-// A weight that's too large to hold is rounded down too. No bridge can take an infinite one.
-fn round_down(weight: F64) -> F64 {
-  if weight.is_finite() { weight.floor() } else { F64.max_value() }
-}
-
-fn total_weight(vehicle: Vehicle) -> F64 {
-  claim identical(result, weight_of(vehicle, vehicle.axles.size))
-
-  vehicle.axles.sum(axle => axle.weight)
-}
-
-fn scaled_weight(vehicle: Vehicle, scale: F64) -> F64 {
-  total = total_weight(vehicle)
-
-  // A small scale can bring a total that overflows back into range.
-  if total.is_finite() { scale * total } else { vehicle.axles.sum(axle => scale * axle.weight) }
 }

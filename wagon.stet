@@ -10,6 +10,7 @@ import ./crowd { Patch }
 import ./demand { Capacity, Side, Timber }
 import ./envelope { Envelope, Loads }
 import ./influence { Line, Point, Sense, is_moderate }
+import ./posting
 import ./proofs/bounds
 import ./traffic { candidates_of }
 import ./verdict { Gap, Judgment }
@@ -303,14 +304,11 @@ export fn Bridge.judge_rigs(
         has_room = every timber, capacity in capacities {
           every sense: Sense {
             side = @side(timber, sense, capacity, extra_forces[timber], patches)
-            verdict.has_room_for(side, candidates[index], rig, found.factor)
+            posting.has_room_for(side, candidates[index], rig, found.factor)
           }
         }
 
-        if found.factor >= 0.0 and has_room {
-          verdict.is_weight_of(found.posted_weight, rig, found.factor)
-            and found.least_weight is none
-        }
+        if found.factor >= 0.0 and has_room { found.posting().is_full(rig, found.factor) }
       }
     }
   }
@@ -345,16 +343,6 @@ export fn Bridge.judge_rigs(
     loads = Loads { permanent: @permanent_force(timber) + extra_forces[timber], vehicles, patches }
     found = demand.find(@line_of(timber), loads, impacts, capacity) else return :overflow(timber)
     timbers.push(found)
-  }
-
-  prove every timber, found in timbers {
-    tension = @side(timber, :tension, capacities[timber], extra_forces[timber], patches)
-    compression = @side(timber, :compression, capacities[timber], extra_forces[timber], patches)
-    verdict.is_room_a_fit(tension, compression, found, candidates)
-  } by {
-    tension = @side(timber, :tension, capacities[timber], extra_forces[timber], patches)
-    compression = @side(timber, :compression, capacities[timber], extra_forces[timber], patches)
-    verdict.room_is_a_fit(tension, compression, found, candidates)
   }
 
   verdict.decide(timbers, candidates_of(vehicles, impacts, fixed_axles))

@@ -87,74 +87,14 @@ spec fn is_first_least(limits: [Limit?], chosen: Int, lowest: Limit) -> Bool {
   }
 }
 
-// Whether the posted weight is the factor times the vehicle's weight, rounded down, if that fits
-// and no axle is fixed. Only a rig has a least weight, which is never above the posted one.
+pub spec fn Governing.posting(self) -> Posting {
+  Posting { posted_weight: @posted_weight, least_weight: @least_weight }
+}
+
 pub spec fn Verdict.posts_rightly(self, candidate: Candidate) -> Bool {
-  if @governing is some(found) {
-    total = weight_of(candidate.vehicle, candidate.vehicle.axles.size)
-    found.posted_weight.is_finite()
-      and if found.least_weight is some(least) {
-        candidate.rig is not none and least <= found.posted_weight
-      }
-      and if candidate.rig is none and total.is_finite() and (found.factor * total).is_finite() {
-        identical(found.posted_weight, (found.factor * total).floor())
-      }
+  if @governing is some(governing) {
+    governing.posting().follows_from(candidate, governing.factor)
   }
-}
-
-// The reserve and the allowance. A vehicle that may not cross counts as scaled by its factor.
-spec fn reserve_for_rig(side: Side, factor: F64, allowance: Allowance) -> F64 {
-  side.reserve() + (allowance.standing + min(factor, 1.0) * allowance.vehicle)
-}
-
-// Whether the posted weight is 0, or else this side allows the rig at every position with an axle
-// at a beam, and with any load from that of its least weight, or from none, up to the posted one.
-// That load is scaled by no more than the factor, give or take rounding if there's a least weight.
-spec fn Posting.is_safe_for(
-  self,
-  side: Side,
-  factor: F64,
-  rig: Rig,
-  impact: F64,
-  allowance: Allowance,
-) -> Bool {
-  limit = if @least_weight is none { factor } else { factor + factor * demand.stated_share }
-  @posted_weight == 0.0 or any safe: Scales {
-    @is_of(rig, safe) and safe.most <= limit and every spots: List<Spot> {
-      if crossing.is_layout_at_beam(spots, rig.fixed, side.line) {
-        rig.strain_at(
-          impact,
-          spots,
-          side.line,
-          side.sense,
-          reserve_for_rig(side, factor, allowance),
-        ).allows_all(safe, factor)
-      }
-    }
-  }
-}
-
-// Whether the two weights are the rig's, with its load at the two ends of `scales`.
-spec fn Posting.is_of(self, rig: Rig, scales: Scales) -> Bool {
-  0.0 <= scales.least <= scales.most
-    and is_weight_of(@posted_weight, rig, scales.most)
-    and is_least_weight_of(@least_weight, rig, scales.least)
-}
-
-// Whether there's a least weight just if some load is needed, and it's then the fixed weight plus
-// the scaled load, rounded up, if that fits.
-spec fn is_least_weight_of(least_weight: F64?, rig: Rig, scale: F64) -> Bool {
-  least = least_weight else return scale == 0.0
-  load = weight_of(rig.load, rig.load.axles.size)
-  total = weight_of(rig.fixed, rig.fixed.axles.size) + scale * load
-  scale > 0.0 and if load.is_finite() and total.is_finite() { least == total.ceil() }
-}
-
-// Whether `posted` is the fixed weight plus the scaled load, rounded down, if that fits.
-pub spec fn is_weight_of(posted: F64, rig: Rig, scale: F64) -> Bool {
-  load = weight_of(rig.load, rig.load.axles.size)
-  total = weight_of(rig.fixed, rig.fixed.axles.size) + scale * load
-  if load.is_finite() and total.is_finite() { posted == total.floor() }
 }
 
 spec fn Verdict.posts_safely_for(
@@ -163,11 +103,8 @@ spec fn Verdict.posts_safely_for(
   candidate: Candidate,
   allowance: Allowance,
 ) -> Bool {
-  if @governing is some(found) and candidate.rig is some(rig) {
-    Governing { posted_weight, least_weight, .. } = found
-    Posting { posted_weight, least_weight }.is_safe_for(
-      side, found.factor, rig, candidate.impact, allowance,
-    )
+  if @governing is some(governing) {
+    governing.posting().is_safe_for(side, candidate, governing.factor, allowance)
   }
 }
 
@@ -180,26 +117,4 @@ pub spec fn Judgment.posts_safely_for(self, side: Side, candidates: [Candidate])
       }
     }
   }
-}
-
-pub spec fn has_room_for(side: Side, candidate: Candidate, rig: Rig, factor: F64) -> Bool {
-  every allowance: Allowance {
-    if side.is_allowance(allowance, candidate) {
-      rig.fits(
-        candidate.impact,
-        side.line,
-        side.sense,
-        reserve_for_rig(side, factor, allowance),
-        factor,
-      )
-    }
-  }
-}
-
-// The weight of the first `count` axles.
-spec fn weight_of(vehicle: Vehicle, count: Int) -> F64 {
-  decreases count
-
-  if not 0 < count <= vehicle.axles.size { return 0.0 }
-  weight_of(vehicle, count - 1) + vehicle.axles[count - 1].weight
 }
