@@ -24,7 +24,7 @@ pub fn candidates_of(
   impacts: [F64],
   fixed_axles: [AxleIndex],
 ) -> List<Candidate> {
-  require impacts.size == vehicles.size and fixed_axles.all(mark => mark.is_in(vehicles))
+  proved require impacts.size == vehicles.size and fixed_axles.all(mark => mark.is_in(vehicles))
   claim result.size == vehicles.size
   claim every index, candidate in result {
     candidate.index == index

@@ -70,26 +70,7 @@ pub fn decide(timbers: [Timber], candidates: [Candidate]) -> Judgment {
     every candidate in candidates { timber.carries(candidate) }
   }
 
-  claim result is not (:unanswered(_) | :overflow(_)) and result.has_cause(timbers.size)
-  claim every side: Side {
-    if 0 <= side.timber < timbers.size and side.gives(timbers[side.timber]) {
-      result.closes_rightly_for(side) and result.limits_rightly_for(side, candidates)
-    }
-  }
-
-  claim every side: Side {
-    if 0 <= side.timber < timbers.size and side.gives(timbers[side.timber]) {
-      result.posts_safely_for(side, candidates)
-    }
-  }
-
-  claim if result is :open(verdicts) {
-    verdicts.size == candidates.size and every index, each in verdicts {
-      each.follows_from_limits(timbers.size)
-        and each.posts_rightly(candidates[index])
-        and each.posts_fully(candidates[index], timbers)
-    }
-  }
+  claim result.is_decided_from(timbers, candidates)
 
   by_own_weight = overloads(timbers, :own_weight)
   if not by_own_weight.is_empty() { return :closed_under_own_weight(by_own_weight) }
@@ -148,7 +129,7 @@ fn verdict_on(candidate: Candidate, timbers: [Timber]) -> Verdict {
     if 0 <= side.timber < timbers.size
         and side.gives(timbers[side.timber])
         and side.bears(side.with_crowd()) {
-      result.is_right_for(side, candidate, timbers[side.timber].allowance(candidate.index))
+      result.limits_rightly_for(side, candidate, timbers[side.timber].allowance(candidate.index))
     }
   }
 

@@ -3,7 +3,7 @@
 // A panic would end the caller's program.
 must not panic
 
-part promises/wagon
+part promises/wagon, proofs/wagon
 
 import ./crossing { AxleIndex, Vehicle }
 import ./crowd { Patch }
@@ -12,8 +12,8 @@ import ./envelope { Envelope, Loads }
 import ./influence { Line, Point, Sense, is_moderate }
 import ./posting
 import ./proofs/bounds
-import ./traffic { candidates_of }
-import ./verdict { Gap, Judgment }
+import ./traffic { Candidate, candidates_of }
+import ./verdict { Gap, Judgment, Verdict }
 
 // A floor beam. Here and throughout, lengths are whole numbers of any one unit, such as inches.
 // Weights act downward, and forces come back in the same unit as the weights.
@@ -206,6 +206,10 @@ export fn Bridge.judge(
   extra_forces: [F64],
   impacts: [F64],
 ) -> Judgment fails Problem {
+  spec given = Request { vehicles, patches, capacities, extra_forces, impacts, fixed_axles: [] }
+  claim succeeds == @accepts(given)
+  claim if succeeds { @judges_rightly(given, result) }
+
   @judge_rigs(vehicles, patches, capacities, extra_forces, impacts, [])
 }
 
@@ -221,131 +225,64 @@ export fn Bridge.judge_rigs(
   impacts: [F64],
   fixed_axles: [AxleIndex],
 ) -> Judgment fails Problem {
-  claim succeeds
-    == (vehicles.all(is_valid_vehicle)
-      and patches.all(is_valid_patch)
-      and capacities.size == @timber_count
-      and extra_forces.size == @timber_count
-      and impacts.size == vehicles.size
-      and capacities.all(is_valid_capacity)
-      and extra_forces.all(force => force.is_finite())
-      and impacts.all(impact => impact.is_finite() and impact >= 0.0)
-      and fixed_axles.all(mark => mark.is_in(vehicles)))
+  spec given = Request { vehicles, patches, capacities, extra_forces, impacts, fixed_axles }
+  claim succeeds == @accepts(given)
+  claim if succeeds { @judges_rightly(given, result) }
 
-  // While any answer is missing, that's all that it says. It names the first such timber and beam.
-  claim if succeeds {
-    (result is :unanswered(_)) == any timber in 0..@timber_count { not @is_answered(timber) }
-  }
+  request = Request { vehicles, patches, capacities, extra_forces, impacts, fixed_axles }
+  @check_request(request)
+  if @first_unanswered() is some(gap) { return :unanswered(gap) }
 
-  claim if succeeds and result is :unanswered(gap) {
-    gap.timber < @timber_count
-      and gap.beam < @answers.size
-      and not @answers[gap.beam][gap.timber].is_finite()
-      and every beam in 0..gap.beam { @answers[beam][gap.timber].is_finite() }
-      and every timber in 0..gap.timber { @is_answered(timber) }
-  }
+  timbers = @timbers_under(request) catch Overflow(overflow) { return :overflow(overflow.timber) }
+  judgment = verdict.decide(timbers, candidates_of(vehicles, impacts, fixed_axles))
+  proof is_right_for_request(self, request, timbers, judgment)
+  judgment
+}
 
-  // Nothing overflows if no answer, weight or extra force is over 1e100, and no impact over 1e50.
-  claim if succeeds
-      and vehicles.all(vehicle => vehicle.is_moderate())
-      and patches.all(patch => patch.is_moderate())
-      and extra_forces.all(is_moderate)
-      and impacts.all(impact => impact <= 1e50)
-      and result is :overflow(timber) {
-    timber < @timber_count and not @is_moderate_for(timber)
-  }
+// What `judge` or `judge_rigs` was given.
+data Request {
+  vehicles: [Vehicle],
+  patches: [Patch],
+  capacities: [Capacity],
+  extra_forces: [F64],
+  impacts: [F64],
+  fixed_axles: [AxleIndex],
+}
 
-  // The bridge is closed exactly when it has to be, and every timber that closes it is listed.
-  claim if succeeds { result.has_cause(@timber_count) }
-  claim if succeeds {
-    every timber, capacity in capacities {
-      every sense: Sense {
-        result.closes_rightly_for(@side(timber, sense, capacity, extra_forces[timber], patches))
-      }
-    }
-  }
+// The first timber with a force that's too large for a double.
+data Overflow { timber: Size }
 
-  // No position with an axle at a beam gives a timber a lower factor than its own, and the reported
-  // arrangement gives the governing timber just that.
-  claim if succeeds {
-    every timber, capacity in capacities {
-      every sense: Sense {
-        side = @side(timber, sense, capacity, extra_forces[timber], patches)
-        result.limits_rightly_for(side, candidates_of(vehicles, impacts, fixed_axles))
-      }
-    }
-  }
+fn Bridge.timbers_under(self, request: Request) -> List<Timber> {
+  proved require @accepts(request)
+  claim if succeeds { @gives_all(request, result) }
+  claim if fails Overflow(overflow) { @may_overflow(request, overflow.timber) }
 
-  // The least of those factors decides whether a vehicle may cross, and its posted weight.
-  claim if succeeds and result is :open(verdicts) {
-    candidates = candidates_of(vehicles, impacts, fixed_axles)
-    verdicts.size == vehicles.size and every index, each in verdicts {
-      each.follows_from_limits(@timber_count) and each.posts_rightly(candidates[index])
-    }
-  }
-
-  // With fixed axles at their own weight, each load from the least weight's, or from none, up to
-  // the posted one fits in every timber's reserve.
-  claim if succeeds {
-    every timber, capacity in capacities {
-      every sense: Sense {
-        side = @side(timber, sense, capacity, extra_forces[timber], patches)
-        result.posts_safely_for(side, candidates_of(vehicles, impacts, fixed_axles))
-      }
-    }
-  }
-
-  // If they fit both alone and with the load scaled by the factor, that's the load that's posted,
-  // and there's no least weight.
-  claim if succeeds and result is :open(verdicts) {
-    candidates = candidates_of(vehicles, impacts, fixed_axles)
-    every index, each in verdicts {
-      if each.governing is some(found) and candidates[index].rig is some(rig) {
-        has_room = every timber, capacity in capacities {
-          every sense: Sense {
-            side = @side(timber, sense, capacity, extra_forces[timber], patches)
-            posting.has_room_for(side, candidates[index], rig, found.factor)
-          }
-        }
-
-        if found.factor >= 0.0 and has_room { found.posting().is_full(rig, found.factor) }
-      }
-    }
-  }
-
-  check_loads(vehicles, patches)
-  if capacities.size != @timber_count { fail :wrong_capacity_count }
-  if extra_forces.size != @timber_count { fail :wrong_extra_force_count }
-  if impacts.size != vehicles.size { fail :wrong_impact_count }
-  check_numbers(capacities, extra_forces, impacts)
-  if fixed_axles.find_where(mark => not mark.is_in(vehicles)) is some(index) {
-    fail :no_such_axle(index)
-  }
-
-  for timber in 0..@timber_count {
-    if @first_gap(timber) is some(beam) { return :unanswered(Gap { timber, beam }) }
-  }
-
-  spec candidates = candidates_of(vehicles, impacts, fixed_axles)
   var timbers = List<Timber>()
-  for timber, capacity in capacities {
-    invariant timbers.size == timber
-    invariant every done in 0..timber {
-      every candidate in candidates { timbers[done].carries(candidate) } and every sense: Sense {
-        @side(done, sense, capacities[done], extra_forces[done], patches).gives(timbers[done])
-      }
-    }
+  for index in 0..@timber_count {
+    invariant timbers.size == index
+    invariant every done, timber in timbers { @gives(request, done, timber) }
 
-    proof if @is_moderate_for(timber) and is_moderate(extra_forces[timber]) {
-      bounds.of_total(@permanent_force(timber), extra_forces[timber])
-    }
-
-    loads = Loads { permanent: @permanent_force(timber) + extra_forces[timber], vehicles, patches }
-    found = demand.find(@line_of(timber), loads, impacts, capacity) else return :overflow(timber)
-    timbers.push(found)
+    timbers.push(@timber_under(request, index) else fail Overflow { timber: index })
   }
 
-  verdict.decide(timbers, candidates_of(vehicles, impacts, fixed_axles))
+  timbers
+}
+
+fn Bridge.timber_under(self, request: Request, index: Size) -> Timber? {
+  proved require @accepts(request) and index < @timber_count
+  claim if result is some(timber) {
+    @gives(request, index, timber)
+  } else {
+    @may_overflow(request, index)
+  }
+
+  Request { vehicles, patches, capacities, extra_forces, impacts, .. } = request
+  proof if @is_moderate_for(index) and is_moderate(extra_forces[index]) {
+    bounds.of_total(@permanent_force(index), extra_forces[index])
+  }
+
+  loads = Loads { permanent: @permanent_force(index) + extra_forces[index], vehicles, patches }
+  demand.find(@line_of(index), loads, impacts, capacities[index])
 }
 
 fn Bridge.rate_timber(self, timber: Size, vehicles: [Vehicle], patches: [Patch]) -> Rating {
@@ -363,6 +300,20 @@ fn check_beams(beams: [Beam]) fails Problem {
   for index, beam in beams {
     if index > 0 and beam.position <= beams[index - 1].position { fail :beam_out_of_order(index) }
     if not is_size(beam.permanent_weight) { fail :bad_permanent_weight(index) }
+  }
+}
+
+fn Bridge.check_request(self, request: Request) fails Problem {
+  claim succeeds == @accepts(request)
+
+  Request { vehicles, patches, capacities, extra_forces, impacts, fixed_axles } = request
+  check_loads(vehicles, patches)
+  if capacities.size != @timber_count { fail :wrong_capacity_count }
+  if extra_forces.size != @timber_count { fail :wrong_extra_force_count }
+  if impacts.size != vehicles.size { fail :wrong_impact_count }
+  check_numbers(capacities, extra_forces, impacts)
+  if fixed_axles.find_where(mark => not mark.is_in(vehicles)) is some(index) {
+    fail :no_such_axle(index)
   }
 }
 
@@ -426,6 +377,17 @@ fn ask(model: fn(Size, edit [F64]) -> Bool, beam: Size, timber_count: Size) -> L
 // A claim can't name a callback's calls, so it names this function's. Keep all logic out of it.
 fn call_model(model: fn(Size, edit [F64]) -> Bool, beam: Size, edit forces: [F64]) -> Bool {
   model(beam, edit forces)
+}
+
+// Returns the first timber that lacks an answer, and where.
+fn Bridge.first_unanswered(self) -> Gap? {
+  claim if result is some(gap) { @is_first_gap(gap) } else { @is_all_answered() }
+
+  for timber in 0..@timber_count {
+    if @first_gap(timber) is some(beam) { return Gap { timber, beam } }
+  }
+
+  none
 }
 
 // Returns the first beam for which the model gave this timber no answer.

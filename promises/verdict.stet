@@ -2,6 +2,41 @@
 
 part of verdict
 
+// Whether the bridge is closed if this side closes it, and else each vehicle's factor and posted
+// weight are right for this side.
+pub spec fn Judgment.is_right_for(self, side: Side, candidates: [Candidate]) -> Bool {
+  @closes_rightly_for(side)
+    and if self is :open(verdicts) {
+      verdicts.size == candidates.size and every index, each in verdicts {
+        any allowance: Allowance {
+          side.is_allowance(allowance, candidates[index])
+            and each.limits_rightly_for(side, candidates[index], allowance)
+            and each.posts_safely_for(side, candidates[index], allowance)
+        }
+      }
+    }
+}
+
+// Whether each vehicle's least factor decides whether it may cross, and its posted weight.
+pub spec fn Judgment.follows_from_factors(
+  self,
+  candidates: [Candidate],
+  timber_count: Int,
+) -> Bool {
+  if self is :open(verdicts) {
+    verdicts.size == candidates.size and every index, each in verdicts {
+      each.follows_from_limits(timber_count) and each.posts_rightly(candidates[index])
+    }
+  }
+}
+
+// Whether a closed bridge has an overload to show for it, and lists only timbers that it has.
+pub spec fn Judgment.has_cause(self, timber_count: Int) -> Bool {
+  if self is (:closed_under_own_weight(overloads) | :closed_under_crowd(overloads)) {
+    overloads.size > 0 and every each in overloads { each.timber < timber_count }
+  }
+}
+
 spec fn Overload.is_of(self, side: Side) -> Bool { @timber == side.timber and @sense == side.sense }
 
 // Whether the overloads have this side just if it can't bear `force`, and give that force.
@@ -12,7 +47,7 @@ spec fn is_listed_rightly(side: Side, overloads: [Overload], force: F64) -> Bool
 }
 
 // Whether the bridge is closed for the first reason that this side gives, or an earlier one.
-pub spec fn Judgment.closes_rightly_for(self, side: Side) -> Bool {
+spec fn Judgment.closes_rightly_for(self, side: Side) -> Bool {
   match self {
     :unanswered(_) | :overflow(_) => true
     :closed_under_own_weight(overloads) => is_listed_rightly(side, overloads, side.permanent)
@@ -27,13 +62,6 @@ pub spec fn Judgment.closes_rightly_for(self, side: Side) -> Bool {
   }
 }
 
-// Whether a closed bridge has an overload to show for it, and lists only timbers that it has.
-pub spec fn Judgment.has_cause(self, timber_count: Int) -> Bool {
-  if self is (:closed_under_own_weight(overloads) | :closed_under_crowd(overloads)) {
-    overloads.size > 0 and every each in overloads { each.timber < timber_count }
-  }
-}
-
 // Whether the factor is just what the reported axles and crowd leave room for.
 spec fn Governing.is_true_to(self, side: Side, candidate: Candidate, allowance: Allowance) -> Bool {
   placed = @extreme.placement else return false
@@ -45,7 +73,12 @@ spec fn Governing.is_true_to(self, side: Side, candidate: Candidate, allowance: 
 
 // Whether the verdict on the candidate is neither too high for this side, nor, if this
 // side governs, needlessly low. A reserve that overflows is left to the tests.
-spec fn Verdict.is_right_for(self, side: Side, candidate: Candidate, allowance: Allowance) -> Bool {
+spec fn Verdict.limits_rightly_for(
+  self,
+  side: Side,
+  candidate: Candidate,
+  allowance: Allowance,
+) -> Bool {
   0 <= side.timber < @timbers.size
     and if side.reserve().is_finite() {
       side.allows(@timbers[side.timber], candidate, allowance)
@@ -57,19 +90,8 @@ spec fn Verdict.is_right_for(self, side: Side, candidate: Candidate, allowance: 
     }
 }
 
-pub spec fn Judgment.limits_rightly_for(self, side: Side, candidates: [Candidate]) -> Bool {
-  if self is :open(verdicts) {
-    verdicts.size == candidates.size and every index, each in verdicts {
-      any allowance: Allowance {
-        side.is_allowance(allowance, candidates[index])
-          and each.is_right_for(side, candidates[index], allowance)
-      }
-    }
-  }
-}
-
 // Whether the first timber with the least factor governs, and decides what may cross.
-pub spec fn Verdict.follows_from_limits(self, timber_count: Int) -> Bool {
+spec fn Verdict.follows_from_limits(self, timber_count: Int) -> Bool {
   @timbers.size == timber_count
     and if @governing is some(found) {
       is_first_least(@timbers, found.timber, Limit { factor: found.factor, sense: found.sense })
@@ -91,7 +113,7 @@ pub spec fn Governing.posting(self) -> Posting {
   Posting { posted_weight: @posted_weight, least_weight: @least_weight }
 }
 
-pub spec fn Verdict.posts_rightly(self, candidate: Candidate) -> Bool {
+spec fn Verdict.posts_rightly(self, candidate: Candidate) -> Bool {
   if @governing is some(governing) {
     governing.posting().follows_from(candidate, governing.factor)
   }
@@ -105,16 +127,5 @@ spec fn Verdict.posts_safely_for(
 ) -> Bool {
   if @governing is some(governing) {
     governing.posting().is_safe_for(side, candidate, governing.factor, allowance)
-  }
-}
-
-pub spec fn Judgment.posts_safely_for(self, side: Side, candidates: [Candidate]) -> Bool {
-  if self is :open(verdicts) {
-    verdicts.size == candidates.size and every index, each in verdicts {
-      any allowance: Allowance {
-        side.is_allowance(allowance, candidates[index])
-          and each.posts_safely_for(side, candidates[index], allowance)
-      }
-    }
   }
 }
