@@ -41,7 +41,7 @@ pub fn Timber.demand(self, sense: Sense) -> read Demand {
 }
 
 // The allowance for rounding with no vehicle on the bridge.
-pub fn Timber.standing_allowance(self) -> Allowance {
+fn Timber.standing_allowance(self) -> Allowance {
   Allowance { standing: rounding_in(@tension.standing.force, @compression.standing.force) }
 }
 
@@ -52,6 +52,18 @@ pub fn Timber.allowance(self, vehicle: Size) -> Allowance {
     ..@standing_allowance(),
     vehicle: rounding_in(@tension.passes[vehicle].force, @compression.passes[vehicle].force),
   }
+}
+
+// Whether the timber can take `force` in all, with no vehicle on the bridge.
+pub fn Timber.bears(self, sense: Sense, force: F64) -> Bool {
+  claim every side: Side {
+    if side.sense == sense and side.gives(self) { result == side.bears(force) }
+  }
+
+  (capacity, allowance) = (@demand(sense).capacity, @standing_allowance())
+  prove capacity - 0.0 == capacity and allowance.total() == allowance.standing
+  prove sense.measure(force) - (capacity - 0.0) == sense.measure(force) - capacity or force.is_nan()
+  Reserve { sense, capacity, used: 0.0, allowance }.bears(force)
 }
 
 // Returns the limit that the timber sets on a vehicle in one sense, if it sets one.

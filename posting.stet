@@ -49,14 +49,21 @@ pub fn find(candidate: Candidate, factor: F64, timbers: [Timber]) -> Posting {
     else return Posting { posted_weight: round_down(scaled_weight(candidate.vehicle, factor)) }
 
   // A load that's far too heavy mustn't earn the posted one a larger allowance.
-  var safe = safe_scales(rig, candidate, timbers, min(factor, 1.0))
+  searched = safe_scales(rig, candidate, timbers, min(factor, 1.0))
 
   // A vehicle that may cross is safe as it is, whatever rounding or overflow does to its two parts.
-  if factor >= 1.0 {
-    safe = Scales { least: min(safe.least, 1.0), most: max(safe.most, 1.0) }
+  safe = if factor >= 1.0 { searched.reaching(1.0) } else { searched }
+
+  weights = whole_weights(rig, safe, factor)
+  prove every side: Side {
+    if 0 <= side.timber < timbers.size and side.gives(timbers[side.timber]) {
+      weights.is_safe_for(side, candidate, factor, timbers[side.timber].allowance(candidate.index))
+    }
+  } by {
+    is_safe_within(side, timbers[side.timber], candidate, rig, factor, searched, weights)
   }
 
-  whole_weights(rig, safe, factor)
+  weights
 }
 
 // Returns the whole weights of a rig whose load is within `safe`, and scaled by up to `factor`.
@@ -65,9 +72,7 @@ fn whole_weights(rig: Rig, safe: Scales, factor: F64) -> Posting {
   claim result.posted_weight.is_finite()
   claim if result.least_weight is some(least) { least <= result.posted_weight }
   claim if safe.covers(factor) { result.is_full(rig, factor) }
-  claim result.posted_weight == 0.0 or any scales: Scales {
-    result.weighs(rig, scales, factor) and safe.least <= scales.least and scales.most <= safe.most
-  }
+  claim result.is_within(rig, safe, factor)
 
   if safe.most < safe.least { return barred }
   if safe.least == 0.0 {
@@ -180,6 +185,10 @@ fn scales_within(reserve: Reserve, fixed_force: F64, load_force: F64) -> Scales 
     if load <= 0.0 { return any_scale }
     Scales { ..any_scale, most: reserve.scale_to_fill(fixed_force, load_force) }
   }
+}
+
+fn Scales.reaching(self, scale: F64) -> Scales {
+  Scales { least: min(@least, scale), most: max(@most, scale) }
 }
 
 fn Scales.narrow(edit self, other: Scales) {

@@ -4,11 +4,11 @@ part promises/verdict, proofs/verdict
 
 import ./crossing { Spot, Vehicle }
 import ./crowd { Patch, Stretch }
-import ./demand { Capacity, Demand, Side, Timber }
+import ./demand { Side, Timber }
 import ./envelope { Extreme, Loads }
 import ./influence { Line, Sense }
 import ./posting { Posting }
-import ./reserve { Allowance, Limit, Reserve }
+import ./reserve { Allowance, Limit }
 import ./traffic { Candidate }
 
 // The first of these that applies.
@@ -78,6 +78,16 @@ pub fn decide(timbers: [Timber], candidates: [Candidate]) -> Judgment {
   by_crowd = overloads(timbers, :with_crowd)
   if not by_crowd.is_empty() { return :closed_under_crowd(by_crowd) }
 
+  prove every side: Side {
+    every candidate in candidates {
+      if 0 <= side.timber < timbers.size and side.gives(timbers[side.timber]) {
+        side.is_allowance(timbers[side.timber].allowance(candidate.index), candidate)
+      }
+    }
+  } by {
+    demand.has_allowance(side, timbers[side.timber], candidate)
+  }
+
   :open(candidates.map(candidate => verdict_on(candidate, timbers)))
 }
 
@@ -112,10 +122,9 @@ fn overloads(timbers: [Timber], loading: Loading) -> List<Overload> {
 }
 
 fn overload(timber: Timber, sense: Sense, index: Size, loading: Loading) -> Overload? {
-  Demand { capacity, standing, .. } = timber.demand(sense)
+  standing = timber.demand(sense).standing
   force = if loading is :own_weight { standing.from_permanent } else { standing.force }
-  unused = Reserve { sense, capacity, used: 0.0, allowance: timber.standing_allowance() }
-  if unused.bears(force) { return none }
+  if timber.bears(sense, force) { return none }
 
   stretches = if loading is :own_weight { [] } else { standing.stretches }
   Overload { timber: index, sense, force, stretches }
@@ -126,9 +135,7 @@ fn verdict_on(candidate: Candidate, timbers: [Timber]) -> Verdict {
   claim result.follows_from_limits(timbers.size) and result.posts_rightly(candidate)
   claim result.posts_fully(candidate, timbers)
   claim every side: Side {
-    if 0 <= side.timber < timbers.size
-        and side.gives(timbers[side.timber])
-        and side.bears(side.with_crowd()) {
+    if 0 <= side.timber < timbers.size and side.gives(timbers[side.timber]) {
       result.limits_rightly_for(side, candidate, timbers[side.timber].allowance(candidate.index))
     }
   }
@@ -143,7 +150,6 @@ fn verdict_on(candidate: Candidate, timbers: [Timber]) -> Verdict {
   prove every side: Side {
     if 0 <= side.timber < timbers.size
         and side.gives(timbers[side.timber])
-        and side.bears(side.with_crowd())
         and side.reserve().is_finite() {
       side.allows(limits[side.timber], candidate, timbers[side.timber].allowance(candidate.index))
     }
@@ -158,7 +164,6 @@ fn verdict_on(candidate: Candidate, timbers: [Timber]) -> Verdict {
     if side.timber == timber
         and side.sense == sense
         and side.gives(timbers[timber])
-        and side.bears(side.with_crowd())
         and side.reserve().is_finite() {
       timbers[timber].demand(sense).passes[candidate.index].placement is some(placed)
         and identical(

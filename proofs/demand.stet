@@ -93,28 +93,30 @@ proof fn impact_keeps_order(low: F64, high: F64, impact: F64) {
 
 // A timber's limit is the factor for the force from its reported axles.
 pub proof fn limit_is_true(side: Side, timber: Timber, candidate: Candidate) {
-  require side.gives(timber) and timber.carries(candidate)
-  require side.bears(side.with_crowd()) and side.reserve().is_finite()
+  require side.gives(timber) and timber.carries(candidate) and side.reserve().is_finite()
 
-  (found, allowance) = (timber.demand(side.sense), timber.allowance(candidate.index))
+  pass = timber.demand(side.sense).passes[candidate.index]
+  allowance = timber.allowance(candidate.index)
   claim if timber.limit(side.sense, candidate.index) is some(limit) {
-    found.passes[candidate.index].placement is some(placed)
+    pass.placement is some(placed)
       and identical(limit.factor, side.factor_for(side.size_at(placed.axles, candidate), allowance))
   }
+
+  has_reserve(side, timber, allowance)
+  limit_is_factor(side, timber.demand(side.sense).reserve(allowance), pass.force)
 }
 
+// No other position with an axle at a beam gives a lower one.
 pub proof fn limit_is_allowed(side: Side, timber: Timber, candidate: Candidate) {
-  require side.gives(timber) and timber.carries(candidate)
-  require side.bears(side.with_crowd()) and side.reserve().is_finite()
+  require side.gives(timber) and timber.carries(candidate) and side.reserve().is_finite()
 
-  (found, allowance) = (timber.demand(side.sense), timber.allowance(candidate.index))
+  pass = timber.demand(side.sense).passes[candidate.index]
+  allowance = timber.allowance(candidate.index)
   claim side.allows(timber.limit(side.sense, candidate.index), candidate, allowance)
 
-  worst = side.size_of(found.passes[candidate.index].force)
-  prove identical(
-    timber.limit(side.sense, candidate.index)?.factor else F64.infinity(),
-    side.factor_for(worst, allowance),
-  )
+  has_reserve(side, timber, allowance)
+  limit_is_factor(side, timber.demand(side.sense).reserve(allowance), pass.force)
+  worst = side.size_of(pass.force)
   prove every spots: List<Spot> {
     size = side.size_at(spots, candidate)
     if size <= worst {
@@ -123,6 +125,20 @@ pub proof fn limit_is_allowed(side: Side, timber: Timber, candidate: Candidate) 
   } by {
     factors_keep_order(side, side.size_at(spots, candidate), worst, allowance)
   }
+}
+
+pub proof fn has_reserve(side: Side, timber: Timber, allowance: Allowance) {
+  require side.gives(timber)
+  claim identical(timber.demand(side.sense).reserve(allowance).size(), side.reserve())
+}
+
+proof fn limit_is_factor(side: Side, reserve: Reserve, force: F64) {
+  require reserve.sense == side.sense and identical(reserve.size(), side.reserve())
+  require side.reserve().is_finite() and force.is_finite()
+  claim identical(
+    reserve.limit_on(force)?.factor else F64.infinity(),
+    side.factor_for(side.size_of(force), reserve.allowance),
+  )
 }
 
 proof fn factors_keep_order(side: Side, less: F64, more: F64, allowance: Allowance) {

@@ -50,6 +50,46 @@ spec fn strain_of(reserve: Reserve, fixed_force: F64, load_force: F64) -> Strain
   Strain { room: reserve.room_beside(fixed_force), load: reserve.sense.measure(load_force) }
 }
 
+// Whether the rig is posted at 0, or else its two weights have loads that are within `safe`.
+spec fn Posting.is_within(self, rig: Rig, safe: Scales, factor: F64) -> Bool {
+  @posted_weight == 0.0 or any scales: Scales {
+    @weighs(rig, scales, factor) and safe.least <= scales.least and scales.most <= safe.most
+  }
+}
+
+// Weights within the scales that suit a timber are safe for its side.
+proof fn is_safe_within(
+  side: Side,
+  timber: Timber,
+  candidate: Candidate,
+  rig: Rig,
+  factor: F64,
+  searched: Scales,
+  weights: Posting,
+) {
+  require side.gives(timber) and timber.carries(candidate) and identical(candidate.rig, rig)
+  require factor.is_finite() and factor >= 0.0 and searched.is_well_formed()
+  require searched.suit_timber(rig, candidate, timber, min(factor, 1.0))
+
+  safe = if factor >= 1.0 { searched.reaching(1.0) } else { searched }
+
+  require weights.is_within(rig, safe, factor)
+
+  claim weights.is_safe_for(side, candidate, factor, timber.allowance(candidate.index))
+
+  allowance = timber.allowance(candidate.index)
+  reserve = reserve_for_rig(side, factor, allowance)
+  scaled = allowance.scaled(min(factor, 1.0))
+  demand.has_reserve(side, timber, scaled)
+  prove identical(timber.demand(side.sense).reserve(scaled).size() + scaled.total(), reserve)
+  prove every spots: List<Spot> {
+    if safe.least <= safe.most and crossing.is_layout_at_beam(spots, rig.fixed, side.line) {
+      strain_at(rig, candidate.impact, spots, side.line, side.sense, reserve)
+        .allows_all(safe, factor)
+    }
+  }
+}
+
 // What `has_room_for` says of the caller's numbers, said of a timber that's been worked out.
 pub spec fn fits_timber(
   rig: Rig,
