@@ -136,10 +136,10 @@ fn stops_for(line: Line, axle: Axle, heading: Heading) -> List<Stop> {
     }
   }
 
-  var found = line.points.map(point => stop_with(axle, point.position, heading, :exact))
-  found.push(stop_with(axle, line.start(), heading, :lower))
-  found.push(stop_with(axle, line.end(), heading, :higher))
-  found
+  var axle_stops = line.points.map(point => stop_with(axle, point.position, heading, :exact))
+  axle_stops.push(stop_with(axle, line.start(), heading, :lower))
+  axle_stops.push(stop_with(axle, line.end(), heading, :higher))
+  axle_stops
 }
 
 // Returns the stop that puts `axle` at `position`.

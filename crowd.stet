@@ -105,7 +105,7 @@ fn Crowd.add(edit self, stretch: Stretch, force: F64) {
 fn pieces(line: Line, patch: Patch) -> List<Piece> {
   claim identical(result, pieces_under(line, patch, line.points.size))
 
-  var found = List<Piece>()
+  var parts = List<Piece>()
   for panel in 1..line.points.size {
     from = max(patch.from, line.points[panel - 1].position)
     to = min(patch.to, line.points[panel].position)
@@ -116,15 +116,15 @@ fn pieces(line: Line, patch: Patch) -> List<Piece> {
     length = F64(Int(to) - from)
     if distance_to_zero(left, right) is some(run) {
       zero = F64(from) + run
-      found.push(Piece { from: F64(from), to: zero, length: run, mean: left.force / 2.0 })
-      found.push(Piece { from: zero, to: F64(to), length: length - run, mean: right.force / 2.0 })
+      parts.push(Piece { from: F64(from), to: zero, length: run, mean: left.force / 2.0 })
+      parts.push(Piece { from: zero, to: F64(to), length: length - run, mean: right.force / 2.0 })
     } else {
       mean = left.force / 2.0 + right.force / 2.0
-      found.push(Piece { from: F64(from), to: F64(to), length, mean })
+      parts.push(Piece { from: F64(from), to: F64(to), length, mean })
     }
   }
 
-  found
+  parts
 }
 
 // Returns how far beyond `left` a straight line changes sign, if it does.

@@ -45,23 +45,23 @@ data Trial { vehicle: Size, stop: Stop, force: F64 }
 // Returns none if a force is too large for a float.
 pub fn find(line: Line, loads: Loads) -> Envelope? {
   claim if line.is_moderate() and loads.is_moderate() {
-    result is some(found) and found.tension.is_bounded() and found.compression.is_bounded()
+    result is some(extremes) and extremes.tension.is_bounded() and extremes.compression.is_bounded()
   }
 
-  claim if result is some(found) { found.covers(line, loads.vehicles) }
-  claim if result is some(found) {
-    found.tension.is_placed_truly(line, loads.vehicles)
-      and found.compression.is_placed_truly(line, loads.vehicles)
+  claim if result is some(extremes) { extremes.covers(line, loads.vehicles) }
+  claim if result is some(extremes) {
+    extremes.tension.is_placed_truly(line, loads.vehicles)
+      and extremes.compression.is_placed_truly(line, loads.vehicles)
   }
 
-  claim if result is some(found) {
-    found.tension.adds_up(loads.permanent, :tension)
-      and found.compression.adds_up(loads.permanent, :compression)
+  claim if result is some(extremes) {
+    extremes.tension.adds_up(loads.permanent, :tension)
+      and extremes.compression.adds_up(loads.permanent, :compression)
   }
 
-  claim if result is some(found) {
-    found.tension.has_worst_crowd(line, loads.patches, :tension)
-      and found.compression.has_worst_crowd(line, loads.patches, :compression)
+  claim if result is some(extremes) {
+    extremes.tension.has_worst_crowd(line, loads.patches, :tension)
+      and extremes.compression.has_worst_crowd(line, loads.patches, :compression)
   }
 
   trials = try_stops(line, loads.vehicles)
@@ -105,12 +105,12 @@ fn worst(trials: [Trial], sense: Sense) -> Trial? {
   claim if result is some(chosen) { sense.is_worse(chosen.force, 0.0) }
   claim every trial in trials { not sense.is_worse(trial.force, result?.force else 0.0) }
 
-  var found: Trial? = none
+  var so_far: Trial? = none
   for trial in trials {
-    if sense.is_worse(trial.force, found?.force else 0.0) { found = trial }
+    if sense.is_worse(trial.force, so_far?.force else 0.0) { so_far = trial }
   }
 
-  found
+  so_far
 }
 
 // The model is linear, so the vehicle and the crowd can each find their own worst place.

@@ -112,13 +112,13 @@ fn overloads(timbers: [Timber], loading: Loading) -> List<Overload> {
     }
   }
 
-  var found = List<Overload>()
+  var listed = List<Overload>()
   for index, timber in timbers {
-    if overload(timber, :tension, index, loading) is some(excess) { found.push(excess) }
-    if overload(timber, :compression, index, loading) is some(excess) { found.push(excess) }
+    if overload(timber, :tension, index, loading) is some(excess) { listed.push(excess) }
+    if overload(timber, :compression, index, loading) is some(excess) { listed.push(excess) }
   }
 
-  found
+  listed
 }
 
 fn overload(timber: Timber, sense: Sense, index: Size, loading: Loading) -> Overload? {
@@ -216,12 +216,12 @@ fn least(limits: [Limit?]) -> (Size, Limit)? {
     every limit in limits { limit is none }
   }
 
-  var found: (Size, Limit)? = none
+  var so_far: (Size, Limit)? = none
   for index, limit in limits {
     next = limit else continue
-    if found is some((_, lowest)) and lowest.factor <= next.factor { continue }
-    found = (index, next)
+    if so_far is some((_, lowest)) and lowest.factor <= next.factor { continue }
+    so_far = (index, next)
   }
 
-  found
+  so_far
 }

@@ -150,16 +150,16 @@ export fn Bridge.rate(self, vehicles: [Vehicle], patches: [Patch]) -> List<Ratin
   // No position that puts an axle on a beam is overlooked.
   claim if succeeds {
     every timber, rating in result {
-      if rating is :rated(found) { found.covers(@line_of(timber), vehicles) }
+      if rating is :rated(extremes) { extremes.covers(@line_of(timber), vehicles) }
     }
   }
 
   // The reported axles keep their spacing, and those on the bridge cause the vehicle's force.
   claim if succeeds {
     every timber, rating in result {
-      if rating is :rated(found) {
-        found.tension.is_placed_truly(@line_of(timber), vehicles)
-          and found.compression.is_placed_truly(@line_of(timber), vehicles)
+      if rating is :rated(extremes) {
+        extremes.tension.is_placed_truly(@line_of(timber), vehicles)
+          and extremes.compression.is_placed_truly(@line_of(timber), vehicles)
       }
     }
   }
@@ -167,10 +167,10 @@ export fn Bridge.rate(self, vehicles: [Vehicle], patches: [Patch]) -> List<Ratin
   // Every beam's permanent weight is counted, and neither a vehicle nor a crowd ever relieves it.
   claim if succeeds {
     every timber, rating in result {
-      if rating is :rated(found) {
+      if rating is :rated(extremes) {
         permanent = @force_from_beams(timber, @beams.size)
-        found.tension.adds_up(permanent, :tension)
-          and found.compression.adds_up(permanent, :compression)
+        extremes.tension.adds_up(permanent, :tension)
+          and extremes.compression.adds_up(permanent, :compression)
       }
     }
   }
@@ -179,9 +179,9 @@ export fn Bridge.rate(self, vehicles: [Vehicle], patches: [Patch]) -> List<Ratin
   // reported stretches are those parts.
   claim if succeeds {
     every timber, rating in result {
-      if rating is :rated(found) {
-        found.tension.has_worst_crowd(@line_of(timber), patches, :tension)
-          and found.compression.has_worst_crowd(@line_of(timber), patches, :compression)
+      if rating is :rated(extremes) {
+        extremes.tension.has_worst_crowd(@line_of(timber), patches, :tension)
+          and extremes.compression.has_worst_crowd(@line_of(timber), patches, :compression)
       }
     }
   }
@@ -291,8 +291,8 @@ fn Bridge.rate_timber(self, timber: Size, vehicles: [Vehicle], patches: [Patch])
   if @first_gap(timber) is some(beam) { return :unanswered(beam) }
 
   loads = Loads { permanent: @permanent_force(timber), vehicles, patches }
-  found = envelope.find(@line_of(timber), loads) else return :overflow
-  :rated(found)
+  extremes = envelope.find(@line_of(timber), loads) else return :overflow
+  :rated(extremes)
 }
 
 fn check_beams(beams: [Beam]) fails Problem {

@@ -82,10 +82,10 @@ spec fn Verdict.limits_rightly_for(
   0 <= side.timber < @timbers.size
     and if side.reserve().is_finite() {
       side.allows(@timbers[side.timber], candidate, allowance)
-        and if @governing is some(found)
-            and found.timber == side.timber
-            and found.sense == side.sense {
-              found.is_true_to(side, candidate, allowance)
+        and if @governing is some(governing)
+            and governing.timber == side.timber
+            and governing.sense == side.sense {
+              governing.is_true_to(side, candidate, allowance)
             }
     }
 }
@@ -93,9 +93,11 @@ spec fn Verdict.limits_rightly_for(
 // Whether the first timber with the least factor governs, and decides what may cross.
 spec fn Verdict.follows_from_limits(self, timber_count: Int) -> Bool {
   @timbers.size == timber_count
-    and if @governing is some(found) {
-      is_first_least(@timbers, found.timber, Limit { factor: found.factor, sense: found.sense })
-        and @may_cross == (found.factor >= 1.0)
+    and if @governing is some(governing) {
+      is_first_least(@timbers, governing.timber, Limit {
+        factor: governing.factor,
+        sense: governing.sense,
+      }) and @may_cross == (governing.factor >= 1.0)
     } else {
       @may_cross and every limit in @timbers { limit is none }
     }
