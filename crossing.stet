@@ -83,7 +83,7 @@ pub fn spots(line: Line, vehicle: Vehicle, stop: Stop) -> List<Spot> {
 pub fn force(line: Line, vehicle: Vehicle, stop: Stop) -> F64 {
   spec placed = vehicle.axles.map(axle => stop.spot_of(axle, line))
   claim identical(result, force_from(placed, vehicle, line, placed.size))
-  claim if line.is_moderate() and vehicle.is_moderate() { result.abs() <= 1e230 }
+  claim if line.is_moderate() and vehicle.is_moderate() { result.abs() <= bounds.max_total }
 
   var total = 0.0
   for axle in vehicle.axles {

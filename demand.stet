@@ -142,15 +142,21 @@ pub fn find(line: Line, loads: Loads, impacts: [F64], capacity: Capacity) -> Tim
 
 // `alone` is an extreme of just this vehicle. Returns none if the timber's whole force overflows.
 fn pass(alone: Extreme, vehicle: Size, impact: F64, standing_force: F64) -> Pass? {
-  spec is_moderate =
-    alone.from_vehicle.abs() <= 1e230 and impact.abs() <= 1e50 and standing_force.abs() <= 1e231
+  spec is_moderate = alone.from_vehicle.abs() <= bounds.max_total
+    and impact.abs() <= 1e50
+    and standing_force.abs() <= bounds.max_extreme
   claim if is_moderate { result is not none }
 
   force = with_impact(alone.from_vehicle, impact)
   proof if is_moderate {
-    bounds.of_product(alone.from_vehicle, 1e230, impact, 1e50)
-    bounds.of_sum(alone.from_vehicle, 1e230, alone.from_vehicle * impact, 1e281)
-    bounds.of_sum(standing_force, 1e231, force, 1e282)
+    bounds.of_product(alone.from_vehicle, bounds.max_total, impact, 1e50)
+    bounds.of_sum(
+      alone.from_vehicle,
+      bounds.max_total,
+      alone.from_vehicle * impact,
+      bounds.max_from_impact,
+    )
+    bounds.of_sum(standing_force, bounds.max_extreme, force, bounds.max_pass)
   }
 
   if not (standing_force + force).is_finite() { return none }

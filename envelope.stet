@@ -125,11 +125,16 @@ fn extreme(line: Line, loads: Loads, trials: [Trial], sense: Sense) -> Extreme {
   from_vehicle = trial?.force else 0.0
   people = crowd.worst(line, loads.patches, sense)
   prove if line.is_moderate() and loads.is_moderate() {
-    (loads.permanent + from_vehicle + people.force).abs() <= 1e231
+    (loads.permanent + from_vehicle + people.force).abs() <= bounds.max_extreme
   } by {
     crowd.force_is_bounded(line, loads.patches, sense, loads.patches.size)
-    bounds.of_sum(loads.permanent, 1e230, from_vehicle, 1e230)
-    bounds.of_sum(loads.permanent + from_vehicle, 2e230, people.force, 1e230)
+    bounds.of_sum(loads.permanent, bounds.max_total, from_vehicle, bounds.max_total)
+    bounds.of_sum(
+      loads.permanent + from_vehicle,
+      2.0 * bounds.max_total,
+      people.force,
+      bounds.max_total,
+    )
   }
 
   Extreme {

@@ -16,7 +16,7 @@ pub data Allowance { standing: F64, vehicle: F64 = 0.0 }
 
 // Returns one part of an allowance, for a force that runs from `lowest` to `highest`.
 pub fn rounding_in(highest: F64, lowest: F64) -> F64 {
-  claim if highest.is_finite() and lowest.is_finite() { result.abs() <= 1e298 }
+  claim if highest.is_finite() and lowest.is_finite() { result.abs() <= bounds.max_allowance }
 
   largest = max(highest.abs(), lowest.abs())
   proof if largest.is_finite() {
@@ -36,7 +36,10 @@ pub fn Allowance.scaled(self, scale: F64) -> Allowance {
 pub fn Allowance.total(self) -> F64 {
   claim if @is_bounded() { result.is_finite() }
 
-  proof if @is_bounded() { bounds.of_sum(@standing, 1e298, @vehicle, 1e298) }
+  proof if @is_bounded() {
+    bounds.of_sum(@standing, bounds.max_allowance, @vehicle, bounds.max_allowance)
+  }
+
   @standing + @vehicle
 }
 

@@ -412,7 +412,7 @@ fn Bridge.line_of(self, timber: Size) -> Line {
 fn Bridge.permanent_force(self, timber: Size) -> F64 {
   require timber < @timber_count
   claim identical(result, @force_from_beams(timber, @beams.size))
-  claim if @is_moderate_for(timber) { result.abs() <= 1e230 }
+  claim if @is_moderate_for(timber) { result.abs() <= bounds.max_total }
 
   var total = 0.0
   for index, beam in @beams {

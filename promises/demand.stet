@@ -37,7 +37,9 @@ spec fn Side.size_of(self, force: F64) -> F64 {
   if @sense is :tension { force } else { -force }
 }
 
-// The force with no vehicle, and the crowd that's worst in `sense`.
+// The force with no vehicle, and the crowd that's worst in `sense`. The 0.0 is the absent vehicle's
+// part of the sum. It turns -0.0 into 0.0, as the library's sum does, and `identical` tells those
+// apart.
 spec fn Side.with_crowd_for(self, sense: Sense) -> F64 {
   @permanent + 0.0 + crowd.worst_force(@line, @patches, sense, @patches.size)
 }

@@ -75,7 +75,7 @@ proof fn zero_is_between(from: i32, first: F64, to: i32, last: F64) {
 pub proof fn force_is_bounded(line: Line, patches: [Patch], sense: Sense, count: Int) {
   require line.is_moderate() and every patch in patches { patch.is_moderate() }
   decreases count
-  claim worst_force(line, patches, sense, count).abs() <= 1e230
+  claim worst_force(line, patches, sense, count).abs() <= bounds.max_total
 
   if 0 < count <= patches.size {
     force_is_bounded(line, patches, sense, count - 1)
@@ -119,10 +119,10 @@ proof fn panel_is_bounded(line: Line, from: i32, to: i32) {
 }
 
 proof fn sum_is_bounded(total: F64, patch: Patch, parts: [Piece], sense: Sense, count: Int) {
-  require total.abs() <= 1e230 and patch.is_moderate()
+  require total.abs() <= bounds.max_total and patch.is_moderate()
   require every piece in parts { piece.is_bounded() }
   decreases count
-  claim with_pieces(total, patch, parts, sense, count).abs() <= 1e230
+  claim with_pieces(total, patch, parts, sense, count).abs() <= bounds.max_total
 
   if 0 < count <= parts.size {
     sum_is_bounded(total, patch, parts, sense, count - 1)

@@ -33,7 +33,8 @@ spec fn Pass.is_worst(
     }
 }
 
-// Whether the standing force is the permanent force and the worst crowd's, and nothing else.
+// Whether the standing force is the permanent force and the worst crowd's, and nothing else. The
+// 0.0 stands for no vehicle, for the reason that `Side.with_crowd_for` gives.
 spec fn Demand.stands_truly(self, line: Line, permanent: F64, patches: [Patch]) -> Bool {
   @standing.adds_up(permanent, @sense)
     and @standing.has_worst_crowd(line, patches, @sense)

@@ -3,7 +3,7 @@
 part of reserve
 
 pub spec fn Allowance.is_bounded(self) -> Bool {
-  @standing.abs() <= 1e298 and @vehicle.abs() <= 1e298
+  @standing.abs() <= bounds.max_allowance and @vehicle.abs() <= bounds.max_allowance
 }
 
 pub spec fn Reserve.is_finite(self) -> Bool {
