@@ -62,7 +62,6 @@ pub fn Timber.bears(self, sense: Sense, force: F64) -> Bool {
 
   (capacity, allowance) = (@demand(sense).capacity, @standing_allowance())
   prove capacity - 0.0 == capacity and allowance.total() == allowance.standing
-  prove sense.measure(force) - (capacity - 0.0) == sense.measure(force) - capacity or force.is_nan()
   Reserve { sense, capacity, used: 0.0, allowance }.bears(force)
 }
 

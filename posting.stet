@@ -55,14 +55,7 @@ pub fn find(candidate: Candidate, factor: F64, timbers: [Timber]) -> Posting {
   safe = if factor >= 1.0 { searched.reaching(1.0) } else { searched }
 
   weights = whole_weights(rig, safe, factor)
-  prove every side: Side {
-    if 0 <= side.timber < timbers.size and side.gives(timbers[side.timber]) {
-      weights.is_safe_for(side, candidate, factor, timbers[side.timber].allowance(candidate.index))
-    }
-  } by {
-    is_safe_within(side, timbers[side.timber], candidate, rig, factor, searched, weights)
-  }
-
+  proof is_safe_everywhere(timbers, candidate, rig, factor, searched, weights)
   weights
 }
 

@@ -252,16 +252,13 @@ data Request {
 // The first timber with a force that's too large for a double.
 data Overflow { timber: Size }
 
-fn Bridge.timbers_under(self, request: Request) -> List<Timber> {
+fn Bridge.timbers_under(self, request: Request) -> List<Timber> fails Overflow {
   proved require @accepts(request)
   claim if succeeds { @gives_all(request, result) }
   claim if fails Overflow(overflow) { @may_overflow(request, overflow.timber) }
 
   var timbers = List<Timber>()
   for index in 0..@timber_count {
-    invariant timbers.size == index
-    invariant every done, timber in timbers { @gives(request, done, timber) }
-
     timbers.push(@timber_under(request, index) else fail Overflow { timber: index })
   }
 

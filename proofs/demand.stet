@@ -102,9 +102,6 @@ pub proof fn limit_is_true(side: Side, timber: Timber, candidate: Candidate) {
     pass.placement is some(placed)
       and identical(limit.factor, side.factor_for(side.size_at(placed.axles, candidate), allowance))
   }
-
-  has_reserve(side, timber, allowance)
-  limit_is_factor(side, timber.demand(side.sense).reserve(allowance), pass.force)
 }
 
 // No other position with an axle at a beam gives a lower one.
@@ -115,7 +112,6 @@ pub proof fn limit_is_allowed(side: Side, timber: Timber, candidate: Candidate) 
   allowance = timber.allowance(candidate.index)
   claim side.allows(timber.limit(side.sense, candidate.index), candidate, allowance)
 
-  has_reserve(side, timber, allowance)
   limit_is_factor(side, timber.demand(side.sense).reserve(allowance), pass.force)
   worst = side.size_of(pass.force)
   prove every spots: List<Spot> {

@@ -57,35 +57,38 @@ spec fn Posting.is_within(self, rig: Rig, safe: Scales, factor: F64) -> Bool {
   }
 }
 
-// Weights within the scales that suit a timber are safe for its side.
-proof fn is_safe_within(
-  side: Side,
-  timber: Timber,
+// Weights within the scales that suit the timbers are safe for their sides.
+proof fn is_safe_everywhere(
+  timbers: [Timber],
   candidate: Candidate,
   rig: Rig,
   factor: F64,
   searched: Scales,
   weights: Posting,
 ) {
-  require side.gives(timber) and timber.carries(candidate) and identical(candidate.rig, rig)
-  require factor.is_finite() and factor >= 0.0 and searched.is_well_formed()
-  require searched.suit_timber(rig, candidate, timber, min(factor, 1.0))
-
+  share = min(factor, 1.0)
   safe = if factor >= 1.0 { searched.reaching(1.0) } else { searched }
 
-  require weights.is_within(rig, safe, factor)
+  require identical(candidate.rig, rig) and factor.is_finite() and factor >= 0.0
+  require searched.is_well_formed() and weights.is_within(rig, safe, factor)
+  require every timber in timbers { searched.suit_timber(rig, candidate, timber, share) }
 
-  claim weights.is_safe_for(side, candidate, factor, timber.allowance(candidate.index))
-
-  allowance = timber.allowance(candidate.index)
-  reserve = reserve_for_rig(side, factor, allowance)
-  scaled = allowance.scaled(min(factor, 1.0))
-  demand.has_reserve(side, timber, scaled)
-  prove identical(timber.demand(side.sense).reserve(scaled).size() + scaled.total(), reserve)
-  prove every spots: List<Spot> {
-    if safe.least <= safe.most and crossing.is_layout_at_beam(spots, rig.fixed, side.line) {
-      strain_at(rig, candidate.impact, spots, side.line, side.sense, reserve)
-        .allows_all(safe, factor)
+  claim every side: Side {
+    if 0 <= side.timber < timbers.size and side.gives(timbers[side.timber]) {
+      weights.is_safe_for(side, candidate, factor, timbers[side.timber].allowance(candidate.index))
+    }
+  } by {
+    timber = timbers[side.timber]
+    allowance = timber.allowance(candidate.index)
+    reserve = reserve_for_rig(side, factor, allowance)
+    scaled = allowance.scaled(share)
+    demand.has_reserve(side, timber, scaled)
+    prove identical(timber.demand(side.sense).reserve(scaled).size() + scaled.total(), reserve)
+    prove every spots: List<Spot> {
+      if safe.least <= safe.most and crossing.is_layout_at_beam(spots, rig.fixed, side.line) {
+        strain_at(rig, candidate.impact, spots, side.line, side.sense, reserve)
+          .allows_all(safe, factor)
+      }
     }
   }
 }
