@@ -9,6 +9,15 @@ compile() {
     dist/c/wagon_rt.c dist/c/libwagon.a -pthread -lm -o "dist/$1"
 }
 
+# README.md's example has to print what README.md says that it does.
+readme_block() { sed -n "/^\`\`\`$1\$/,/^\`\`\`\$/p" README.md | sed '1d;$d'; }
+
+readme_block c > dist/example.c
+cc -O2 -Wall -Wextra -Werror -iquote dist/c dist/example.c \
+  dist/c/wagon_rt.c dist/c/libwagon.a -pthread -o dist/example
+dist/example > dist/example.txt
+readme_block text | diff - dist/example.txt
+
 compile compare
 dist/compare > dist/compare.txt
 grep -qxF 'brace L2-U3       -889   -5986      +2222  -10458      +4076  -14354' dist/compare.txt
