@@ -2,11 +2,11 @@
 
 part promises/verdict, proofs/verdict
 
-import ./crossing { Spot, Vehicle }
-import ./crowd { Patch, Stretch }
+import ./crossing
+import ./crowd { Stretch }
 import ./demand { Side, Timber }
-import ./envelope { Extreme, Loads }
-import ./influence { Line, Sense }
+import ./envelope { Extreme }
+import ./influence { Sense }
 import ./posting { Posting }
 import ./reserve { Allowance, Limit }
 import ./traffic { Candidate }
