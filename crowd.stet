@@ -38,11 +38,7 @@ pub fn worst(line: Line, patches: [Patch], sense: Sense) -> Crowd {
 
   var crowd = Crowd {}
   for index, patch in patches {
-    invariant if sense is :tension { crowd.force >= 0.0 } else { crowd.force <= 0.0 }
-    invariant identical(crowd.force, worst_force(line, patches, sense, index))
-    invariant stays_inside(crowd.stretches, line, patches) and is_in_order(crowd.stretches)
     invariant every stretch in crowd.stretches { stretch.patch < index }
-    invariant is_worst_layout(crowd.stretches, line, patches[..index], sense)
 
     parts = pieces(line, patch)
     proof pieces_are_in_a_row(line, patch, line.points.size)

@@ -112,6 +112,8 @@ proof fn panel_is_bounded(line: Line, from: i32, to: i32) {
 
     // A mean is made of one or both of these halves.
     prove -2e100 / 2.0 <= first / 2.0 <= 2e100 / 2.0
+
+    // The other half has the same limit.
     prove -2e100 / 2.0 <= last / 2.0 <= 2e100 / 2.0
     bounds.of_sum(first / 2.0, 1e100, last / 2.0, 1e100)
     if have_opposite_signs(first, last) { zero_is_between(from, first, to, last) }
